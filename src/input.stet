@@ -1,0 +1,134 @@
+// Reads rates and sales from CSV. One bad row refuses the whole file.
+import csv
+import time
+import unicode
+import ./money { Money, Percent, Percentage }
+import ./rates { Rate }
+import ./sales { Sale }
+import ./scope { Day, Facts, Names, Scope }
+
+pub const rate_columns: List<Text> = [
+  "id", "track", "album", "territory", "format", "from", "to", "percent",
+]
+
+pub const sale_columns: List<Text> = [
+  "id", "track", "album", "territory", "format", "date", "amount",
+]
+
+const wildcard = "*"
+
+pub data BadInput { line: Int, problem: Text }
+
+pub fn read_rates(text: Str) -> List<Rate> {
+  // To ignore a column such as "artist" would apply a rate to sales that it wasn't meant for.
+  read_rows(text, rate_columns, allows_other_columns: false, read_rate) catch csv.ParseError(e) {
+    fail malformed(e)
+  }
+}
+
+pub fn read_sales(text: Str) -> List<Sale> {
+  read_rows(text, sale_columns, allows_other_columns: true, read_sale) catch csv.ParseError(e) {
+    fail malformed(e)
+  }
+}
+
+fn read_rows<T: Owned>(
+  text: Str,
+  columns: [Text],
+  allows_other_columns: Bool,
+  read_row: fn(csv.Reader) -> T fails BadInput,
+) -> List<T> {
+  var reader = csv.named_reader(text, ',')
+  reader.rename_columns(name => unicode.trim(name).lower_ascii())
+  if columns.first_where(column => not reader.names.has(column)) is some(missing) {
+    fail bad(reader, "there is no column named \"{missing}\"")
+  }
+
+  if not allows_other_columns
+      and reader.names.first_where(name => not columns.has(name)) is some(other) {
+    fail bad(reader, "the column \"{other}\" isn't known")
+  }
+
+  var rows = List<T>(), line_of_id = Map<Text, Int>()
+  while reader.next() {
+    if reader.row.all(value => value.is_blank()) { continue }
+    id = required(reader, "id")
+    first_line = line_of_id.get_or_insert(id, reader.line)
+    if first_line != reader.line {
+      fail bad(reader, "the id \"{id}\" is also on line {first_line}")
+    }
+
+    rows.push(read_row(reader))
+  }
+
+  rows
+}
+
+fn read_rate(row: csv.Reader) -> Rate {
+  scope = Scope {
+    names: read_names(row),
+    first_day: read_day(row, "from"),
+    last_day: read_day(row, "to"),
+  }
+
+  if scope.first_day is some(first) and scope.last_day is some(last) and first > last {
+    fail bad(row, "the period ends before it starts")
+  }
+
+  percent = read_percent(required(row, "percent"))
+    else fail bad(row, "percent must be a number from 0 to 100, with at most 4 decimal places")
+  Rate { id: required(row, "id"), scope, percent }
+}
+
+fn read_percent(text: Str) -> Percent? { Percent.of(try Percentage.read(text)) }
+
+fn read_sale(row: csv.Reader) -> Sale {
+  // A sale with a gap in it would quietly be paid a general rate in place of its own.
+  names = read_names(row)
+  if names.track is none and names.album is none { fail missing_value(row, "track or album") }
+  if names.territory is none { fail missing_value(row, "territory") }
+  if names.format is none { fail missing_value(row, "format") }
+
+  day = read_day(row, "date") else fail missing_value(row, "date")
+  amount = Money.read(required(row, "amount")) else fail bad(
+    row,
+    "amount must be a number within 9.2 trillion of 0, with at most 6 decimal places",
+  )
+  Sale { id: required(row, "id"), facts: Facts { names, day }, amount }
+}
+
+fn read_names(row: csv.Reader) -> Names {
+  Names {
+    track: cell(row, "track"),
+    album: cell(row, "album"),
+    territory: cell(row, "territory"),
+    format: cell(row, "format"),
+  }
+}
+
+fn read_day(row: csv.Reader, column: Str) -> Day? {
+  date = time.Date.parse(try cell(row, column))
+    else fail bad(row, "{column} must be a date such as 2026-01-31")
+  date.day_number()
+}
+
+// Returns none for a cell that's blank or a wildcard.
+fn cell(row: csv.Reader, column: Str) -> Str? {
+  from row
+
+  value = unicode.trim(row.get(column) else panic("the header was checked"))
+  if value.is_empty() or value == wildcard { none } else { value }
+}
+
+fn required(row: csv.Reader, column: Str) -> Str {
+  from row
+
+  cell(row, column) else fail missing_value(row, column)
+}
+
+fn missing_value(row: csv.Reader, column: Str) -> BadInput { bad(row, "{column} needs a value") }
+fn bad(row: csv.Reader, problem: Str) -> BadInput { BadInput { line: row.line, problem } }
+
+fn malformed(e: csv.ParseError) -> BadInput {
+  BadInput { line: e.line, problem: "{e.kind.message()}" }
+}

@@ -1,0 +1,62 @@
+const rate_header = "id,track,album,territory,format,from,to,percent\n"
+const sale_header = "id,track,album,territory,format,date,amount\n"
+
+fn rate_problem(rows: Str, header: Str = rate_header) -> Text {
+  _ = read_rates(header + rows) catch e { return "{e.line}: {e.problem}" }
+  "accepted"
+}
+
+fn sale_problem(rows: Str) -> Text {
+  _ = read_sales(sale_header + rows) catch e { return "{e.line}: {e.problem}" }
+  "accepted"
+}
+
+test "a blank or a star leaves a rate's field open" {
+  scope = Scope { names: Names { track: "Hey, You" }, first_day: 1 }
+  expect read_rates(rate_header + "r1,\"Hey, You\",*, ,,1970-01-02,*, 12.5\n,,,,,,,\n")
+    == [Rate { id: "r1", scope, percent: 12.5 }]
+}
+
+test "a sale's columns may come in any order and case, among others" {
+  names = Names { album: "LP", territory: "FR", format: "cd" }
+  expect read_sales(
+    "\u{feff}Amount,Shop,ID,Track,Album,Territory,Format,Date\r\n-1.5,x,s1,,LP,FR,cd,1970-01-01"
+  ) == [Sale { id: "s1", facts: Facts { names, day: 0 }, amount: -1.5 }]
+}
+
+test "a rate file needs exactly its columns" {
+  expect rate_problem("", header: "") == `1: there is no column named "id"`
+  expect rate_problem("", header: "id,trak\n") == `1: there is no column named "track"`
+  expect rate_problem("", header: "artist," + rate_header) == `1: the column "artist" isn't known`
+}
+
+test "a bad rate is refused with its line" {
+  expect rate_problem("a,,,,,,,1\nb,,,,,,,1\na,,,,,,,2") == `4: the id "a" is also on line 2`
+  expect rate_problem(",,,,,,,1") == "2: id needs a value"
+  expect rate_problem("a,,,,,2026-02-01,2026-01-31,1") == "2: the period ends before it starts"
+  expect rate_problem("a,,,,,2026-02-30,,1") == "2: from must be a date such as 2026-01-31"
+  expect rate_problem("a,,,,,,," + each("-1", "100.0001", "0.00001", "5%"))
+    .starts_with("2: percent must")
+  expect rate_problem("a,\"") == "2: a quote isn't closed"
+  expect rate_problem("a,,,,,0001-01-01,9999-12-31,100") == "accepted"
+}
+
+test "a bad sale is refused with its line" {
+  expect sale_problem("s,,,FR,cd,2026-01-01,1") == "2: track or album needs a value"
+  expect sale_problem("s,t,,*,cd,2026-01-01,1") == "2: territory needs a value"
+  expect sale_problem("s,t,,FR,,2026-01-01,1") == "2: format needs a value"
+  expect sale_problem("s,t,,FR,cd,,1") == "2: date needs a value"
+  expect sale_problem("s,t,,FR,cd,2026-01-01," + each("0.0000001", "1e13", "$1"))
+    .starts_with("2: amount must")
+}
+
+test "a damaged file is read or refused, with no panic" (position: u8, new_byte: Ascii?) {
+  var damaged = copy each(
+    rate_header + "r,\"t\",a,*,f,2026-01-01,2026-12-31,12.5\n",
+    sale_header + "s,t,a,FR,cd,2026-01-01,-1.25\n",
+  ).bytes
+  at = Int(position) % damaged.size
+  if new_byte is some(byte) { damaged[at] = byte } else { damaged.truncate(at) }
+  _ = read_rates(damaged.utf8_lossy()) catch _ {}
+  _ = read_sales(damaged.utf8_lossy()) catch _ {}
+}

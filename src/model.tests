@@ -1,7 +1,8 @@
 // A slow, obvious model of the spec, over a world so small that rates often overlap. The model
 // works on its own types, and calls nothing of the engine's.
-import ./money { Percentage }
+import ./money { Money, Percentage }
 import ./rates { Rate }
+import ./sales { Sale }
 import ./scope { Facts, Names, Scope }
 
 pub type Value = blank | x | y
@@ -72,4 +73,8 @@ pub fn to_rates(rates: [ModelRate]) -> List<Rate> {
 
 pub fn to_facts(sale: ModelSale) -> Facts {
   Facts { names: to_names(sale.fields), day: sale.day - 1 }
+}
+
+pub fn to_sale(position: Int, sale: ModelSale) -> Sale {
+  Sale { id: "s{position}", facts: to_facts(sale), amount: Money(sale.amount) }
 }

@@ -12,3 +12,27 @@ pub spec fn is_best(rate: Rate, rates: [Rate], facts: Facts) -> Bool {
     if other.scope.covers(facts) { other.rank() <= rate.rank() }
   }
 }
+
+// Adds `given` in place of any rates with the same ids. Rates are kept sorted by id, so that tied
+// ones are listed in the same order however they arrived.
+pub fn with_rates(rates: [Rate], given: [Rate]) -> List<Rate> {
+  ids = Set.of(given.map(rate => rate.id))
+  (rates.filter(rate => not ids.has(rate.id)) + given).sorted_by(rate => rate.id[..])
+}
+
+pub data UnknownRate { id: Text }
+
+pub fn without_rates(rates: [Rate], ids: [Text]) -> List<Rate> {
+  known = Set.of(rates.map(rate => rate.id))
+  if ids.first_where(id => not known.has(id)) is some(id) { fail UnknownRate { id } }
+  removed = Set.of(ids)
+  rates.filter(rate => not removed.has(rate.id))
+}
+
+// The old and new versions of the rates that an edit adds, changes or removes.
+pub fn differences(before: [Rate], after: [Rate]) -> List<Rate> {
+  claim every rate: Rate { result.has(rate) == (before.has(rate) != after.has(rate)) }
+
+  (had, has) = (Set.of(before), Set.of(after))
+  before.filter(rate => not has.has(rate)) + after.filter(rate => not had.has(rate))
+}

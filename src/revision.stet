@@ -1,0 +1,96 @@
+// Brings priced sales up to date after a rate edit.
+import ./decision { Decision }
+import ./matcher { Matcher }
+import ./plan { Plan }
+import ./rates { Rate, differences, is_best }
+import ./sales { Entry, are_right }
+import ./scope { Facts }
+
+pub type Revision {
+  pub readonly before: List<Rate>,
+  pub readonly after: Matcher,
+  pub readonly edited: Plan,  // It's probed too, so a large edit costs no more for each sale.
+}
+  claim every rate: Rate {
+    @edited.rates.has(rate) == (@before.has(rate) != @after.plan.rates.has(rate))
+  }
+
+pub data Visits { revisited: Int = 0, changed: Int = 0 }
+
+pub fn Revision.new(take before: List<Rate>, take after: List<Rate>) -> Revision {
+  claim result.before == old before and result.after.plan.rates == old after
+
+  Revision { edited: Plan(differences(before, after)), before, after: Matcher(after) }
+}
+
+pub spec fn is_covered(facts: Facts, rates: [Rate]) -> Bool {
+  rates.any(rate => rate.scope.covers(facts))
+}
+
+pub fn Revision.apply(edit self, edit entries: List<Entry>) -> Visits {
+  claim entries.size == old entries.size
+  claim every at, entry in entries { entry.sale == (old entries)[at].sale }
+  claim if are_right(old entries, @before) { are_right(entries, @after.plan.rates) }
+  claim every at, entry in old entries {
+    is_covered(entry.sale.facts, @edited.rates) or entries[at] == entry
+  }
+
+  claim result.revisited
+    == (old entries).count(entry => is_covered(entry.sale.facts, @edited.rates))
+  claim if result.changed == 0 { entries == old entries }
+  claim @before == old @before and @after.plan.rates == old @after.plan.rates
+
+  var visits = Visits {}
+  for at in 0..entries.size {
+    invariant @after.plan.rates == old @after.plan.rates and entries.size == old entries.size
+    invariant every i, entry in old entries {
+      entries[i].sale == entry.sale
+        and if i < at and is_covered(entry.sale.facts, @edited.rates) {
+          entries[i].decision.is_right(@after.plan.rates, entry.sale.facts)
+        } else {
+          entries[i] == entry
+        }
+    }
+
+    invariant visits.revisited
+      == (old entries)[..at].count(entry => is_covered(entry.sale.facts, @edited.rates))
+    invariant visits.changed > 0 or (visits.changed == 0 and entries == old entries)
+
+    edit entry = entries[at]
+    if @edited.best_rates(entry.sale.facts).is_empty() { continue }
+    visits.revisited += 1
+    decision = @after.decide(entry.sale.facts)
+    if decision != entry.decision {
+      entry.decision = decision
+      visits.changed += 1
+    }
+  }
+
+  prove every entry in old entries {
+    if entry.decision.is_right(@before, entry.sale.facts)
+        and not is_covered(entry.sale.facts, @edited.rates) {
+      entry.decision.is_right(@after.plan.rates, entry.sale.facts)
+    }
+  } by {
+    only_covering_rates_matter(entry.decision, entry.sale.facts, @before, @after.plan.rates)
+  }
+
+  visits
+}
+
+// This is why the other sales can be skipped.
+proof fn only_covering_rates_matter(
+  decision: Decision,
+  facts: Facts,
+  before: [Rate],
+  after: [Rate],
+) {
+  require decision.is_right(before, facts)
+  require every rate: Rate {
+    if rate.scope.covers(facts) { before.has(rate) == after.has(rate) }
+  }
+
+  claim decision.is_right(after, facts)
+
+  prove every rate: Rate { is_best(rate, before, facts) == is_best(rate, after, facts) }
+}

@@ -1,0 +1,62 @@
+import system { FakeDisk }
+import ./layout { RateFile }
+import ./rates { Rate }
+import ./scope { Scope }
+
+with Fs, Disk, FileInfo, FileControl = FakeDisk.new()
+
+fn one_rate(id: Str) -> RateFile {
+  RateFile { rates: [Rate { id, scope: Scope {}, percent: 10 }] }
+}
+
+fn save_rate(id: Str) {
+  change("books", (edit store) => { store.manifest.rates = store.write(one_rate(id)) })
+}
+
+fn saved_rates() -> RateFile? {
+  store = open_to_read("books")
+  store.read(try store.manifest.rates)
+}
+
+test "a commit removes the files that it replaces, and nobody else's" {
+  create("books")
+  io.save("books/2026.dat", "mine")
+  save_rate("a")
+  save_rate("b")
+  expect saved_rates() == one_rate("b")
+  expect io.list_names("books") == ["00000002.dat", "2026.dat", "manifest"]
+}
+
+test "a change that fails commits nothing" {
+  create("books")
+  expect change("books", (edit store) => {
+    store.manifest.rates = store.write(one_rate("a"))
+    _ = io.read("absent")
+  }) fails io.Error { reason: :missing, .. }
+
+  expect saved_rates() is none
+}
+
+test "creating a store again loses nothing, even if its manifest is gone" {
+  create("books")
+  save_rate("a")
+  create("books")
+  expect saved_rates() == one_rate("a")
+
+  io.remove("books/manifest")
+  expect create("books") fails StoreError.folder_in_use
+  expect save_rate("b") fails StoreError.no_store
+}
+
+test "a changed byte or a cut is noticed anywhere in any file" {
+  create("books")
+  save_rate("a")
+  name = each("manifest", "00000001.dat")
+  whole = io.read("books/{name}")
+  for at in 0..whole.size {
+    for damaged in [copy whole[..at], concat([whole[..at], [whole[at] ^ 1], whole[at + 1..]])] {
+      io.save("books/{name}", damaged)
+      expect saved_rates() fails StoreError.damaged(_)
+    }
+  }
+}

@@ -1,7 +1,7 @@
 // Reads and commits a store's files.
 //
 // A change writes new data files, and then replaces the manifest in one step. A crash before that
-// leaves the old state, so there's nothing to recover. The next commit deletes any unused files.
+// leaves the old state, so there's nothing to recover. The next change deletes any unused files.
 import bytes { Anywhere, Bytes }
 import crc
 import file_trees
@@ -12,7 +12,12 @@ const manifest_name = "manifest"
 const data_suffix = ".dat"
 const checksum_size = 8
 
-pub type StoreError = no_store | folder_in_use | damaged(file: Text) | unreadable(file: Text)
+pub type StoreError =
+  | no_store
+  | folder_in_use
+  | missing(file: Text)
+  | damaged(file: Text)
+  | unreadable(file: Text)
 
 // An open store. It holds the folder's lock, which readers share and a writer has alone.
 pub type Store { folder: Path, _lock: io.Lock, pub manifest: Manifest }
@@ -39,6 +44,7 @@ pub fn open_to_read(folder: Path) -> Store { open(folder, shared: true) }
 // Every change goes through here. Nothing is committed if `work` fails.
 pub fn change<R: Owned, E>(folder: Path, work: fn(edit Store) -> R fails E) -> R {
   var store = open(folder, shared: false)
+  store.clear_leftovers()
   outcome = work(edit store)
   store.commit()
   outcome
@@ -74,13 +80,29 @@ fn Store.commit(self) {
   }
 }
 
-fn Store.remove_unused_files(self) {
-  used = @manifest.file_numbers()
-  for name in io.list_names(@folder) {
-    if data_number(name) is some(number) and not used.has(number) {
-      io.remove("{@folder}/{name}", durable: false)
-    }
+// Frees the space that an interrupted change took.
+fn Store.clear_leftovers(self) {
+  (used, present) = (@manifest.file_numbers(), @present_files())
+
+  // With a file missing, the manifest may be an old copy, and the "leftovers" the only good data.
+  if used.difference(present).keys().first() is some(number) {
+    fail StoreError.missing(data_name(number))
   }
+
+  // That change may have replaced the manifest without making it durable, so commit it again.
+  if present.size > used.size { @commit() }
+}
+
+fn Store.remove_unused_files(self) {
+  for number in @present_files().difference(@manifest.file_numbers()) {
+    io.remove("{@folder}/{data_name(number)}", durable: false)
+  }
+
+  io.sync(@folder)
+}
+
+fn Store.present_files(self) -> Set<Int> {
+  Set.of(io.list_names(@folder).filter_map(name => data_number(name)))
 }
 
 fn save_manifest(folder: Path, manifest: Manifest) {

@@ -60,3 +60,13 @@ test "a changed byte or a cut is noticed anywhere in any file" {
     }
   }
 }
+
+test "an old manifest that's put back doesn't get the newer files deleted" {
+  create("books")
+  save_rate("a")
+  outdated = io.read("books/manifest")
+  save_rate("b")
+  io.save("books/manifest", outdated)
+  expect save_rate("c") fails StoreError.missing("00000001.dat")
+  expect io.exists("books/00000002.dat")
+}

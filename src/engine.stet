@@ -1,20 +1,86 @@
 // The operations on a store.
-import ./layout { RateFile }
+import ./layout { Batch, EntryFile, IdFile, RateFile, Segment }
+import ./matcher { Matcher }
 import ./rates { Rate }
+import ./revision { Revision, Visits }
+import ./sales { Entry, Sale, Tally, price }
 import ./store { Store }
+
+// A segment is the least that a rate edit has to read and write.
+const default_segment_size = 4096
 
 pub fn stored_rates(store: Store) -> List<Rate> {
   file = store.manifest.rates else return []
   store.read(file).rates
 }
 
-pub data RatesEdited { rate_count: Int }
+pub data AlreadyStored { sale_id: Text, batch_number: Int }
+pub data BatchAdded { batch: Batch, reused_count: Int }
 
+// Prices the sales, whose ids must all differ, and adds them as one batch.
+pub fn add_batch(
+  edit store: Store,
+  source: Str,
+  take added: List<Sale>,
+  segment_size: Int = default_segment_size,
+) -> BatchAdded {
+  refuse_stored_ids(store, added)
+
+  var matcher = Matcher(stored_rates(store)), segments = List<Segment>(), ids = IdFile {}
+  for chunk in added.chunks(segment_size) {
+    segments.push(write_segment(edit store, price(chunk, edit matcher)))
+    ids.by_segment.push(chunk.map(sale => sale.id))
+  }
+
+  id_file = store.write(ids)
+  batch = Batch { number: store.manifest.batches.size + 1, source, segments, ids: id_file }
+  store.manifest.batches.push(batch)
+  BatchAdded { batch, reused_count: matcher.reused_count }
+}
+
+// This is what keeps a file that's added twice from being paid twice.
+fn refuse_stored_ids(store: Store, added: [Sale]) {
+  new_ids = Set.of(added.map(sale => sale.id))
+  for batch in store.manifest.batches {
+    for ids in store.read(batch.ids).by_segment {
+      if ids.first_where(id => new_ids.has(id)) is some(sale_id) {
+        fail AlreadyStored { sale_id, batch_number: batch.number }
+      }
+    }
+  }
+}
+
+fn write_segment(edit store: Store, take entries: List<Entry>) -> Segment {
+  Segment { tally: Tally.of(entries), file: store.write(EntryFile { entries }) }
+}
+
+pub data RatesEdited { rate_count: Int, visits: Visits, before: Tally, after: Tally }
+
+// Replaces the rates, and reprices the sales that this affects.
 pub fn edit_rates<E>(
   edit store: Store,
   make_edit: fn([Rate]) -> List<Rate> fails E,
 ) -> RatesEdited {
-  after = make_edit(stored_rates(store))
-  store.manifest.rates = store.write(RateFile { rates: after })
-  RatesEdited { rate_count: after.size }
+  old_rates = stored_rates(store)
+  new_rates = make_edit(old_rates)
+  store.manifest.rates = store.write(RateFile { rates: new_rates })
+
+  before = store.manifest.tally()
+  var revision = Revision(old_rates, new_rates), visits = Visits {}
+  var batches = copy store.manifest.batches
+  for edit batch in batches {
+    for edit segment in batch.segments {
+      visits.add(revise_segment(edit store, edit segment, edit revision))
+    }
+  }
+
+  store.manifest.batches = batches
+  RatesEdited { rate_count: new_rates.size, visits, before, after: store.manifest.tally() }
+}
+
+fn revise_segment(edit store: Store, edit segment: Segment, edit revision: Revision) -> Visits {
+  var entries = store.read(segment.file).entries
+  visits = revision.apply(edit entries)
+  if visits.changed != 0 { segment = write_segment(edit store, entries) }
+  visits
 }

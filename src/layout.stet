@@ -2,19 +2,51 @@
 // never changes once it's committed, and only those that the manifest names are part of the store.
 import bytes { Bytes }
 import ./rates { Rate }
+import ./sales { Entry, Tally }
 
 // A data file that holds a T. The checksum also tells it from another file put in its place.
 pub data FileOf<T> { number: Int, checksum: u64 }
 
-pub data Manifest { next_file_number: Int = 1, rates: FileOf<RateFile>? = none }
+pub data Manifest {
+  next_file_number: Int = 1,
+  rates: FileOf<RateFile>? = none,
+  batches: List<Batch> = [],
+}
+
+// The sales of one input file. A sale stays in the segment that it was first put in.
+pub data Batch { number: Int, source: Text, segments: List<Segment>, ids: FileOf<IdFile> }
+
+pub data Segment { file: FileOf<EntryFile>, tally: Tally }
 
 pub data RateFile { rates: List<Rate> }
+pub data EntryFile { entries: List<Entry> }
+pub data IdFile { by_segment: List<List<Text>> = [] }
 
 pub Manifest is Bytes { is_saved = true }
 pub RateFile is Bytes { is_saved = true }
+pub EntryFile is Bytes { is_saved = true }
+pub IdFile is Bytes { is_saved = true }
 
+// Every file that the store needs. A commit deletes the others.
 pub fn Manifest.file_numbers(self) -> Set<Int> {
   var numbers = Set<Int>()
   if @rates is some(file) { numbers.add(file.number) }
+  for batch in @batches {
+    numbers.add(batch.ids.number)
+    for segment in batch.segments { numbers.add(segment.file.number) }
+  }
+
   numbers
+}
+
+pub fn Manifest.tally(self) -> Tally {
+  var total = Tally {}
+  for batch in @batches { total.add(batch.tally()) }
+  total
+}
+
+pub fn Batch.tally(self) -> Tally {
+  var total = Tally {}
+  for segment in @segments { total.add(segment.tally) }
+  total
 }

@@ -6,6 +6,7 @@ import ./engine
 import ./input
 import ./plan { Plan }
 import ./rates { Rate }
+import ./sales { Sale }
 import ./store { StoreError }
 import ./views
 
@@ -19,6 +20,8 @@ type Command =
   | init                             // make an empty store
   | set_rates(file: cli.FileOrDash)  // add or replace rates from CSV
   | remove_rates(ids: Ids)           // remove rates
+  | add_sales(file: cli.FileOrDash)  // price a CSV of sales, and commit it as a batch
+  | status                           // print the totals, and those of each batch
   | rates                            // print the rates as CSV
   | plan                             // print the groups of rates, in the order they're probed
 
@@ -38,17 +41,24 @@ fn run(folder: Path, command: Command) {
       edit_rates(folder, stored => rates.with_rates(stored, given))
     }
     :remove_rates(ids) => edit_rates(folder, stored => rates.without_rates(stored, ids))
+    :add_sales(file) => add_sales(folder, file.text(), input.read_sales(read_input(file.path())))
+    :status => print(views.status(store.open_to_read(folder).manifest))
     :rates => print(views.rates_csv(read_rates(folder)))
     :plan => print(views.probe_order(Plan(read_rates(folder))))
   }
 }
 
 fn edit_rates<E>(folder: Path, make_edit: fn([Rate]) -> List<Rate> fails E) {
-  print(
-    views.rates_edited(
-      store.change(folder, (edit opened) => engine.edit_rates(edit opened, make_edit))
-    )
+  edited = store.change(folder, (edit opened) => engine.edit_rates(edit opened, make_edit))
+  print(views.rates_edited(edited))
+}
+
+fn add_sales(folder: Path, source: Str, take given: List<Sale>) {
+  added = store.change(
+    folder,
+    (edit opened) => engine.add_batch(edit opened, source, replace(edit given, [])),
   )
+  print(views.batch_added(added))
 }
 
 fn read_rates(folder: Path) -> List<Rate> { engine.stored_rates(store.open_to_read(folder)) }
@@ -83,6 +93,8 @@ fn main() -> u8 {
       NotUtf8(_) => stop(refused, "the input isn't UTF-8")
       input.BadInput(e) => stop(refused, "line {e.line}: {e.problem}")
       rates.UnknownRate(e) => stop(refused, "there is no rate \"{e.id}\"")
+      engine.AlreadyStored(e) =>
+        stop(refused, "sale \"{e.sale_id}\" is already in batch {e.batch_number}")
       StoreError(e) => stop(file_failed, store_problem(e))
       io.Error(e) => stop(file_failed, "{e}")
     }

@@ -15,6 +15,18 @@ const label_rates = """
 
   """
 
+const sale_header = "id,track,album,territory,format,date,amount\n"
+
+const may_sales = """
+  id,track,album,territory,format,date,amount
+  s1,Undertow,Tides,FR,stream,2026-05-01,10.00
+  s2,,Tides,US,vinyl,2026-05-30,30.00
+  s3,,Tides,GB,vinyl,2026-05-02,-30.00
+  s4,,Tides,US,vinyl,2026-05-31,30.00
+  s5,Stray,,US,stream,2026-05-03,0.0032
+
+  """
+
 // Runs a test's commands on a machine that has a store named books.
 fn with_store(scene: fn()) {
   scenarios.run(main, autostart: false, () => {
@@ -22,6 +34,16 @@ fn with_store(scene: fn()) {
     write_file("edit.csv", rate_header + "hit,Undertow,,,,,,25\n")
     _ = output("books init")
     _ = output("books set-rates rates.csv")
+    scene()
+  })
+}
+
+// The same, with a batch of sales in the store.
+fn with_sales(scene: fn()) {
+  with_store(() => {
+    write_file("may.csv", may_sales)
+    write_file("june.csv", sale_header + "s6,Undertow,,US,download,2026-06-01,1.00\n")
+    _ = output("books add-sales may.csv")
     scene()
   })
 }
@@ -73,9 +95,55 @@ test "a refused edit changes nothing" with scenarios {
   })
 }
 
-const reads: List<Text> = ["books rates"]
+test "status adds up the batches" with scenarios {
+  with_sales(() => {
+    expect output("books add-sales june.csv") == """
+      batch 2: 1 sale = 1 priced + 0 unmatched + 0 ambiguous
+      decisions: 1 probed, 0 reused
+      royalties: 0.20
+
+      """
+    expect output("books status") == """
+      outcome    sales   amount  royalties
+      priced         4    11.00       2.20
+      unmatched      1   0.0032
+      ambiguous      1    30.00
+      total          6  41.0032
+
+      batch  source    priced  unmatched  ambiguous  royalties
+          1  may.csv        3          1          1       2.00
+          2  june.csv       1          0          0       0.20
+
+      """
+  })
+}
+
+test "a batch with a sale that's already stored is refused whole" with scenarios {
+  with_sales(() => {
+    before = output("books status")
+    rows = "new,T,,FR,cd,2026-01-01,1\ns5,T,,FR,cd,2026-01-01,1\n"
+    expect run_command("books add-sales -", input: sale_header + rows)
+      == failure(1, `sale "s5" is already in batch 1`)
+    expect output("books status") == before
+  })
+}
+
+test "removing one of two conflicting rates prices their sale" with scenarios {
+  with_sales(() => {
+    expect output("books remove-rates summer") == """
+      rates: 4
+      revisited: 1 of 5 sales, 1 changed
+      sales: 4 priced + 1 unmatched + 0 ambiguous
+      royalties: 7.40 (were 2.00)
+
+      """
+  })
+}
+
+const reads: List<Text> = ["books status", "books rates"]
 
 table Writer   | command: Str {
+  add_sales    | "books add-sales june.csv"
   set_rates    | "books set-rates edit.csv"
   remove_rates | "books remove-rates spring"
 }
@@ -83,12 +151,12 @@ table Writer   | command: Str {
 test "two commands at once act as if one ran after the other" with scenarios {
   commands = Writer.all.map(writer => Text(writer.command)) + [reads[0]]
   (first, second) = (each(commands), each(commands))
-  with_store(() => check_concurrent(first, second, reads: reads))
+  with_sales(() => check_concurrent(first, second, reads: reads))
 }
 
 test "whatever fails, a change is saved whole or not at all" with scenarios {
   writer = each(Writer.all)
-  with_store(() => check_all_or_nothing(writer.command, reads: reads))
+  with_sales(() => check_all_or_nothing(writer.command, reads: reads))
 }
 
 test "whatever fails, init can be run again" with scenarios {

@@ -17,6 +17,11 @@ pub type Revision {
 
 pub data Visits { revisited: Int = 0, changed: Int = 0 }
 
+pub fn Visits.add(edit self, other: Visits) {
+  @revisited += other.revisited
+  @changed += other.changed
+}
+
 pub fn Revision.new(take before: List<Rate>, take after: List<Rate>) -> Revision {
   claim result.before == old before and result.after.plan.rates == old after
 

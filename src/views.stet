@@ -2,11 +2,13 @@
 import csv
 import time
 import unicode
-import ./engine { RatesEdited }
+import ./engine { BatchAdded, RatesEdited }
 import ./input
-import ./money { percent_text }
+import ./layout { Manifest }
+import ./money { percent_text, total_text }
 import ./plan { Plan }
 import ./rates { Rate }
+import ./sales { Subtotal, Tally }
 import ./scope { Day, Names, Pattern }
 
 // The rates in the form that `set-rates` reads.
@@ -26,7 +28,58 @@ pub fn rates_csv(rates: [Rate]) -> Text {
 }
 
 pub fn rates_edited(edited: RatesEdited) -> Text {
-  "the store has {edited.rate_count.with_noun("rate", "rates")}\n"
+  """
+    rates: {edited.rate_count}
+    revisited: {edited.visits.revisited} of {sale_count(edited.after)}, {edited.visits.changed} changed
+    sales: {outcome_counts(edited.after)}
+    royalties: {total_text(edited.after.royalties)} (were {total_text(edited.before.royalties)})
+
+    """
+}
+
+pub fn batch_added(added: BatchAdded) -> Text {
+  tally = added.batch.tally()
+  """
+    batch {added.batch.number}: {sale_count(tally)} = {outcome_counts(tally)}
+    decisions: {tally.sales().count - added.reused_count} probed, {added.reused_count} reused
+    royalties: {total_text(tally.royalties)}
+
+    """
+}
+
+pub fn status(manifest: Manifest) -> Text {
+  total = manifest.tally()
+  outcomes = unicode.format_table(
+    [
+      ["outcome", "sales", "amount", "royalties"],
+      subtotal_row("priced", total.priced) + [total_text(total.royalties)],
+      subtotal_row("unmatched", total.unmatched),
+      subtotal_row("ambiguous", total.ambiguous),
+      subtotal_row("total", total.sales()),
+    ],
+    [:left, :right, :right, :right],
+  )
+
+  var rows: List<List<Text>> = [
+    ["batch", "source", "priced", "unmatched", "ambiguous", "royalties"],
+  ]
+  for batch in manifest.batches {
+    tally = batch.tally()
+    counts = [tally.priced, tally.unmatched, tally.ambiguous].map(part => "{part.count}")
+    rows.push(["{batch.number}", batch.source] + counts + [total_text(tally.royalties)])
+  }
+
+  outcomes + "\n" + unicode.format_table(rows, [:right, :left, :right, :right, :right, :right])
+}
+
+fn subtotal_row(title: Str, subtotal: Subtotal) -> List<Text> {
+  [title, "{subtotal.count}", total_text(subtotal.amount)]
+}
+
+fn sale_count(tally: Tally) -> Text { tally.sales().count.with_noun("sale", "sales") }
+
+fn outcome_counts(tally: Tally) -> Text {
+  "{tally.priced.count} priced + {tally.unmatched.count} unmatched + {tally.ambiguous.count} ambiguous"
 }
 
 pub fn probe_order(plan: Plan) -> Text {

@@ -1,10 +1,11 @@
 // The operations on a store.
-import ./layout { Batch, EntryFile, IdFile, RateFile, Segment }
+import ./layout { Batch, EntryFile, IdFile, RateFile, Segment, SummaryFile }
 import ./matcher { Matcher }
 import ./rates { Rate }
 import ./revision { Revision, Visits }
 import ./sales { Entry, Sale, Tally, price }
 import ./store { Store }
+import ./summary { Summary }
 
 // A segment is the least that a rate edit has to read and write.
 const default_segment_size = 4096
@@ -26,16 +27,38 @@ pub fn add_batch(
 ) -> BatchAdded {
   refuse_stored_ids(store, added)
 
-  var matcher = Matcher(stored_rates(store)), segments = List<Segment>(), ids = IdFile {}
-  for chunk in added.chunks(segment_size) {
+  var matcher = Matcher(stored_rates(store))
+  var segments = List<Segment>(), ids = IdFile {}, summaries = SummaryFile {}
+  order = storage_order(added)
+  for positions in order.chunks(segment_size) {
+    chunk = positions.map(at => added[at])
     segments.push(write_segment(edit store, price(chunk, edit matcher)))
     ids.by_segment.push(chunk.map(sale => sale.id))
+    summaries.by_segment.push(Summary.of(chunk))
   }
 
-  id_file = store.write(ids)
-  batch = Batch { number: store.manifest.batches.size + 1, source, segments, ids: id_file }
+  number = store.manifest.batches.size + 1
+  batch = Batch {
+    number,
+    source,
+    segments,
+    ids: store.write(ids),
+    summaries: store.write(summaries),
+  }
+
   store.manifest.batches.push(batch)
   BatchAdded { batch, reused_count: matcher.reused_count }
+}
+
+// Puts the sales of an album or a track together, so that an edit of its rate reads few segments.
+fn storage_order(added: [Sale]) -> List<Int> {
+  var order = List.filled_by(added.size, at => Int(at))
+  order.sort_by(at => {
+    names = added[at].facts.names
+    (Str(names.album else ""), Str(names.track else ""))
+  })
+
+  order
 }
 
 // This is what keeps a file that's added twice from being paid twice.
@@ -54,7 +77,14 @@ fn write_segment(edit store: Store, take entries: List<Entry>) -> Segment {
   Segment { tally: Tally.of(entries), file: store.write(EntryFile { entries }) }
 }
 
-pub data RatesEdited { rate_count: Int, visits: Visits, before: Tally, after: Tally }
+pub data RatesEdited {
+  rate_count: Int,
+  visits: Visits,
+  segments_read: Int,
+  segment_count: Int,
+  before: Tally,
+  after: Tally,
+}
 
 // Replaces the rates, and reprices the sales that this affects.
 pub fn edit_rates<E>(
@@ -66,16 +96,25 @@ pub fn edit_rates<E>(
   store.manifest.rates = store.write(RateFile { rates: new_rates })
 
   before = store.manifest.tally()
-  var revision = Revision(old_rates, new_rates), visits = Visits {}
+  var revision = Revision(old_rates, new_rates), visits = Visits {}, segments_read = 0
   var batches = copy store.manifest.batches
   for edit batch in batches {
-    for edit segment in batch.segments {
-      visits.add(revise_segment(edit store, edit segment, edit revision))
+    for at, summary in store.read(batch.summaries).by_segment {
+      if not revision.edited.rates.any(rate => summary.may_overlap(rate.scope)) { continue }
+      segments_read += 1
+      visits.add(revise_segment(edit store, edit batch.segments[at], edit revision))
     }
   }
 
   store.manifest.batches = batches
-  RatesEdited { rate_count: new_rates.size, visits, before, after: store.manifest.tally() }
+  RatesEdited {
+    rate_count: new_rates.size,
+    visits,
+    segments_read,
+    segment_count: store.manifest.batches.sum(batch => batch.segments.size),
+    before,
+    after: store.manifest.tally(),
+  }
 }
 
 fn revise_segment(edit store: Store, edit segment: Segment, edit revision: Revision) -> Visits {

@@ -3,6 +3,7 @@
 import bytes { Bytes }
 import ./rates { Rate }
 import ./sales { Entry, Tally }
+import ./summary { Summary }
 
 // A data file that holds a T. The checksum also tells it from another file put in its place.
 pub data FileOf<T> { number: Int, checksum: u64 }
@@ -13,19 +14,28 @@ pub data Manifest {
   batches: List<Batch> = [],
 }
 
-// The sales of one input file. A sale stays in the segment that it was first put in.
-pub data Batch { number: Int, source: Text, segments: List<Segment>, ids: FileOf<IdFile> }
+// The sales of one input file. A sale stays in the segment that it was first put in, so the ids and
+// summaries are written only once.
+pub data Batch {
+  number: Int,
+  source: Text,
+  segments: List<Segment>,
+  ids: FileOf<IdFile>,
+  summaries: FileOf<SummaryFile>,
+}
 
 pub data Segment { file: FileOf<EntryFile>, tally: Tally }
 
 pub data RateFile { rates: List<Rate> }
 pub data EntryFile { entries: List<Entry> }
 pub data IdFile { by_segment: List<List<Text>> = [] }
+pub data SummaryFile { by_segment: List<Summary> = [] }
 
 pub Manifest is Bytes { is_saved = true }
 pub RateFile is Bytes { is_saved = true }
 pub EntryFile is Bytes { is_saved = true }
 pub IdFile is Bytes { is_saved = true }
+pub SummaryFile is Bytes { is_saved = true }
 
 // Every file that the store needs. A commit deletes the others.
 pub fn Manifest.file_numbers(self) -> Set<Int> {
@@ -33,6 +43,7 @@ pub fn Manifest.file_numbers(self) -> Set<Int> {
   if @rates is some(file) { numbers.add(file.number) }
   for batch in @batches {
     numbers.add(batch.ids.number)
+    numbers.add(batch.summaries.number)
     for segment in batch.segments { numbers.add(segment.file.number) }
   }
 

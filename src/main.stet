@@ -53,11 +53,8 @@ fn edit_rates<E>(folder: Path, make_edit: fn([Rate]) -> List<Rate> fails E) {
   print(views.rates_edited(edited))
 }
 
-fn add_sales(folder: Path, source: Str, take given: List<Sale>) {
-  added = store.change(
-    folder,
-    (edit opened) => engine.add_batch(edit opened, source, replace(edit given, [])),
-  )
+fn add_sales(folder: Path, source: Str, given: [Sale]) {
+  added = store.change(folder, (edit opened) => engine.add_batch(edit opened, source, given))
   print(views.batch_added(added))
 }
 

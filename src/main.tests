@@ -132,6 +132,7 @@ test "removing one of two conflicting rates prices their sale" with scenarios {
   with_sales(() => {
     expect output("books remove-rates summer") == """
       rates: 4
+      segments read: 1 of 1
       revisited: 1 of 5 sales, 1 changed
       sales: 4 priced + 1 unmatched + 0 ambiguous
       royalties: 7.40 (were 2.00)

@@ -30,6 +30,7 @@ pub fn rates_csv(rates: [Rate]) -> Text {
 pub fn rates_edited(edited: RatesEdited) -> Text {
   """
     rates: {edited.rate_count}
+    segments read: {edited.segments_read} of {edited.segment_count}
     revisited: {edited.visits.revisited} of {sale_count(edited.after)}, {edited.visits.changed} changed
     sales: {outcome_counts(edited.after)}
     royalties: {total_text(edited.after.royalties)} (were {total_text(edited.before.royalties)})

@@ -1,0 +1,126 @@
+import system { FakeDisk }
+import ./model { ModelRate, ModelSale }
+import ./rates { with_rates }
+import ./scope { Day, Facts, Names, Scope }
+import ./store { change, create, open_to_read }
+
+with Fs, Disk, FileInfo, FileControl = FakeDisk.new()
+
+// Segments are tiny here, so that a few sales fill several.
+fn add(added: [Sale]) {
+  _ = change("books", (edit store) => add_batch(edit store, "test", added, segment_size: 2))
+}
+
+fn replace_rate(id: Str, given: [Rate]) -> RatesEdited {
+  change("books", (edit store) => {
+    edit_rates(edit store, had => with_rates(had.filter(rate => rate.id != id), given))
+  })
+}
+
+fn sale(track: Str, day: Day) -> Sale {
+  Sale { id: "{track}{day}", facts: Facts { names: Names { track }, day }, amount: 1 }
+}
+
+fn segment_files() -> List<Int> {
+  open_to_read("books").manifest.batches
+    .flat_map(batch => batch.segments.map(segment => segment.file.number))
+}
+
+test "an edit reads and rewrites only the segments with sales of the old or the new rate" {
+  create("books")
+  add([sale("a", 1), sale("b", 1), sale("c", 1), sale("a", 2), sale("b", 2), sale("c", 2)])
+  add([sale("a", 40), sale("c", 40)])
+  for_a = Rate { id: "r", scope: Scope { names: Names { track: "a" }, last_day: 30 }, percent: 10 }
+  expect replace_rate("r", [for_a]).segments_read == 1
+  expect replace_rate("r", [for_a]).segments_read == 0
+
+  before = segment_files()
+  moved =
+    replace_rate("r", [Rate { ..for_a, scope: Scope { names: Names { track: "c" }, last_day: 1 } }])
+  expect moved.segments_read == 2 and moved.visits == Visits { revisited: 3, changed: 3 }
+  expect segment_files().map(file => before.has(file)) == [false, true, false, true]
+}
+
+type Slot = Int where 0 <= it <= 5
+
+type Step =
+  | sell(ModelSale, ModelSale?, ModelSale?)
+  | set_rate(Slot, ModelRate)
+  | rival(Slot, model.Tenths)
+  | remove_rate(Slot)
+
+// What the model expects of a sale, or the store says of it. The royalty is in millionths.
+data Outcome { rate_ids: List<Text>, royalty: Int? }
+
+fn model_outcome(sold: ModelSale, held: Map<Slot, ModelRate>) -> Outcome {
+  var rate_ids = List<Text>(), tenths = Set<Int>()
+  for slot, rate in held {
+    if not model.wins(rate, held.values(), sold) { continue }
+    rate_ids.push(model.rate_id(slot))
+    tenths.add(rate.tenths)
+  }
+
+  royalty: Int? = if tenths.keys() is [agreed] { sold.amount * agreed * 100_000 } else { none }
+  Outcome { rate_ids: rate_ids.sorted(), royalty }
+}
+
+fn stored_outcome(entry: Entry) -> Outcome {
+  rate_ids: List<Text> = match entry.decision {
+    :priced(found) | :ambiguous(found) => found.offers.map(offer => offer.rate_id)
+    :unmatched => []
+  }
+
+  Outcome { rate_ids, royalty: entry.royalty()?.units }
+}
+
+fn expect_store_matches(sold: [ModelSale], held: Map<Slot, ModelRate>) {
+  store = open_to_read("books")
+  var stored = Map<Text, Outcome>()
+  for batch in store.manifest.batches {
+    for segment in batch.segments {
+      for entry in store.read(segment.file).entries {
+        expect not stored.has(entry.sale.id)
+        stored[entry.sale.id] = stored_outcome(entry)
+      }
+    }
+  }
+
+  expected = sold.map(one => model_outcome(one, held))
+  expect stored == Map.of_pairs(List.filled_by(sold.size, at => ("s{at}", expected[at])))
+  tally = store.manifest.tally()
+  expect tally.sales().count == sold.size
+  expect tally.sales().amount == sold.sum(one => one.amount) * 1_000_000
+  expect tally.priced.count == expected.count(one => one.royalty is not none)
+  expect tally.unmatched.count == expected.count(one => one.rate_ids.is_empty())
+  expect tally.royalties == expected.sum(one => one.royalty else 0)
+}
+
+test "after every batch and edit, the store agrees with the model" (steps: List<Step>) {
+  create("books")
+  var sold = List<ModelSale>(), held = Map<Slot, ModelRate>()
+  for step in steps {
+    match step {
+      :sell(a, b, c) => {
+        batch = [some(a), b, c].filter_map(one => one)
+        add(List.filled_by(batch.size, at => model.to_sale(sold.size + at, batch[at])))
+        sold += batch
+      }
+      :set_rate(slot, rate) => hold(edit held, slot, rate)
+      // Ties would be rare without a step that copies a rate's scope.
+      :rival(slot, tenths) => if held.values().last() is some(rate) {
+        hold(edit held, slot, ModelRate { ..rate, tenths })
+      }
+      :remove_rate(slot) => {
+        _ = held.swap_remove(slot)
+        _ = replace_rate(model.rate_id(slot), [])
+      }
+    }
+
+    expect_store_matches(sold, held)
+  }
+}
+
+fn hold(edit held: Map<Slot, ModelRate>, slot: Slot, rate: ModelRate) {
+  held[slot] = rate
+  _ = replace_rate(model.rate_id(slot), [model.to_rate(slot, rate)])
+}

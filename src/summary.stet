@@ -1,0 +1,38 @@
+// Lets a rate edit skip a segment without reading it.
+import ./sales { Sale }
+import ./scope { Day, Scope }
+import ./vocabulary { Vocabulary }
+
+pub data Summary { vocabulary: Vocabulary, first_day: Day, last_day: Day }
+
+pub fn Summary.of(sales: [Sale]) -> Summary {
+  require sales.size > 0
+
+  // A segment is never skipped for a rate that covers one of its sales.
+  claim every sale in sales {
+    every scope: Scope {
+      if scope.covers(sale.facts) { result.may_overlap(scope) }
+    }
+  }
+
+  day = sales[0].facts.day
+  var summary = Summary { vocabulary: Vocabulary {}, first_day: day, last_day: day }
+  for at, sale in sales {
+    invariant every seen in sales[..at] {
+      summary.vocabulary.has_all(seen.facts.names)
+        and summary.first_day <= seen.facts.day <= summary.last_day
+    }
+
+    summary.vocabulary.add(sale.facts.names)
+    summary.first_day = min(summary.first_day, sale.facts.day)
+    summary.last_day = max(summary.last_day, sale.facts.day)
+  }
+
+  summary
+}
+
+pub fn Summary.may_overlap(self, scope: Scope) -> Bool {
+  (scope.first_day else @last_day) <= @last_day
+    and (scope.last_day else @first_day) >= @first_day
+    and @vocabulary.has_all(scope.names)
+}

@@ -12,6 +12,16 @@ pub data Match { pattern: Pattern, offers: List<Offer> } where offers.size > 0
 
 pub type Decision = priced(Match) | unmatched | ambiguous(Match)
 
+pub type Outcome = priced | unmatched | ambiguous
+
+pub fn Decision.outcome(self) -> Outcome {
+  match self {
+    :priced(_) => :priced
+    :unmatched => :unmatched
+    :ambiguous(_) => :ambiguous
+  }
+}
+
 // The percentage that the sale is paid, if it's priced.
 pub fn Decision.percent(self) -> Percent? {
   if self is :priced(found) { found.offers[0].percent } else { none }

@@ -50,9 +50,9 @@ type Step =
   | remove_rate(Slot)
 
 // What the model expects of a sale, or the store says of it. The royalty is in millionths.
-data Outcome { rate_ids: List<Text>, royalty: Int? }
+data Finding { rate_ids: List<Text>, royalty: Int? }
 
-fn model_outcome(sold: ModelSale, held: Map<Slot, ModelRate>) -> Outcome {
+fn model_finding(sold: ModelSale, held: Map<Slot, ModelRate>) -> Finding {
   var rate_ids = List<Text>(), tenths = Set<Int>()
   for slot, rate in held {
     if not model.wins(rate, held.values(), sold) { continue }
@@ -61,31 +61,31 @@ fn model_outcome(sold: ModelSale, held: Map<Slot, ModelRate>) -> Outcome {
   }
 
   royalty: Int? = if tenths.keys() is [agreed] { sold.amount * agreed * 100_000 } else { none }
-  Outcome { rate_ids: rate_ids.sorted(), royalty }
+  Finding { rate_ids: rate_ids.sorted(), royalty }
 }
 
-fn stored_outcome(entry: Entry) -> Outcome {
+fn stored_finding(entry: Entry) -> Finding {
   rate_ids: List<Text> = match entry.decision {
     :priced(found) | :ambiguous(found) => found.offers.map(offer => offer.rate_id)
     :unmatched => []
   }
 
-  Outcome { rate_ids, royalty: entry.royalty()?.units }
+  Finding { rate_ids, royalty: entry.royalty()?.units }
 }
 
 fn expect_store_matches(sold: [ModelSale], held: Map<Slot, ModelRate>) {
   store = open_to_read("books")
-  var stored = Map<Text, Outcome>()
+  var stored = Map<Text, Finding>()
   for batch in store.manifest.batches {
     for segment in batch.segments {
       for entry in store.read(segment.file).entries {
         expect not stored.has(entry.sale.id)
-        stored[entry.sale.id] = stored_outcome(entry)
+        stored[entry.sale.id] = stored_finding(entry)
       }
     }
   }
 
-  expected = sold.map(one => model_outcome(one, held))
+  expected = sold.map(one => model_finding(one, held))
   expect stored == Map.of_pairs(List.filled_by(sold.size, at => ("s{at}", expected[at])))
   tally = store.manifest.tally()
   expect tally.sales().count == sold.size

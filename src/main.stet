@@ -2,12 +2,14 @@
 import cli
 import io
 import system
+import ./decision { Outcome }
 import ./engine
 import ./input
 import ./plan { Plan }
+import ./queries { Filter }
 import ./rates { Rate }
 import ./sales { Sale }
-import ./store { StoreError }
+import ./store { Store, StoreError }
 import ./views
 
 // Stores sales and royalty rates, and prices each sale by the rate that takes precedence.
@@ -22,12 +24,19 @@ type Command =
   | remove_rates(ids: Ids)           // remove rates
   | add_sales(file: cli.FileOrDash)  // price a CSV of sales, and commit it as a batch
   | status                           // print the totals, and those of each batch
+  | report(ReportOptions)            // print each sale, with its price and explanation, as CSV
   | rates                            // print the rates as CSV
   | plan                             // print the groups of rates, in the order they're probed
+
+data ReportOptions {
+  only: Outcome?,  // just the sales with this outcome
+  batch: Int?,     // just the sales of this batch
+}
 
 type Ids = List<Text> where it.size > 0
 
 Arguments is cli.Cli { store as "STORE", command as "COMMAND" }
+ReportOptions is cli.Cli { only as "--only" }
 
 // Exit codes. A wrong command line gives 2.
 const refused: u8 = 1
@@ -43,6 +52,7 @@ fn run(folder: Path, command: Command) {
     :remove_rates(ids) => edit_rates(folder, stored => rates.without_rates(stored, ids))
     :add_sales(file) => add_sales(folder, file.text(), input.read_sales(read_input(file.path())))
     :status => print(views.status(store.open_to_read(folder).manifest))
+    :report(options) => print_report(store.open_to_read(folder), options)
     :rates => print(views.rates_csv(read_rates(folder)))
     :plan => print(views.probe_order(Plan(read_rates(folder))))
   }
@@ -56,6 +66,19 @@ fn edit_rates<E>(folder: Path, make_edit: fn([Rate]) -> List<Rate> fails E) {
 fn add_sales(folder: Path, source: Str, given: [Sale]) {
   added = store.change(folder, (edit opened) => engine.add_batch(edit opened, source, given))
   print(views.batch_added(added))
+}
+
+fn print_report(opened: Store, options: ReportOptions) {
+  filter = Filter { outcome: options.only, batch_number: options.batch }
+  filter.check(opened)
+  io.with_stdout(add => {
+    var report = views.Report()
+    add(report.take_text())
+    queries.each_entry(opened, filter, (batch_number, entry) => {
+      report.add(batch_number, entry)
+      add(report.take_text())
+    })
+  })
 }
 
 fn read_rates(folder: Path) -> List<Rate> { engine.stored_rates(store.open_to_read(folder)) }
@@ -92,6 +115,7 @@ fn main() -> u8 {
       rates.UnknownRate(e) => stop(refused, "there is no rate \"{e.id}\"")
       engine.AlreadyStored(e) =>
         stop(refused, "sale \"{e.sale_id}\" is already in batch {e.batch_number}")
+      queries.UnknownBatch(e) => stop(refused, "there is no batch {e.number}")
       StoreError(e) => stop(file_failed, store_problem(e))
       io.Error(e) => stop(file_failed, "{e}")
     }

@@ -141,7 +141,45 @@ test "removing one of two conflicting rates prices their sale" with scenarios {
   })
 }
 
-const reads: List<Text> = ["books status", "books rates"]
+const report_header =
+  "id,track,album,territory,format,date,amount,batch,outcome,rate,percent,royalty,explanation\n"
+
+test "the report explains every sale" with scenarios {
+  with_sales(() => {
+    _ = output("books set-rates -", rate_header + "single,Undertow,,,,,,20.0\n")
+    expect output("books report") == report_header + """
+      s5,Stray,,US,stream,2026-05-03,0.0032,1,unmatched,,,,no rate applies
+      s2,,Tides,US,vinyl,2026-05-30,30.00,1,priced,spring,18,5.40,spring (18%) wins by album+format+period
+      s3,,Tides,GB,vinyl,2026-05-02,"-30.00","1","priced","spring","18","-5.40","spring (18%) wins by album+format+period"
+      s4,,Tides,US,vinyl,2026-05-31,30.00,1,ambiguous,,,,spring (18%) and summer (17.5%) tie by album+format+period and conflict
+      s1,Undertow,Tides,FR,stream,2026-05-01,10.00,1,priced,hit,20,2.00,hit (20%) and single (20%) agree by track
+
+      """
+  })
+}
+
+fn reported_ids(options: Str) -> List<Text> {
+  output("books report {options}").lines()[1..].map(line => Text(line.cut(',').0))
+}
+
+test "the report can be narrowed to an outcome or a batch" with scenarios {
+  with_sales(() => {
+    _ = output("books add-sales june.csv")
+    expect reported_ids("--only ambiguous") == ["s4"]
+    expect reported_ids("--batch 2") == ["s6"]
+    expect reported_ids("--batch 2 --only unmatched").is_empty()
+    expect run_command("books report --batch 3") == failure(1, "there is no batch 3")
+  })
+}
+
+test "a name can't run as a formula when the report is opened" with scenarios {
+  with_store(() => {
+    _ = output("books add-sales -", sale_header + "s,=1+1,,FR,cd,2026-01-01,1\n")
+    expect output("books report").contains("'=1+1")
+  })
+}
+
+const reads: List<Text> = ["books report", "books status", "books rates"]
 
 table Writer   | command: Str {
   add_sales    | "books add-sales june.csv"

@@ -1,5 +1,5 @@
 // Sales, their prices and their totals.
-import ./decision { Decision }
+import ./decision { Decision, Outcome }
 import ./matcher { Matcher }
 import ./money { Money, Total }
 import ./rates { Rate }
@@ -72,6 +72,14 @@ pub fn Tally.add(edit self, other: Tally) {
   @unmatched = @unmatched.plus(other.unmatched)
   @ambiguous = @ambiguous.plus(other.ambiguous)
   @royalties += other.royalties
+}
+
+pub fn Tally.part(self, outcome: Outcome) -> Subtotal {
+  match outcome {
+    :priced => @priced
+    :unmatched => @unmatched
+    :ambiguous => @ambiguous
+  }
 }
 
 pub fn Tally.sales(self) -> Subtotal { @priced.plus(@unmatched).plus(@ambiguous) }

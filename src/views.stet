@@ -2,13 +2,14 @@
 import csv
 import time
 import unicode
+import ./decision { Decision, Offer }
 import ./engine { BatchAdded, RatesEdited }
 import ./input
 import ./layout { Manifest }
-import ./money { percent_text, total_text }
+import ./money { amount_text, percent_text, total_text }
 import ./plan { Plan }
 import ./rates { Rate }
-import ./sales { Subtotal, Tally }
+import ./sales { Entry, Subtotal, Tally }
 import ./scope { Day, Names, Pattern }
 
 // The rates in the form that `set-rates` reads.
@@ -91,6 +92,50 @@ pub fn probe_order(plan: Plan) -> Text {
   }
 
   unicode.format_table(rows, [:right, :left, :right])
+}
+
+// A CSV of sales with their prices, which is taken a piece at a time.
+pub type Report { out: csv.Writer }
+
+pub fn Report.new() -> Report {
+  // Names come from other people's files, and mustn't run as formulas in a spreadsheet.
+  var out = csv.Writer.for_people(',', line_ending: :lf)
+  out.write_row(
+    input.sale_columns + ["batch", "outcome", "rate", "percent", "royalty", "explanation"]
+  )
+  Report { out }
+}
+
+pub fn Report.add(edit self, batch_number: Int, entry: Entry) {
+  @out.write_cell(entry.sale.id)
+  write_names(edit @out, entry.sale.facts.names)
+  @out.write_cell(day_text(entry.sale.facts.day))
+  @out.write_cell(amount_text(entry.sale.amount))
+  @out.write_cell("{batch_number}")
+  @out.write_cell(entry.decision.outcome().name)
+  @out.write_cell(if entry.decision is :priced(found) { found.offers[0].rate_id } else { "" })
+  @out.write_cell(entry.decision.percent().map(percent_text) else "")
+  @out.write_cell(entry.royalty().map(amount_text) else "")
+  @out.write_cell(reason(entry.decision))
+  @out.end_row()
+}
+
+pub fn Report.take_text(edit self) -> Text { @out.take_text() }
+
+fn reason(decision: Decision) -> Text {
+  match decision {
+    :unmatched => "no rate applies"
+    :priced(found) => {
+      verb = if found.offers.size == 1 { "wins" } else { "agree" }
+      "{offers_text(found.offers)} {verb} by {pattern_text(found.pattern)}"
+    }
+    :ambiguous(found) =>
+      "{offers_text(found.offers)} tie by {pattern_text(found.pattern)} and conflict"
+  }
+}
+
+fn offers_text(offers: [Offer]) -> Text {
+  offers.map(offer => "{offer.rate_id} ({percent_text(offer.percent)}%)").join(" and ")
 }
 
 fn write_names(edit out: csv.Writer, names: Names) {

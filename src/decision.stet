@@ -27,7 +27,7 @@ pub fn Decision.percent(self) -> Percent? {
   if self is :priced(found) { found.offers[0].percent } else { none }
 }
 
-fn offer_of(rate: Rate) -> Offer { Offer { rate_id: rate.id, percent: rate.percent } }
+pub fn offer_of(rate: Rate) -> Offer { Offer { rate_id: rate.id, percent: rate.percent } }
 
 // Whether this lists every one of the sale's best rates, and no other.
 pub spec fn Match.lists_best(self, rates: [Rate], facts: Facts) -> Bool {

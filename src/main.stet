@@ -25,6 +25,8 @@ type Command =
   | add_sales(file: cli.FileOrDash)  // price a CSV of sales, and commit it as a batch
   | status                           // print the totals, and those of each batch
   | report(ReportOptions)            // print each sale, with its price and explanation, as CSV
+  | explain(sale: Text)              // show how one sale was decided
+  | conflicts                        // list the tied rates that leave sales ambiguous
   | rates                            // print the rates as CSV
   | plan                             // print the groups of rates, in the order they're probed
 
@@ -53,6 +55,8 @@ fn run(folder: Path, command: Command) {
     :add_sales(file) => add_sales(folder, file.text(), input.read_sales(read_input(file.path())))
     :status => print(views.status(store.open_to_read(folder).manifest))
     :report(options) => print_report(store.open_to_read(folder), options)
+    :explain(sale_id) => print(explain(store.open_to_read(folder), sale_id))
+    :conflicts => print(views.conflict_table(queries.conflicts(store.open_to_read(folder))))
     :rates => print(views.rates_csv(read_rates(folder)))
     :plan => print(views.probe_order(Plan(read_rates(folder))))
   }
@@ -79,6 +83,11 @@ fn print_report(opened: Store, options: ReportOptions) {
       add(report.take_text())
     })
   })
+}
+
+fn explain(opened: Store, sale_id: Str) -> Text {
+  (batch_number, entry) = queries.find_sale(opened, sale_id)
+  views.explanation(batch_number, entry, Plan(engine.stored_rates(opened)))
 }
 
 fn read_rates(folder: Path) -> List<Rate> { engine.stored_rates(store.open_to_read(folder)) }
@@ -116,6 +125,7 @@ fn main() -> u8 {
       engine.AlreadyStored(e) =>
         stop(refused, "sale \"{e.sale_id}\" is already in batch {e.batch_number}")
       queries.UnknownBatch(e) => stop(refused, "there is no batch {e.number}")
+      queries.UnknownSale(e) => stop(refused, "there is no sale \"{e.id}\"")
       StoreError(e) => stop(file_failed, store_problem(e))
       io.Error(e) => stop(file_failed, "{e}")
     }

@@ -179,6 +179,45 @@ test "a name can't run as a formula when the report is opened" with scenarios {
   })
 }
 
+test "explain shows the probes, and the rates that lost" with scenarios {
+  with_sales(() => {
+    expect output("books explain s1") == """
+      sale       s1, in batch 1
+      track      Undertow
+      album      Tides
+      territory  FR
+      format     stream
+      date       2026-05-01
+      amount     10.00
+      priced     hit (20%) wins by track
+      royalty    2.00
+
+      probe  fields               applicable rates
+          1  track                hit (20%)
+          2  album+format+period  none
+          3  album                album (15%), outranked
+          4  territory            fr (10%), outranked
+
+      """
+    expect run_command("books explain s6") == failure(1, `there is no sale "s6"`)
+    _ = output("books add-sales june.csv")
+    expect output("books explain s6").starts_with("sale       s6, in batch 2\n")
+  })
+}
+
+test "conflicts lists each tie once, until it's settled" with scenarios {
+  with_sales(() => {
+    _ = output("books add-sales -", sale_header + "s7,,Tides,FR,vinyl,2026-05-31,25\n")
+    expect output("books conflicts") == """
+      sales  amount  example  fields               rates
+          2   55.00  s4       album+format+period  spring (18%) and summer (17.5%)
+
+      """
+    _ = output("books set-rates -", rate_header + "summer,,Tides,,vinyl,2026-06-01,,17.5\n")
+    expect output("books conflicts") == "no sale is ambiguous\n"
+  })
+}
+
 const reads: List<Text> = ["books report", "books status", "books rates"]
 
 table Writer   | command: Str {

@@ -1,5 +1,6 @@
 // Questions about the stored sales. Each reads one segment at a time.
-import ./decision { Outcome }
+import ./decision { Match, Outcome }
+import ./money { Total }
 import ./sales { Entry }
 import ./store { Store }
 
@@ -24,4 +25,35 @@ pub fn Filter.check(self, store: Store) {
       and not store.manifest.batches.any(batch => batch.number == number) {
     fail UnknownBatch { number }
   }
+}
+
+pub data UnknownSale { id: Text }
+
+// Returns the sale's batch number and its entry.
+pub fn find_sale(store: Store, id: Str) -> (Int, Entry) {
+  for batch in store.manifest.batches {
+    at = store.read(batch.ids).by_segment.find_where(ids => ids.has(id)) else continue
+    entries = store.read(batch.segments[at].file).entries
+    entry = entries.first_where(each => each.sale.id == id)
+      else panic("a segment has the sales that its ids list")
+    return (batch.number, entry)
+  }
+
+  fail UnknownSale { id }
+}
+
+// Some tied rates that disagree, and the sales that they hold up.
+pub data Conflict { tie: Match, example_id: Text, sale_count: Int = 0, amount: Total = 0 }
+
+// Those that hold up the most sales come first.
+pub fn conflicts(store: Store) -> List<Conflict> {
+  var found = Map<Match, Conflict>()
+  each_entry(store, Filter { outcome: :ambiguous }, (_, entry) => {
+    :ambiguous(tie) = entry.decision else panic("only ambiguous sales were asked for")
+    edit conflict = found.get_or_insert_by(tie, () => Conflict { tie, example_id: entry.sale.id })
+    conflict.sale_count += 1
+    conflict.amount += entry.sale.amount.units
+  })
+
+  found.values().sorted_by(conflict => -conflict.sale_count)
 }

@@ -2,12 +2,13 @@
 import csv
 import time
 import unicode
-import ./decision { Decision, Offer }
+import ./decision { Decision, Offer, offer_of }
 import ./engine { BatchAdded, RatesEdited }
 import ./input
 import ./layout { Manifest }
 import ./money { amount_text, percent_text, total_text }
 import ./plan { Plan }
+import ./queries { Conflict }
 import ./rates { Rate }
 import ./sales { Entry, Subtotal, Tally }
 import ./scope { Day, Names, Pattern }
@@ -92,6 +93,49 @@ pub fn probe_order(plan: Plan) -> Text {
   }
 
   unicode.format_table(rows, [:right, :left, :right])
+}
+
+pub fn conflict_table(conflicts: [Conflict]) -> Text {
+  if conflicts.is_empty() { return "no sale is ambiguous\n" }
+  var rows: List<List<Text>> = [["sales", "amount", "example", "fields", "rates"]]
+  for conflict in conflicts {
+    rows.push([
+      "{conflict.sale_count}",
+      total_text(conflict.amount),
+      conflict.example_id,
+      pattern_text(conflict.tie.pattern),
+      offers_text(conflict.tie.offers),
+    ])
+  }
+
+  unicode.format_table(rows, [:right, :right])
+}
+
+// The stored decision, and then what each group has for the sale, even past where the join stops.
+pub fn explanation(batch_number: Int, entry: Entry, plan: Plan) -> Text {
+  facts = entry.sale.facts
+  var details: List<List<Text>> = [
+    ["sale", "{entry.sale.id}, in batch {batch_number}"],
+    ["track", facts.names.track else "(none)"],
+    ["album", facts.names.album else "(none)"],
+    ["territory", facts.names.territory else "(none)"],
+    ["format", facts.names.format else "(none)"],
+    ["date", day_text(facts.day)],
+    ["amount", amount_text(entry.sale.amount)],
+    [entry.decision.outcome().name, reason(entry.decision)],
+  ]
+  if entry.royalty() is some(royalty) { details.push(["royalty", amount_text(royalty)]) }
+
+  var probes: List<List<Text>> = [["probe", "fields", "applicable rates"]], is_decided = false
+  for at, group in plan.groups {
+    offers = group.probe(facts).map(offer_of)
+    found = if offers.is_empty() { "none" } else { offers_text(offers) }
+    note = if is_decided and not offers.is_empty() { ", outranked" } else { "" }
+    probes.push(["{at + 1}", pattern_text(group.pattern), found + note])
+    if not offers.is_empty() { is_decided = true }
+  }
+
+  unicode.format_table(details, []) + "\n" + unicode.format_table(probes, [:right])
 }
 
 // A CSV of sales with their prices, which is taken a piece at a time.

@@ -2,6 +2,7 @@
 import cli
 import io
 import system
+import ./audit
 import ./decision { Outcome }
 import ./engine
 import ./input
@@ -29,6 +30,7 @@ type Command =
   | conflicts                        // list the tied rates that leave sales ambiguous
   | rates                            // print the rates as CSV
   | plan                             // print the groups of rates, in the order they're probed
+  | verify                           // check every file, and decide every sale again
 
 data ReportOptions {
   only: Outcome?,  // just the sales with this outcome
@@ -59,6 +61,7 @@ fn run(folder: Path, command: Command) {
     :conflicts => print(views.conflict_table(queries.conflicts(store.open_to_read(folder))))
     :rates => print(views.rates_csv(read_rates(folder)))
     :plan => print(views.probe_order(Plan(read_rates(folder))))
+    :verify => print(views.verified(audit.verify(store.open_to_read(folder))))
   }
 }
 
@@ -126,6 +129,7 @@ fn main() -> u8 {
         stop(refused, "sale \"{e.sale_id}\" is already in batch {e.batch_number}")
       queries.UnknownBatch(e) => stop(refused, "there is no batch {e.number}")
       queries.UnknownSale(e) => stop(refused, "there is no sale \"{e.id}\"")
+      audit.Inconsistent(e) => stop(file_failed, "batch {e.batch_number} is wrong: {e.problem}")
       StoreError(e) => stop(file_failed, store_problem(e))
       io.Error(e) => stop(file_failed, "{e}")
     }

@@ -218,7 +218,17 @@ test "conflicts lists each tie once, until it's settled" with scenarios {
   })
 }
 
-const reads: List<Text> = ["books report", "books status", "books rates"]
+test "verify names any file that's damaged" with scenarios {
+  name = each("manifest", "00000001.dat", "00000002.dat", "00000003.dat", "00000004.dat")
+  with_sales(() => {
+    expect output("books verify") == "verified 5 sales\n"
+    write_file("books/{name}", "something else")
+    expect run_command("books verify")
+      == failure(3, "the store is damaged: {name} doesn't match its checksum")
+  })
+}
+
+const reads: List<Text> = ["books report", "books status", "books rates", "books verify"]
 
 table Writer   | command: Str {
   add_sales    | "books add-sales june.csv"

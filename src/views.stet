@@ -50,6 +50,8 @@ pub fn batch_added(added: BatchAdded) -> Text {
     """
 }
 
+pub fn verified(count: Int) -> Text { "verified {count.with_noun("sale", "sales")}\n" }
+
 pub fn status(manifest: Manifest) -> Text {
   total = manifest.tally()
   outcomes = unicode.format_table(

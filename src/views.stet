@@ -33,7 +33,7 @@ pub fn rates_edited(edited: RatesEdited) -> Text {
   """
     rates: {edited.rate_count}
     segments read: {edited.segments_read} of {edited.segment_count}
-    revisited: {edited.visits.revisited} of {sale_count(edited.after)}, {edited.visits.changed} changed
+    revisited: {edited.visits.revisited} of {sales_text(edited.after.sales().count)}, {edited.visits.changed} changed
     sales: {outcome_counts(edited.after)}
     royalties: {total_text(edited.after.royalties)} (were {total_text(edited.before.royalties)})
 
@@ -43,14 +43,14 @@ pub fn rates_edited(edited: RatesEdited) -> Text {
 pub fn batch_added(added: BatchAdded) -> Text {
   tally = added.batch.tally()
   """
-    batch {added.batch.number}: {sale_count(tally)} = {outcome_counts(tally)}
+    batch {added.batch.number}: {sales_text(tally.sales().count)} = {outcome_counts(tally)}
     decisions: {tally.sales().count - added.reused_count} probed, {added.reused_count} reused
     royalties: {total_text(tally.royalties)}
 
     """
 }
 
-pub fn verified(count: Int) -> Text { "verified {count.with_noun("sale", "sales")}\n" }
+pub fn verified(count: Int) -> Text { "verified {sales_text(count)}\n" }
 
 pub fn status(manifest: Manifest) -> Text {
   total = manifest.tally()
@@ -81,7 +81,9 @@ fn subtotal_row(title: Str, subtotal: Subtotal) -> List<Text> {
   [title, "{subtotal.count}", total_text(subtotal.amount)]
 }
 
-fn sale_count(tally: Tally) -> Text { tally.sales().count.with_noun("sale", "sales") }
+fn sales_text(count: Int) -> Text {
+  if count == 1 { "1 sale" } else { "{count} sales" }
+}
 
 fn outcome_counts(tally: Tally) -> Text {
   "{tally.priced.count} priced + {tally.unmatched.count} unmatched + {tally.ambiguous.count} ambiguous"

@@ -80,7 +80,7 @@ fn Store.commit(self) {
   }
 }
 
-// Frees the space that an interrupted change took.
+// Tidies up in case the last change was interrupted.
 fn Store.clear_leftovers(self) {
   (used, present) = (@manifest.file_numbers(), @present_files())
 
@@ -89,16 +89,24 @@ fn Store.clear_leftovers(self) {
     fail StoreError.missing(data_name(number))
   }
 
-  // That change may have replaced the manifest without making it durable, so commit it again.
-  if present.size > used.size { @commit() }
+  // No manifest has ever named these, so they can go first. They may be what filled the disk.
+  for number in present {
+    if number >= @manifest.next_file_number { @remove_file(number) }
+  }
+
+  // The manifest may have been replaced without being made durable. It has to be durable before
+  // older files go, and before a retry is refused because its sales are already stored.
+  @commit()
 }
 
 fn Store.remove_unused_files(self) {
-  for number in @present_files().difference(@manifest.file_numbers()) {
-    io.remove("{@folder}/{data_name(number)}", durable: false)
-  }
+  for number in @present_files().difference(@manifest.file_numbers()) { @remove_file(number) }
 
   io.sync(@folder)
+}
+
+fn Store.remove_file(self, number: Int) {
+  io.remove("{@folder}/{data_name(number)}", durable: false)
 }
 
 fn Store.present_files(self) -> Set<Int> {

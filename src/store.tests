@@ -70,3 +70,14 @@ test "an old manifest that's put back doesn't get the newer files deleted" {
   expect save_rate("c") fails StoreError.missing("00000001.dat")
   expect io.exists("books/00000002.dat")
 }
+
+test "the files of a failed change don't keep the disk full" {
+  create("books")
+  expect change("books", (edit store) => {
+    _ = store.write(one_rate("long".repeat(10_000)))
+    Fs.free_bytes = 0
+  }) fails io.Error { reason: :full, .. }
+
+  save_rate("a")
+  expect saved_rates() == one_rate("a")
+}

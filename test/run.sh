@@ -9,3 +9,14 @@ printf 'id,track,album,territory,format,from,to,percent\nbase,,,,,,,10\n' > rate
 # One command can feed another on the same store.
 "$PROGRAM" books rates | "$PROGRAM" books set-rates - > /dev/null
 "$PROGRAM" books rates | diff rates.csv -
+
+# Four runs race to add the same file while a fifth edits the rate. The sale is paid once, at the
+# new rate, whichever goes first.
+printf 'id,track,album,territory,format,date,amount\ns1,T,,FR,cd,2026-01-01,10\n' > sales.csv
+for run in 1 2 3 4; do
+  ("$PROGRAM" books add-sales sales.csv > /dev/null 2>&1 && echo 0 || echo $?) > "code$run" &
+done
+sed 's/,10$/,20/' rates.csv | "$PROGRAM" books set-rates - > /dev/null
+wait
+test "$(sort code? | tr -d '\n')" = 0111
+test "$("$PROGRAM" books report | sed 1d | cut -d, -f1,12)" = s1,2.00

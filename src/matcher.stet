@@ -8,8 +8,17 @@ import ./rates { Rate }
 import ./scope { Day, Facts, Names, Scope }
 import ./vocabulary { Vocabulary }
 
-// Past this many, the remembered decisions are dropped, so that memory doesn't grow with the store.
-const default_capacity = 500_000
+// Past this weight, the remembered decisions are dropped, so that memory doesn't grow with the
+// store.
+const default_capacity = 1_000_000
+
+// A decision is weighed by the rates that it lists, since one tie can have hundreds.
+fn weight(decision: Decision) -> Int {
+  match decision {
+    :priced(found) | :ambiguous(found) => 1 + found.offers.size
+    :unmatched => 1
+  }
+}
 
 // What the rates can tell apart. A boundary is a period's first day, or the day after its last.
 data Distinctions { vocabulary: Vocabulary, boundaries: List<Int> }
@@ -92,6 +101,7 @@ pub type Matcher {
   distinctions: Distinctions,
   capacity: Int,
   remembered: Map<Likeness, Decision> = Map(),
+  remembered_weight: Int = 0,
   pub readonly reused_count: Int = 0,
 }
   claim @distinctions.boundaries.is_sorted()
@@ -126,7 +136,12 @@ pub fn Matcher.decide(edit self, facts: Facts) -> Decision {
     alike_are_decided_alike(@distinctions, @plan.rates, likeness, decision, facts, alike)
   }
 
-  if @remembered.size >= @capacity { @remembered.clear() }
+  if @remembered_weight >= @capacity {
+    @remembered.clear()
+    @remembered_weight = 0
+  }
+
+  @remembered_weight += weight(decision)
   @remembered[likeness] = decision
   decision
 }

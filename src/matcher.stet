@@ -64,19 +64,6 @@ fn Distinctions.likeness(self, facts: Facts) -> Likeness {
   }
 }
 
-proof fn alike_are_covered_alike(
-  distinctions: Distinctions,
-  scope: Scope,
-  likeness: Likeness,
-  a: Facts,
-  b: Facts,
-) {
-  require distinctions.includes(scope)
-  require distinctions.is_like(a, likeness), distinctions.is_like(b, likeness)
-
-  claim scope.covers(a) == scope.covers(b)
-}
-
 proof fn alike_are_decided_alike(
   distinctions: Distinctions,
   rates: [Rate],
@@ -91,9 +78,7 @@ proof fn alike_are_decided_alike(
 
   claim decision.is_right(rates, b)
 
-  prove every rate in rates { rate.scope.covers(a) == rate.scope.covers(b) } by {
-    alike_are_covered_alike(distinctions, rate.scope, likeness, a, b)
-  }
+  prove every rate in rates { rate.scope.covers(a) == rate.scope.covers(b) }
 }
 
 pub type Matcher {

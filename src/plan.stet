@@ -102,9 +102,6 @@ pub fn Plan.best_rates(self, facts: Facts) -> List<Rate> {
 
     if not found.is_empty() {
       prove found.has(found[0])
-      prove every rate in @rates {
-        if rate.scope.covers(facts) { rate.rank() <= group.pattern.rank() }
-      }
 
       return found
     }

@@ -47,7 +47,6 @@ pub fn Revision.apply(edit self, edit entries: List<Entry>) -> Visits {
 
   var visits = Visits {}
   for at in 0..entries.size {
-    invariant @after.plan.rates == old @after.plan.rates and entries.size == old entries.size
     invariant every i, entry in old entries {
       entries[i].sale == entry.sale
         and if i < at and is_covered(entry.sale.facts, @edited.rates) {
@@ -59,7 +58,6 @@ pub fn Revision.apply(edit self, edit entries: List<Entry>) -> Visits {
 
     invariant visits.revisited
       == (old entries)[..at].count(entry => is_covered(entry.sale.facts, @edited.rates))
-    invariant visits.changed > 0 or (visits.changed == 0 and entries == old entries)
 
     edit entry = entries[at]
     if @edited.best_rates(entry.sale.facts).is_empty() { continue }

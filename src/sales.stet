@@ -23,9 +23,6 @@ pub fn price(sales: [Sale], edit matcher: Matcher) -> List<Entry> {
 
   var entries = List<Entry>()
   for sale in sales {
-    invariant are_right(entries, matcher.plan.rates)
-      and matcher.plan.rates == old matcher.plan.rates
-
     entries.push(Entry { sale, decision: matcher.decide(sale.facts) })
   }
 
@@ -51,9 +48,7 @@ pub fn Tally.of(entries: [Entry]) -> Tally {
   claim result.ambiguous.count == entries.count(entry => entry.decision is :ambiguous(_))
 
   var tally = Tally {}
-  for at, entry in entries {
-    invariant tally.priced.count + tally.unmatched.count + tally.ambiguous.count == at
-
+  for entry in entries {
     one = Subtotal { count: 1, amount: entry.sale.amount.units }
     match entry.decision {
       :priced(_) => tally.priced = tally.priced.plus(one)

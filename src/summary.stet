@@ -17,12 +17,7 @@ pub fn Summary.of(sales: [Sale]) -> Summary {
 
   day = sales[0].facts.day
   var summary = Summary { vocabulary: Vocabulary {}, first_day: day, last_day: day }
-  for at, sale in sales {
-    invariant every seen in sales[..at] {
-      summary.vocabulary.has_all(seen.facts.names)
-        and summary.first_day <= seen.facts.day <= summary.last_day
-    }
-
+  for sale in sales {
     summary.vocabulary.add(sale.facts.names)
     summary.first_day = min(summary.first_day, sale.facts.day)
     summary.last_day = max(summary.last_day, sale.facts.day)

@@ -45,6 +45,7 @@ ReportOptions is cli.Cli { only as "--only" }
 // Exit codes. A wrong command line gives 2.
 const refused: u8 = 1
 const file_failed: u8 = 3
+const saved_unconfirmed: u8 = 4
 
 fn run(folder: Path, command: Command) {
   match command {
@@ -67,12 +68,12 @@ fn run(folder: Path, command: Command) {
 
 fn edit_rates<E>(folder: Path, make_edit: fn([Rate]) -> List<Rate> fails E) {
   edited = store.change(folder, (edit opened) => engine.edit_rates(edit opened, make_edit))
-  print(views.rates_edited(edited))
+  confirm(views.rates_edited(edited))
 }
 
 fn add_sales(folder: Path, source: Str, given: [Sale]) {
   added = store.change(folder, (edit opened) => engine.add_batch(edit opened, source, given))
-  print(views.batch_added(added))
+  confirm(views.batch_added(added))
 }
 
 fn print_report(opened: Store, options: ReportOptions) {
@@ -104,6 +105,13 @@ fn read_input(path: Path?) -> Text {
 
 fn print(text: Str) { io.with_stdout(add => add(text)) }
 
+data Unconfirmed { cause: io.Error }
+
+// Prints the summary of a change that's already committed.
+fn confirm(summary: Str) {
+  io.write_stdout(summary) catch cause { fail Unconfirmed { cause } }
+}
+
 fn store_problem(problem: StoreError) -> Text {
   match problem {
     :no_store => "that folder has no manifest, so it isn't a store (init makes one)"
@@ -131,6 +139,7 @@ fn main() -> u8 {
       queries.UnknownSale(e) => stop(refused, "there is no sale \"{e.id}\"")
       audit.Inconsistent(e) => stop(file_failed, "batch {e.batch_number} is wrong: {e.problem}")
       StoreError(e) => stop(file_failed, store_problem(e))
+      Unconfirmed(e) => stop(saved_unconfirmed, "the change is saved, but not shown: {e.cause}")
       io.Error(e) => stop(file_failed, "{e}")
     }
   }

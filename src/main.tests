@@ -1,6 +1,6 @@
 // These tests run the real main on a simulated machine.
 import server/scenarios {
-  CommandResult, check_all_or_nothing, check_concurrent, run_command, write_file,
+  CommandResult, check_all_or_nothing, check_concurrent, run_command, start_command, write_file,
 }
 
 const rate_header = "id,track,album,territory,format,from,to,percent\n"
@@ -225,6 +225,15 @@ test "verify names any file that's damaged" with scenarios {
     write_file("books/{name}", "something else")
     expect run_command("books verify")
       == failure(3, "the store is damaged: {name} doesn't match its checksum")
+  })
+}
+
+test "a change whose summary can't be printed has its own exit code" with scenarios {
+  with_sales(() => {
+    process = start_command("books add-sales june.csv")
+    process.close_output()
+    expect process.wait_for_exit(1m) == 4
+    expect reported_ids("--batch 2") == ["s6"]
   })
 }
 

@@ -10,6 +10,10 @@
 - **Do equally ranked rates conflict if they pay the same?** We say no. The sale is priced once, by
   the rate whose id sorts first, and its explanation names the others.
 - **What is a rate?** We take it to be a percentage of the sale's amount, in a single currency.
+- **Should a wrong batch be removable?** The spec has only rate edits, so stored sales never change.
+  A mistake is offset by a sale with a new id and the opposite amount.
+- **Are `FR` and `fr` the same territory?** We say no. Names and ids are compared exactly, once the
+  spaces around them are dropped.
 
 ## Rules that must always hold
 1. Every sale is priced once, unmatched or ambiguous, and those counts add up to the sales put in.
@@ -21,3 +25,22 @@
 7. A damaged store is reported, and is never read as other figures.
 
 ## Other rules
+- One bad row refuses its whole file. So does an id that the file repeats, or a sale id that's stored.
+- A sale needs an id, a territory, a format, a date, an amount, and a track or an album. A rate that
+  names a track doesn't cover a sale with no track, and likewise for an album.
+- Columns may come in any order and case. Extra ones are ignored in sales, but refused in rates,
+  where one might have been meant to narrow the rate.
+- An amount has up to 6 decimal places and is within about 9.2 trillion of 0. A refund is negative.
+  A percentage is from 0 to 100, with up to 4 places.
+- Each sale's royalty is rounded to 6 places, with a half going to the even digit. Totals are exact sums.
+- An ambiguous sale earns nothing until its conflict is settled. It doesn't fall back on a lower rate.
+- Conflicting rates are accepted, and are reported once they leave a stored sale ambiguous.
+- A rate edit reprices past sales in every batch, and their earlier prices aren't kept. To change a
+  rate from some day on, end the old rate and add a new one.
+- Removing a rate that isn't there refuses the whole command.
+- A file with no sales makes an empty batch.
+- `init` needs a missing or empty folder, and leaves an existing store as it is.
+- The report is in order of batch, album and track, and then as in the input. A cell that a
+  spreadsheet would run as a formula gets a `'` before it.
+- A change waits for other commands on its store, including a report that's still being read.
+- After a crash or a disk error, a change may have been saved. Running it again never applies it twice.

@@ -59,7 +59,7 @@ Unmatched and ambiguous sales aren't errors.
   segments of 4,096 sales. An edit reads only the segments whose summaries allow a covered sale, and
   rewrites only those in which a decision changed.
 
-With 10,000 rates, adding a million sales took 3 s and 600 MB, since a batch is held in memory.
+With 10,000 rates, adding a million sales took 3 to 4 s and 410 MB, since a batch is held in memory.
 Editing one album's rate then took 0.02 s, and adding a rate that covers every sale took 1.2 s.
 
 ## What's proved and what's tested

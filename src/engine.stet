@@ -22,7 +22,7 @@ pub data BatchAdded { batch: Batch, reused_count: Int }
 pub fn add_batch(
   edit store: Store,
   source: Str,
-  take added: List<Sale>,
+  added: [Sale],
   segment_size: Int = default_segment_size,
 ) -> BatchAdded {
   refuse_stored_ids(store, added)

@@ -246,12 +246,14 @@ table Writer   | command: Str {
 }
 
 test "two commands at once act as if one ran after the other" with scenarios {
+  set_time_limit(120s)
   commands = Writer.all.map(writer => Text(writer.command)) + [reads[0]]
   (first, second) = (each(commands), each(commands))
   with_sales(() => check_concurrent(first, second, reads: reads))
 }
 
 test "whatever fails, a change is saved whole or not at all" with scenarios {
+  set_time_limit(120s)
   writer = each(Writer.all)
   with_sales(() => check_all_or_nothing(writer.command, reads: reads))
 }

@@ -51,12 +51,16 @@ pub fn Manifest.file_numbers(self) -> Set<Int> {
 }
 
 pub fn Manifest.tally(self) -> Tally {
+  claim result.is_sum_of(@batches.flat_map(batch => batch.segments.map(segment => segment.tally)))
+
   var total = Tally {}
   for batch in @batches { total.add(batch.tally()) }
   total
 }
 
 pub fn Batch.tally(self) -> Tally {
+  claim result.is_sum_of(@segments.map(segment => segment.tally))
+
   var total = Tally {}
   for segment in @segments { total.add(segment.tally) }
   total

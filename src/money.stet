@@ -12,7 +12,16 @@ pub type Total = i128
 const hundred_percent: Percent = 100
 const millionths = 1_000_000
 
+// That percentage of the amount, to the nearest millionth. A half goes to the even one.
+pub spec fn share(amount: Money, percent: Percent) -> Int {
+  exact = amount.units * percent.units
+  (below, rest) = (exact.floor_div(1_000_000), exact.floor_mod(1_000_000))
+  if rest < 500_000 or (rest == 500_000 and below % 2 == 0) { below } else { below + 1 }
+}
+
 pub fn royalty(amount: Money, percent: Percent) -> Money {
+  claim result.units == share(amount, percent)
+
   // The label never pays out more than it took, or takes back more than it refunded.
   claim if amount >= 0 { 0 <= result <= amount } else { amount <= result <= 0 }
 

@@ -2,7 +2,7 @@
 import ./decision { Decision, Outcome }
 import ./matcher { Matcher }
 import ./money { Money, Total }
-import ./rates { Rate }
+import ./rates { Rate, is_best }
 import ./scope { Facts }
 
 pub data Sale { id: Text, facts: Facts, amount: Money }
@@ -10,7 +10,25 @@ pub data Sale { id: Text, facts: Facts, amount: Money }
 // A sale is only ever stored with its decision, so it can't have two, or none.
 pub data Entry { sale: Sale, decision: Decision }
 
-pub fn Entry.royalty(self) -> Money? { money.royalty(@sale.amount, try @decision.percent()) }
+// What the sale earns, in millionths.
+pub spec fn Entry.earned(self) -> Int {
+  if @decision is :priced(found) { money.share(@sale.amount, found.offers[0].percent) } else { 0 }
+}
+
+pub fn Entry.royalty(self) -> Money? {
+  claim (result is not none) == (@decision is :priced(_))
+  claim if result is some(paid) { paid.units == @earned() }
+
+  money.royalty(@sale.amount, try @decision.percent())
+}
+
+// The harm to rule out: a sale earns something other than what its best rate promises.
+pub proof fn best_rate_is_paid(entry: Entry, rates: [Rate], best: Rate) {
+  require entry.decision.is_right(rates, entry.sale.facts), is_best(best, rates, entry.sale.facts)
+
+  claim entry.decision is :ambiguous(_)
+    or entry.earned() == money.share(entry.sale.amount, best.percent)
+}
 
 pub spec fn are_right(entries: [Entry], rates: [Rate]) -> Bool {
   every entry in entries { entry.decision.is_right(rates, entry.sale.facts) }
@@ -42,7 +60,23 @@ pub data Tally {
   royalties: Total = 0,
 }
 
+spec fn Subtotal.is_of(self, entries: [Entry], outcome: Outcome) -> Bool {
+  @count == entries.count(entry => entry.decision.outcome() == outcome)
+    and @amount == entries.sum(entry => {
+      if entry.decision.outcome() == outcome { entry.sale.amount.units } else { 0 }
+    })
+}
+
+// Whether every figure is that of just these entries.
+pub spec fn Tally.is_of(self, entries: [Entry]) -> Bool {
+  @priced.is_of(entries, :priced)
+    and @unmatched.is_of(entries, :unmatched)
+    and @ambiguous.is_of(entries, :ambiguous)
+    and @royalties == entries.sum(entry => entry.earned())
+}
+
 pub fn Tally.of(entries: [Entry]) -> Tally {
+  claim result.is_of(entries)
   claim result.priced.count + result.unmatched.count + result.ambiguous.count == entries.size
   claim result.priced.count == entries.count(entry => entry.decision is :priced(_))
   claim result.ambiguous.count == entries.count(entry => entry.decision is :ambiguous(_))
@@ -62,6 +96,17 @@ pub fn Tally.of(entries: [Entry]) -> Tally {
   tally
 }
 
+// Whether every figure is the sum of that figure in `parts`.
+pub spec fn Tally.is_sum_of(self, parts: [Tally]) -> Bool {
+  @priced.count == parts.sum(part => part.priced.count)
+    and @priced.amount == parts.sum(part => part.priced.amount)
+    and @unmatched.count == parts.sum(part => part.unmatched.count)
+    and @unmatched.amount == parts.sum(part => part.unmatched.amount)
+    and @ambiguous.count == parts.sum(part => part.ambiguous.count)
+    and @ambiguous.amount == parts.sum(part => part.ambiguous.amount)
+    and @royalties == parts.sum(part => part.royalties)
+}
+
 pub fn Tally.add(edit self, other: Tally) {
   @priced = @priced.plus(other.priced)
   @unmatched = @unmatched.plus(other.unmatched)
@@ -77,4 +122,18 @@ pub fn Tally.part(self, outcome: Outcome) -> Subtotal {
   }
 }
 
-pub fn Tally.sales(self) -> Subtotal { @priced.plus(@unmatched).plus(@ambiguous) }
+pub fn Tally.sales(self) -> Subtotal {
+  claim result.count == @priced.count + @unmatched.count + @ambiguous.count
+  claim result.amount == @priced.amount + @unmatched.amount + @ambiguous.amount
+
+  @priced.plus(@unmatched).plus(@ambiguous)
+}
+
+// No sale and no money is left out of the three outcomes, or is in two of them.
+pub proof fn outcomes_add_up(tally: Tally, entries: [Entry]) {
+  require tally.is_of(entries)
+
+  claim tally.priced.count + tally.unmatched.count + tally.ambiguous.count == entries.size
+  claim tally.priced.amount + tally.unmatched.amount + tally.ambiguous.amount
+    == entries.sum(entry => entry.sale.amount.units)
+}

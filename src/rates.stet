@@ -13,9 +13,23 @@ pub spec fn is_best(rate: Rate, rates: [Rate], facts: Facts) -> Bool {
   }
 }
 
-// Adds `given` in place of any rates with the same ids. Rates are kept sorted by id, so that tied
-// ones are listed in the same order however they arrived.
+// Rates are kept sorted by id, with no id twice, so that tied ones are listed in the same order
+// however they arrived.
+pub spec fn are_in_order(rates: [Rate]) -> Bool {
+  every later in 0..rates.size {
+    every earlier in 0..later { rates[earlier].id < rates[later].id }
+  }
+}
+
+// Adds `given` in place of any rates with the same ids.
 pub fn with_rates(rates: [Rate], given: [Rate]) -> List<Rate> {
+  claim every rate: Rate {
+    result.has(rate)
+      == (given.has(rate) or (rates.has(rate) and not given.any(each => each.id == rate.id)))
+  }
+
+  claim if are_in_order(rates) and given.all_distinct(rate => rate.id) { are_in_order(result) }
+
   ids = Set.of(given.map(rate => rate.id))
   (rates.filter(rate => not ids.has(rate.id)) + given).sorted_by(rate => rate.id[..])
 }
@@ -23,6 +37,15 @@ pub fn with_rates(rates: [Rate], given: [Rate]) -> List<Rate> {
 pub data UnknownRate { id: Text }
 
 pub fn without_rates(rates: [Rate], ids: [Text]) -> List<Rate> {
+  claim succeeds == ids.all(id => rates.any(rate => rate.id == id))
+  claim if succeeds {
+    every rate: Rate {
+      result.has(rate) == (rates.has(rate) and not ids.has(rate.id))
+    }
+  }
+
+  claim if succeeds and are_in_order(rates) { are_in_order(result) }
+
   known = Set.of(rates.map(rate => rate.id))
   if ids.first_where(id => not known.has(id)) is some(id) { fail UnknownRate { id } }
   removed = Set.of(ids)

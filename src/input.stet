@@ -20,14 +20,30 @@ const wildcard = "*"
 pub data BadInput { line: Int, problem: Text }
 
 pub fn read_rates(text: Str) -> List<Rate> {
+  claim if succeeds { result.all_distinct(rate => rate.id) }
+
   // To ignore a column such as "artist" would apply a rate to sales that it wasn't meant for.
-  read_rows(text, rate_columns, allows_other_columns: false, read_rate) catch csv.ParseError(e) {
+  read_rows(
+    text,
+    rate_columns,
+    allows_other_columns: false,
+    read_rate,
+    rate => rate.id,
+  ) catch csv.ParseError(e) {
     fail malformed(e)
   }
 }
 
 pub fn read_sales(text: Str) -> List<Sale> {
-  read_rows(text, sale_columns, allows_other_columns: true, read_sale) catch csv.ParseError(e) {
+  claim if succeeds { result.all_distinct(sale => sale.id) }
+
+  read_rows(
+    text,
+    sale_columns,
+    allows_other_columns: true,
+    read_sale,
+    sale => sale.id,
+  ) catch csv.ParseError(e) {
     fail malformed(e)
   }
 }
@@ -37,7 +53,10 @@ fn read_rows<T: Owned>(
   columns: [Text],
   allows_other_columns: Bool,
   read_row: fn(csv.Reader) -> T fails BadInput,
+  id_of: fn(T) -> Text,
 ) -> List<T> {
+  claim if succeeds { result.all_distinct(id_of) }
+
   var reader = csv.named_reader(text, ',')
   reader.rename_columns(name => unicode.trim(name).lower_ascii())
   if columns.first_where(column => not reader.names.has(column)) is some(missing) {
@@ -51,14 +70,15 @@ fn read_rows<T: Owned>(
 
   var rows = List<T>(), line_of_id = Map<Text, Int>()
   while reader.next() {
+    invariant rows.all_distinct(id_of) and every row in rows { line_of_id.has(id_of(row)) }
+
     if reader.row.all(value => value.is_blank()) { continue }
-    id = required(reader, "id")
-    first_line = line_of_id.get_or_insert(id, reader.line)
-    if first_line != reader.line {
-      fail bad(reader, "the id \"{id}\" is also on line {first_line}")
+    row = read_row(reader)
+    if line_of_id.put(id_of(row), reader.line) is some(first_line) {
+      fail bad(reader, "the id \"{id_of(row)}\" is also on line {first_line}")
     }
 
-    rows.push(read_row(reader))
+    rows.push(row)
   }
 
   rows

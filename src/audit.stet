@@ -3,6 +3,7 @@ import ./decision { decide }
 import ./engine { stored_rates }
 import ./layout { Batch, IdFile, SummaryFile }
 import ./plan { Plan }
+import ./rates { are_in_order }
 import ./sales { Tally }
 import ./store { Store }
 import ./summary { Summary }
@@ -18,6 +19,8 @@ pub fn verify(store: Store) -> Int {
 }
 
 fn verify_batch(store: Store, batch: Batch, plan: Plan, edit seen: Set<Text>) {
+  proved require are_in_order(plan.rates)
+
   var ids = IdFile {}, summaries = SummaryFile {}
   for segment in batch.segments {
     entries = store.read(segment.file).entries

@@ -21,7 +21,7 @@ fn verdict_after<E>(mistake: fn(edit Store) fails E) -> Text {
 }
 
 test "verify finds a stale price" {
-  rate_file = RateFile { rates: [Rate { id: "r", scope: Scope {}, percent: 10 }] }
+  rate_file = RateFile([Rate { id: "r", scope: Scope {}, percent: 10 }])
   expect verdict_after((edit store) => { store.manifest.rates = store.write(rate_file) })
     == `sale "s" isn't priced by the current rates`
 }

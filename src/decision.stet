@@ -1,7 +1,7 @@
 // What becomes of a sale, and why.
 import ./money { Percent }
 import ./plan { Plan }
-import ./rates { Rate, is_best }
+import ./rates { Rate, are_in_order, is_best }
 import ./scope { Facts, Pattern }
 
 pub data Offer { rate_id: Text, percent: Percent }
@@ -27,9 +27,14 @@ pub fn Decision.percent(self) -> Percent? {
   if self is :priced(found) { found.offers[0].percent } else { none }
 }
 
+// The rate that the sale is paid by, if it's priced.
+pub fn Decision.rate_id(self) -> Str? {
+  if self is :priced(found) { found.offers[0].rate_id } else { none }
+}
+
 pub fn offer_of(rate: Rate) -> Offer { Offer { rate_id: rate.id, percent: rate.percent } }
 
-// Whether this lists every one of the sale's best rates, and no other.
+// Whether this lists every one of the sale's best rates once, in order of id, and no other.
 pub spec fn Match.lists_best(self, rates: [Rate], facts: Facts) -> Bool {
   (every rate: Rate {
     if is_best(rate, rates, facts) {
@@ -38,6 +43,9 @@ pub spec fn Match.lists_best(self, rates: [Rate], facts: Facts) -> Bool {
   })
     and every offer in @offers {
       any rate in rates { is_best(rate, rates, facts) and offer == offer_of(rate) }
+    }
+    and every later in 0..@offers.size {
+      every earlier in 0..later { @offers[earlier].rate_id < @offers[later].rate_id }
     }
 }
 
@@ -53,6 +61,7 @@ pub spec fn Decision.is_right(self, rates: [Rate], facts: Facts) -> Bool {
 }
 
 pub fn decide(plan: Plan, facts: Facts) -> Decision {
+  proved require are_in_order(plan.rates)
   claim result.is_right(plan.rates, facts)
 
   best = plan.best_rates(facts)
@@ -64,6 +73,27 @@ pub fn decide(plan: Plan, facts: Facts) -> Decision {
     :priced(found)
   } else {
     :ambiguous(found)
+  }
+}
+
+// So a decision doesn't depend on whether it was reused, kept through an edit or made afresh, or on
+// the order in which the rates arrived.
+pub proof fn only_one_decision_is_right(a: Decision, b: Decision, rates: [Rate], facts: Facts) {
+  require a.is_right(rates, facts), b.is_right(rates, facts)
+
+  claim a == b
+
+  if a is :priced(one) | :ambiguous(one) and b is :priced(other) | :ambiguous(other) {
+    same_members_sorted(one.offers, other.offers, (x, y) => x.rate_id < y.rate_id)
+  }
+}
+
+// Of rates that tie and agree, the one that's named as paying has the first id.
+pub proof fn first_id_is_named(decision: Decision, rates: [Rate], facts: Facts, best: Rate) {
+  require decision.is_right(rates, facts), is_best(best, rates, facts)
+
+  claim if decision.rate_id() is some(named) {
+    named <= best.id and any rate in rates { rate.id == named and is_best(rate, rates, facts) }
   }
 }
 

@@ -1,7 +1,7 @@
 // The operations on a store.
 import ./layout { Batch, EntryFile, IdFile, RateFile, Segment, SummaryFile }
 import ./matcher { Matcher }
-import ./rates { Rate }
+import ./rates { Rate, are_in_order, with_rates, without_rates }
 import ./revision { Revision, Visits }
 import ./sales { Entry, Sale, Tally, price }
 import ./store { Store }
@@ -11,6 +11,8 @@ import ./summary { Summary }
 const default_segment_size = 4096
 
 pub fn stored_rates(store: Store) -> List<Rate> {
+  claim if succeeds { are_in_order(result) }
+
   file = store.manifest.rates else return []
   store.read(file).rates
 }
@@ -86,14 +88,24 @@ pub data RatesEdited {
   after: Tally,
 }
 
-// Replaces the rates, and reprices the sales that this affects.
-pub fn edit_rates<E>(
-  edit store: Store,
-  make_edit: fn([Rate]) -> List<Rate> fails E,
-) -> RatesEdited {
+// Adds rates, or replaces those with the same ids.
+pub fn set_rates(edit store: Store, given: [Rate]) -> RatesEdited {
+  proved require given.all_distinct(rate => rate.id)
+
   old_rates = stored_rates(store)
-  new_rates = make_edit(old_rates)
-  store.manifest.rates = store.write(RateFile { rates: new_rates })
+  edit_rates(edit store, old_rates, with_rates(old_rates, given))
+}
+
+pub fn remove_rates(edit store: Store, ids: [Text]) -> RatesEdited {
+  old_rates = stored_rates(store)
+  edit_rates(edit store, old_rates, without_rates(old_rates, ids))
+}
+
+// Replaces the rates, and reprices the sales that this affects.
+fn edit_rates(edit store: Store, old_rates: [Rate], new_rates: [Rate]) -> RatesEdited {
+  proved require are_in_order(new_rates)
+
+  store.manifest.rates = store.write(RateFile(new_rates))
 
   before = store.manifest.tally()
   var revision = Revision(old_rates, new_rates), visits = Visits {}, segments_read = 0

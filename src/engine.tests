@@ -1,6 +1,5 @@
 import system { FakeDisk }
 import ./model { ModelRate, ModelSale }
-import ./rates { with_rates }
 import ./scope { Day, Facts, Names, Scope }
 import ./store { change, create, open_to_read }
 
@@ -11,10 +10,12 @@ fn add(added: [Sale]) {
   _ = change("books", (edit store) => add_batch(edit store, "test", added, segment_size: 2))
 }
 
-fn replace_rate(id: Str, given: [Rate]) -> RatesEdited {
-  change("books", (edit store) => {
-    edit_rates(edit store, had => with_rates(had.filter(rate => rate.id != id), given))
-  })
+fn set(given: [Rate]) -> RatesEdited {
+  change("books", (edit store) => set_rates(edit store, given))
+}
+
+fn remove(ids: [Text]) -> RatesEdited {
+  change("books", (edit store) => remove_rates(edit store, ids))
 }
 
 fn sale(track: Str, day: Day) -> Sale {
@@ -31,12 +32,11 @@ test "an edit reads and rewrites only the segments with sales of the old or the 
   add([sale("a", 1), sale("b", 1), sale("c", 1), sale("a", 2), sale("b", 2), sale("c", 2)])
   add([sale("a", 40), sale("c", 40)])
   for_a = Rate { id: "r", scope: Scope { names: Names { track: "a" }, last_day: 30 }, percent: 10 }
-  expect replace_rate("r", [for_a]).segments_read == 1
-  expect replace_rate("r", [for_a]).segments_read == 0
+  expect set([for_a]).segments_read == 1
+  expect set([for_a]).segments_read == 0
 
   before = segment_files()
-  moved =
-    replace_rate("r", [Rate { ..for_a, scope: Scope { names: Names { track: "c" }, last_day: 1 } }])
+  moved = set([Rate { ..for_a, scope: Scope { names: Names { track: "c" }, last_day: 1 } }])
   expect moved.segments_read == 2 and moved.visits == Visits { revisited: 3, changed: 3 }
   expect segment_files().map(file => before.has(file)) == [false, true, false, true]
 }
@@ -110,9 +110,10 @@ test "after every batch and edit, the store agrees with the model" (steps: List<
       :rival(slot, tenths) => if held.values().last() is some(rate) {
         hold(edit held, slot, ModelRate { ..rate, tenths })
       }
-      :remove_rate(slot) => {
-        _ = held.swap_remove(slot)
-        _ = replace_rate(model.rate_id(slot), [])
+      :remove_rate(slot) => if held.swap_remove(slot) is none {
+        expect remove([model.rate_id(slot)]) fails rates.UnknownRate { .. }
+      } else {
+        _ = remove([model.rate_id(slot)])
       }
     }
 
@@ -122,5 +123,5 @@ test "after every batch and edit, the store agrees with the model" (steps: List<
 
 fn hold(edit held: Map<Slot, ModelRate>, slot: Slot, rate: ModelRate) {
   held[slot] = rate
-  _ = replace_rate(model.rate_id(slot), [model.to_rate(slot, rate)])
+  _ = set([model.to_rate(slot, rate)])
 }

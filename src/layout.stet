@@ -1,7 +1,7 @@
 // What a store keeps on disk. It's a folder with a manifest and numbered data files. A data file
 // never changes once it's committed, and only those that the manifest names are part of the store.
 import bytes { Bytes }
-import ./rates { Rate }
+import ./rates { Rate, are_in_order }
 import ./sales { Entry, Tally }
 import ./summary { Summary }
 
@@ -26,7 +26,17 @@ pub data Batch {
 
 pub data Segment { file: FileOf<EntryFile>, tally: Tally }
 
-pub data RateFile { rates: List<Rate> }
+// Its claim is also tested whenever the file is read.
+pub type RateFile { pub readonly rates: List<Rate> }
+  claim every at in 1..@rates.size { @rates[at - 1].id < @rates[at].id }
+
+pub fn RateFile.new(take rates: List<Rate>) -> RateFile {
+  proved require are_in_order(rates)
+  claim result.rates == old rates
+
+  RateFile { rates }
+}
+
 pub data EntryFile { entries: List<Entry> }
 pub data IdFile { by_segment: List<List<Text>> = [] }
 pub data SummaryFile { by_segment: List<Summary> = [] }

@@ -50,11 +50,8 @@ const saved_unconfirmed: u8 = 4
 fn run(folder: Path, command: Command) {
   match command {
     :init => store.create(folder)
-    :set_rates(file) => {
-      given = input.read_rates(read_input(file.path()))
-      edit_rates(folder, stored => rates.with_rates(stored, given))
-    }
-    :remove_rates(ids) => edit_rates(folder, stored => rates.without_rates(stored, ids))
+    :set_rates(file) => set_rates(folder, input.read_rates(read_input(file.path())))
+    :remove_rates(ids) => remove_rates(folder, ids)
     :add_sales(file) => add_sales(folder, file.text(), input.read_sales(read_input(file.path())))
     :status => print(views.status(store.open_to_read(folder).manifest))
     :report(options) => print_report(store.open_to_read(folder), options)
@@ -66,8 +63,15 @@ fn run(folder: Path, command: Command) {
   }
 }
 
-fn edit_rates<E>(folder: Path, make_edit: fn([Rate]) -> List<Rate> fails E) {
-  edited = store.change(folder, (edit opened) => engine.edit_rates(edit opened, make_edit))
+fn set_rates(folder: Path, given: [Rate]) {
+  proved require given.all_distinct(rate => rate.id)
+
+  edited = store.change(folder, (edit opened) => engine.set_rates(edit opened, given))
+  confirm(views.rates_edited(edited))
+}
+
+fn remove_rates(folder: Path, ids: [Text]) {
+  edited = store.change(folder, (edit opened) => engine.remove_rates(edit opened, ids))
   confirm(views.rates_edited(edited))
 }
 

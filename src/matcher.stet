@@ -4,7 +4,7 @@
 // rate names, and in their days, so long as no period starts or ends between them.
 import ./decision { Decision, decide }
 import ./plan { Plan }
-import ./rates { Rate }
+import ./rates { Rate, are_in_order }
 import ./scope { Day, Facts, Names, Scope }
 import ./vocabulary { Vocabulary }
 
@@ -89,6 +89,7 @@ pub type Matcher {
   remembered_weight: Int = 0,
   pub readonly reused_count: Int = 0,
 }
+  claim are_in_order(@plan.rates)
   claim @distinctions.boundaries.is_sorted()
   claim every rate in @plan.rates { @distinctions.includes(rate.scope) }
   claim every likeness, decision in @remembered {
@@ -98,6 +99,7 @@ pub type Matcher {
   }
 
 pub fn Matcher.new(take rates: List<Rate>, capacity: Int = default_capacity) -> Matcher {
+  proved require are_in_order(rates)
   claim result.plan.rates == old rates
 
   plan = Plan(rates)

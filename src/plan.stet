@@ -1,6 +1,6 @@
 // The join's index. Rates are grouped by which fields they specify, so that within a group one hash
 // lookup finds a sale's candidates. There are at most 32 groups, however many rates there are.
-import ./rates { Rate, is_best }
+import ./rates { Rate, are_in_order, is_best }
 import ./scope { Facts, Names, Pattern }
 
 // The rates of one pattern. Those in one bucket have scopes that differ only in their periods.
@@ -9,6 +9,9 @@ pub type Group { pub readonly pattern: Pattern, buckets: Map<Names, List<Rate>> 
 // The groups that have rates, from the highest precedence to the lowest.
 pub type Plan { pub readonly rates: List<Rate>, pub readonly groups: List<Group> }
   claim every group in @groups { group.indexes(@rates) }
+  claim if are_in_order(@rates) {
+    every group in @groups { group.is_in_order() }
+  }
   claim every rate in @rates {
     any group in @groups { group.pattern == rate.scope.pattern() }
   }
@@ -32,12 +35,18 @@ spec fn Group.indexes(self, rates: [Rate]) -> Bool {
   }
 }
 
+spec fn Group.is_in_order(self) -> Bool {
+  every _, bucket in @buckets { are_in_order(bucket) }
+}
+
 fn Group.new(pattern: Pattern, rates: [Rate]) -> Group {
   claim result.pattern == pattern and result.indexes(rates)
+  claim if are_in_order(rates) { result.is_in_order() }
 
   var group = Group { pattern, buckets: Map() }
   for at, rate in rates {
     invariant group.pattern == pattern and group.indexes(rates[..at])
+    invariant if are_in_order(rates) { group.is_in_order() }
 
     if rate.scope.pattern() == pattern {
       group.buckets.get_or_insert(rate.scope.names, []).push(rate)
@@ -63,6 +72,8 @@ pub fn Group.probe(self, facts: Facts) -> List<Rate> {
     result.has(rate) == (@holds(@key_for(facts.names), rate) and rate.scope.covers_day(facts.day))
   }
 
+  claim if @is_in_order() { are_in_order(result) }
+
   bucket = @buckets.get(@key_for(facts.names)) else return []
   bucket.filter(rate => rate.scope.covers_day(facts.day))
 }
@@ -85,6 +96,7 @@ pub fn Plan.new(take rates: List<Rate>) -> Plan {
 // Returns the rates that take precedence for this sale. It stops at the first group that has any.
 pub fn Plan.best_rates(self, facts: Facts) -> List<Rate> {
   claim every rate: Rate { result.has(rate) == is_best(rate, @rates, facts) }
+  claim if are_in_order(@rates) { are_in_order(result) }
   claim result.is_empty() == not @rates.any(rate => rate.scope.covers(facts))
 
   for at, group in @groups {

@@ -2,7 +2,7 @@
 import ./decision { Decision }
 import ./matcher { Matcher }
 import ./plan { Plan }
-import ./rates { Rate, differences, is_best }
+import ./rates { Rate, are_in_order, differences, is_best }
 import ./sales { Entry, are_right }
 import ./scope { Facts }
 
@@ -23,6 +23,7 @@ pub fn Visits.add(edit self, other: Visits) {
 }
 
 pub fn Revision.new(take before: List<Rate>, take after: List<Rate>) -> Revision {
+  proved require are_in_order(after)
   claim result.before == old before and result.after.plan.rates == old after
 
   Revision { edited: Plan(differences(before, after)), before, after: Matcher(after) }

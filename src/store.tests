@@ -5,9 +5,7 @@ import ./scope { Scope }
 
 with Fs, Disk, FileInfo, FileControl = FakeDisk.new()
 
-fn one_rate(id: Str) -> RateFile {
-  RateFile { rates: [Rate { id, scope: Scope {}, percent: 10 }] }
-}
+fn one_rate(id: Str) -> RateFile { RateFile([Rate { id, scope: Scope {}, percent: 10 }]) }
 
 fn save_rate(id: Str) {
   change("books", (edit store) => { store.manifest.rates = store.write(one_rate(id)) })
@@ -58,6 +56,26 @@ test "a changed byte or a cut is noticed anywhere in any file" {
       io.save("books/{name}", damaged)
       expect saved_rates() fails StoreError.damaged(_)
     }
+  }
+}
+
+// A rate file with no rule about its order.
+data LooseRateFile { rates: List<Rate> }
+LooseRateFile is Bytes
+
+test "a rate file is only read if its ids are in order, with none twice" {
+  create("books")
+  second_id = each("a", "b", "c")
+  loose = LooseRateFile { rates: one_rate("b").rates + one_rate(second_id).rates }
+  change("books", (edit store) => {
+    file = store.write(loose)
+    store.manifest.rates = FileOf { number: file.number, checksum: file.checksum }
+  })
+
+  if second_id == "c" {
+    expect saved_rates()?.rates == loose.rates
+  } else {
+    expect saved_rates() fails StoreError.unreadable("00000001.dat")
   }
 }
 

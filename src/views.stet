@@ -161,7 +161,7 @@ pub fn Report.add(edit self, batch_number: Int, entry: Entry) {
   @out.write_cell(amount_text(entry.sale.amount))
   @out.write_cell("{batch_number}")
   @out.write_cell(entry.decision.outcome().name)
-  @out.write_cell(if entry.decision is :priced(found) { found.offers[0].rate_id } else { "" })
+  @out.write_cell(entry.decision.rate_id() else "")
   @out.write_cell(entry.decision.percent().map(percent_text) else "")
   @out.write_cell(entry.royalty().map(amount_text) else "")
   @out.write_cell(reason(entry.decision))

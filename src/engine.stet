@@ -1,5 +1,6 @@
 // The operations on a store.
 import ./layout { Batch, EntryFile, IdFile, RateFile, Segment, SummaryFile }
+import ./ledger { Contents, files_hold }
 import ./matcher { Matcher }
 import ./rates { Rate, are_in_order, with_rates, without_rates }
 import ./revision { Revision, Visits }
@@ -12,6 +13,9 @@ const default_segment_size = 4096
 
 pub fn stored_rates(store: Store) -> List<Rate> {
   claim if succeeds { are_in_order(result) }
+  claim every disk: Contents {
+    if succeeds and files_hold(disk) { result == disk.rates(store.manifest) }
+  }
 
   file = store.manifest.rates else return []
   store.read(file).rates
@@ -27,16 +31,49 @@ pub fn add_batch(
   added: [Sale],
   segment_size: Int = default_segment_size,
 ) -> BatchAdded {
+  claim store.manifest.rates == old store.manifest.rates
+  claim if succeeds {
+    store.manifest.batches == old store.manifest.batches + [result.batch]
+  }
+
+  claim every disk: Contents {
+    if succeeds and files_hold(disk) {
+      is_permutation(disk.sales_in(result.batch.segments), added)
+        and disk.is_sound_batch(result.batch, disk.rates(store.manifest))
+    }
+  }
+
   refuse_stored_ids(store, added)
 
   var matcher = Matcher(stored_rates(store))
   var segments = List<Segment>(), ids = IdFile {}, summaries = SummaryFile {}
   order = storage_order(added)
+  spec var done: [Int] = []
   for positions in order.chunks(segment_size) {
+    invariant done + _rest.remaining().flat_map(part => part) == order
+    invariant every at in done { 0 <= at < added.size }
+    invariant store.manifest.rates == old store.manifest.rates
+    invariant store.manifest.batches == old store.manifest.batches
+    invariant every disk: Contents {
+      if files_hold(disk) {
+        matcher.plan.rates == disk.rates(store.manifest)
+          and disk.are_indexed(segments, ids.by_segment, summaries.by_segment)
+          and (every segment in segments { disk.is_priced(segment, matcher.plan.rates) })
+          and disk.sales_in(segments) == done.map(at => added[at])
+      }
+    }
+
     chunk = positions.map(at => added[at])
     segments.push(write_segment(edit store, price(chunk, edit matcher)))
     ids.by_segment.push(chunk.map(sale => sale.id))
     summaries.by_segment.push(Summary.of(chunk))
+    spec done = done + positions
+  }
+
+  prove done == order
+  prove is_permutation(order.map(at => added[at]), added) by {
+    permutation_map(order, range_list(0, added.size), at => added[at])
+    prove range_list(0, added.size).map(at => added[at]) == added
   }
 
   number = store.manifest.batches.size + 1
@@ -54,6 +91,8 @@ pub fn add_batch(
 
 // Puts the sales of an album or a track together, so that an edit of its rate reads few segments.
 fn storage_order(added: [Sale]) -> List<Int> {
+  claim is_permutation(result, range_list(0, added.size))
+
   var order = List.filled_by(added.size, at => Int(at))
   order.sort_by(at => {
     names = added[at].facts.names
@@ -76,6 +115,13 @@ fn refuse_stored_ids(store: Store, added: [Sale]) {
 }
 
 fn write_segment(edit store: Store, take entries: List<Entry>) -> Segment {
+  claim store.manifest.rates == old store.manifest.rates
+    and store.manifest.batches == old store.manifest.batches
+  claim if succeeds { result.tally.is_of(old entries) }
+  claim every disk: Contents {
+    if succeeds and files_hold(disk) { disk.entries(result) == old entries }
+  }
+
   Segment { tally: Tally.of(entries), file: store.write(EntryFile { entries }) }
 }
 

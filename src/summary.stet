@@ -5,15 +5,20 @@ import ./vocabulary { Vocabulary }
 
 pub data Summary { vocabulary: Vocabulary, first_day: Day, last_day: Day }
 
+// Whether the summary lets through every rate that covers one of these sales.
+pub spec fn Summary.admits(self, sales: [Sale]) -> Bool {
+  every sale in sales {
+    every scope: Scope {
+      if scope.covers(sale.facts) { @may_overlap(scope) }
+    }
+  }
+}
+
 pub fn Summary.of(sales: [Sale]) -> Summary {
   require sales.size > 0
 
   // A segment is never skipped for a rate that covers one of its sales.
-  claim every sale in sales {
-    every scope: Scope {
-      if scope.covers(sale.facts) { result.may_overlap(scope) }
-    }
-  }
+  claim result.admits(sales)
 
   day = sales[0].facts.day
   var summary = Summary { vocabulary: Vocabulary {}, first_day: day, last_day: day }

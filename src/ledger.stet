@@ -1,0 +1,97 @@
+// What it means for a whole store to be right. Only proofs use this.
+//
+// A proof can't see the disk. So a claim about a store is made for every `Contents` that agrees
+// with the data files that the call reads and writes.
+import ./layout { Batch, EntryFile, IdFile, Manifest, RateFile, Segment, SummaryFile }
+import ./rates { Rate }
+import ./sales { Entry, Sale, are_right }
+import ./store { Store }
+import ./summary { Summary }
+
+// What each data file holds, by its number.
+pub spec data Contents {
+  rate_files: SpecMap<Int, RateFile>,
+  entry_files: SpecMap<Int, EntryFile>,
+  id_files: SpecMap<Int, IdFile>,
+  summary_files: SpecMap<Int, SummaryFile>,
+}
+
+// Whether each file that has been read or written so far holds what `disk` says.
+pub spec fn files_hold(disk: Contents) -> Bool {
+  (every Store.read<RateFile>(_, file) returned value { has(disk.rate_files, file.number, value) })
+    and (every Store.write<RateFile>(_, value) returned file {
+      has(disk.rate_files, file.number, value)
+    })
+    and (every Store.read<EntryFile>(_, file) returned value {
+      has(disk.entry_files, file.number, value)
+    })
+    and (every Store.write<EntryFile>(_, value) returned file {
+      has(disk.entry_files, file.number, value)
+    })
+    and (every Store.read<IdFile>(_, file) returned value {
+      has(disk.id_files, file.number, value)
+    })
+    and (every Store.write<IdFile>(_, value) returned file {
+      has(disk.id_files, file.number, value)
+    })
+    and (every Store.read<SummaryFile>(_, file) returned value {
+      has(disk.summary_files, file.number, value)
+    })
+    and (every Store.write<SummaryFile>(_, value) returned file {
+      has(disk.summary_files, file.number, value)
+    })
+}
+
+spec fn has<T>(files: SpecMap<Int, T>, number: Int, value: T) -> Bool {
+  files.get(number) is some(held) and identical(held, value)
+}
+
+pub spec fn Contents.rates(self, manifest: Manifest) -> [Rate] {
+  if manifest.rates is some(file) and @rate_files.get(file.number) is some(held) {
+    held.rates
+  } else {
+    []
+  }
+}
+
+pub spec fn Contents.entries(self, segment: Segment) -> [Entry] {
+  if @entry_files.get(segment.file.number) is some(held) { held.entries } else { [] }
+}
+
+pub spec fn Contents.ids(self, batch: Batch) -> [List<Text>] {
+  if @id_files.get(batch.ids.number) is some(held) { held.by_segment } else { [] }
+}
+
+pub spec fn Contents.summaries(self, batch: Batch) -> [Summary] {
+  if @summary_files.get(batch.summaries.number) is some(held) { held.by_segment } else { [] }
+}
+
+pub spec fn Contents.sales(self, segment: Segment) -> [Sale] {
+  @entries(segment).map(entry => entry.sale)
+}
+
+pub spec fn Contents.sales_in(self, segments: [Segment]) -> [Sale] {
+  segments.flat_map(segment => @sales(segment))
+}
+
+// Whether the segment's decisions are right for `rates`, and its tally is theirs.
+pub spec fn Contents.is_priced(self, segment: Segment, rates: [Rate]) -> Bool {
+  are_right(@entries(segment), rates) and segment.tally.is_of(@entries(segment))
+}
+
+// Whether each list of ids and each summary belongs to the segment at the same position.
+pub spec fn Contents.are_indexed(
+  self,
+  segments: [Segment],
+  ids: [List<Text>],
+  summaries: [Summary],
+) -> Bool {
+  ids.size == segments.size and summaries.size == segments.size and every at, segment in segments {
+    ids[at] == @sales(segment).map(sale => sale.id) and summaries[at].admits(@sales(segment))
+  }
+}
+
+pub spec fn Contents.is_sound_batch(self, batch: Batch, rates: [Rate]) -> Bool {
+  @are_indexed(batch.segments, @ids(batch), @summaries(batch))
+    and every segment in batch.segments { @is_priced(segment, rates) }
+}

@@ -1,6 +1,6 @@
 // The operations on a store.
 import ./layout { Batch, EntryFile, IdFile, RateFile, Segment, SummaryFile }
-import ./ledger { Contents, files_hold }
+import ./ledger { Contents, files_hold, listed_ids_are_stored }
 import ./matcher { Matcher }
 import ./rates { Rate, are_in_order, with_rates, without_rates }
 import ./revision { Revision, Visits }
@@ -24,13 +24,20 @@ pub fn stored_rates(store: Store) -> List<Rate> {
 pub data AlreadyStored { sale_id: Text, batch_number: Int }
 pub data BatchAdded { batch: Batch, reused_count: Int }
 
-// Prices the sales, whose ids must all differ, and adds them as one batch.
+// Prices the sales, and adds them as one batch.
 pub fn add_batch(
   edit store: Store,
   source: Str,
   added: [Sale],
   segment_size: Int = default_segment_size,
 ) -> BatchAdded {
+  proved require added.all_distinct(sale => sale.id)
+  claim every disk: Contents {
+    if succeeds and files_hold(disk) and disk.is_sound(old store.manifest) {
+      disk.is_sound(store.manifest)
+    }
+  }
+
   claim store.manifest.rates == old store.manifest.rates
   claim if succeeds {
     store.manifest.batches == old store.manifest.batches + [result.batch]
@@ -44,6 +51,15 @@ pub fn add_batch(
   }
 
   refuse_stored_ids(store, added)
+  prove every disk: Contents {
+    every sale in added {
+      if files_hold(disk) and disk.is_sound(store.manifest) {
+        not disk.all_sales(store.manifest.batches).any(had => had.id == sale.id)
+      }
+    }
+  } by {
+    listed_ids_are_stored(disk, store.manifest, sale.id)
+  }
 
   var matcher = Matcher(stored_rates(store))
   var segments = List<Segment>(), ids = IdFile {}, summaries = SummaryFile {}
@@ -104,8 +120,27 @@ fn storage_order(added: [Sale]) -> List<Int> {
 
 // This is what keeps a file that's added twice from being paid twice.
 fn refuse_stored_ids(store: Store, added: [Sale]) {
+  claim every disk: Contents {
+    if succeeds and files_hold(disk) {
+      every sale in added { not disk.lists(store.manifest.batches, sale.id) }
+    }
+  }
+
+  claim every disk: Contents {
+    if fails AlreadyStored(repeat) and files_hold(disk) {
+      disk.lists(store.manifest.batches, repeat.sale_id)
+        and added.any(sale => sale.id == repeat.sale_id)
+    }
+  }
+
   new_ids = Set.of(added.map(sale => sale.id))
-  for batch in store.manifest.batches {
+  for at, batch in store.manifest.batches {
+    invariant every disk: Contents {
+      if files_hold(disk) {
+        every sale in added { not disk.lists(store.manifest.batches[..at], sale.id) }
+      }
+    }
+
     for ids in store.read(batch.ids).by_segment {
       if ids.first_where(id => new_ids.has(id)) is some(sale_id) {
         fail AlreadyStored { sale_id, batch_number: batch.number }

@@ -95,3 +95,46 @@ pub spec fn Contents.is_sound_batch(self, batch: Batch, rates: [Rate]) -> Bool {
   @are_indexed(batch.segments, @ids(batch), @summaries(batch))
     and every segment in batch.segments { @is_priced(segment, rates) }
 }
+
+pub spec fn Contents.all_sales(self, batches: [Batch]) -> [Sale] {
+  batches.flat_map(batch => @sales_in(batch.segments))
+}
+
+pub spec fn Contents.all_entries(self, batches: [Batch]) -> [Entry] {
+  batches.flat_map(batch => batch.segments.flat_map(segment => @entries(segment)))
+}
+
+// What every change has to keep true.
+pub spec fn Contents.is_sound(self, manifest: Manifest) -> Bool {
+  @all_sales(manifest.batches).all_distinct(sale => sale.id)
+    and every batch in manifest.batches { @is_sound_batch(batch, @rates(manifest)) }
+}
+
+// Whether the files of ids have this one.
+pub spec fn Contents.lists(self, batches: [Batch], id: Text) -> Bool {
+  any batch in batches {
+    any ids in @ids(batch) { ids.has(id) }
+  }
+}
+
+pub proof fn listed_ids_are_stored(disk: Contents, manifest: Manifest, id: Text) {
+  require disk.is_sound(manifest)
+
+  claim disk.lists(manifest.batches, id)
+    == disk.all_sales(manifest.batches).any(sale => sale.id == id)
+
+  prove every batch in manifest.batches {
+    (any ids in disk.ids(batch) { ids.has(id) })
+      == disk.sales_in(batch.segments).any(sale => sale.id == id)
+  } by {
+    prove disk.are_indexed(batch.segments, disk.ids(batch), disk.summaries(batch))
+    ids_list_the_sales(disk, batch, id)
+  }
+}
+
+proof fn ids_list_the_sales(disk: Contents, batch: Batch, id: Text) {
+  require disk.are_indexed(batch.segments, disk.ids(batch), disk.summaries(batch))
+
+  claim disk.ids(batch).any(ids => ids.has(id))
+    == disk.sales_in(batch.segments).any(sale => sale.id == id)
+}

@@ -76,6 +76,8 @@ fn remove_rates(folder: Path, ids: [Text]) {
 }
 
 fn add_sales(folder: Path, source: Str, given: [Sale]) {
+  proved require given.all_distinct(sale => sale.id)
+
   added = store.change(folder, (edit opened) => engine.add_batch(edit opened, source, given))
   confirm(views.batch_added(added))
 }

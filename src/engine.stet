@@ -2,8 +2,8 @@
 import ./layout { Batch, EntryFile, IdFile, RateFile, Segment, SummaryFile }
 import ./ledger { Contents, files_hold, listed_ids_are_stored }
 import ./matcher { Matcher }
-import ./rates { Rate, are_in_order, with_rates, without_rates }
-import ./revision { Revision, Visits }
+import ./rates { Rate, are_in_order, are_removed, are_set, with_rates, without_rates }
+import ./revision { Revision, Visits, skipped_entries_stay_right }
 import ./sales { Entry, Sale, Tally, price }
 import ./store { Store }
 import ./summary { Summary }
@@ -172,12 +172,25 @@ pub data RatesEdited {
 // Adds rates, or replaces those with the same ids.
 pub fn set_rates(edit store: Store, given: [Rate]) -> RatesEdited {
   proved require given.all_distinct(rate => rate.id)
+  claim every disk: Contents {
+    if succeeds and files_hold(disk) and disk.is_sound(old store.manifest) {
+      disk.is_repriced(old store.manifest, store.manifest)
+        and are_set(given, disk.rates(old store.manifest), disk.rates(store.manifest))
+    }
+  }
 
   old_rates = stored_rates(store)
   edit_rates(edit store, old_rates, with_rates(old_rates, given))
 }
 
 pub fn remove_rates(edit store: Store, ids: [Text]) -> RatesEdited {
+  claim every disk: Contents {
+    if succeeds and files_hold(disk) and disk.is_sound(old store.manifest) {
+      disk.is_repriced(old store.manifest, store.manifest)
+        and are_removed(ids, disk.rates(old store.manifest), disk.rates(store.manifest))
+    }
+  }
+
   old_rates = stored_rates(store)
   edit_rates(edit store, old_rates, without_rates(old_rates, ids))
 }
@@ -185,32 +198,102 @@ pub fn remove_rates(edit store: Store, ids: [Text]) -> RatesEdited {
 // Replaces the rates, and reprices the sales that this affects.
 fn edit_rates(edit store: Store, old_rates: [Rate], new_rates: [Rate]) -> RatesEdited {
   proved require are_in_order(new_rates)
+  claim every disk: Contents {
+    if succeeds
+        and files_hold(disk)
+        and disk.is_sound(old store.manifest)
+        and disk.rates(old store.manifest) == old_rates {
+      disk.rates(store.manifest) == new_rates
+        and disk.is_repriced(old store.manifest, store.manifest)
+    }
+  }
 
   store.manifest.rates = store.write(RateFile(new_rates))
 
   before = store.manifest.tally()
-  var revision = Revision(old_rates, new_rates), visits = Visits {}, segments_read = 0
+  var revision = Revision(old_rates, new_rates), work = Work {}
   var batches = copy store.manifest.batches
-  for edit batch in batches {
-    for at, summary in store.read(batch.summaries).by_segment {
-      if not revision.edited.rates.any(rate => summary.may_overlap(rate.scope)) { continue }
-      segments_read += 1
-      visits.add(revise_segment(edit store, edit batch.segments[at], edit revision))
+  spec had = old store.manifest.batches
+  for at in 0..batches.size {
+    invariant revision.before == old_rates and revision.after.plan.rates == new_rates
+    invariant batches.size == had.size
+      and every later in at..had.size { batches[later] == had[later] }
+    invariant every disk: Contents {
+      if files_hold(disk)
+          and disk.is_sound(old store.manifest)
+          and disk.rates(old store.manifest) == old_rates {
+        disk.rates(store.manifest) == new_rates
+          and every done in 0..at { disk.is_repriced_batch(had[done], batches[done], new_rates) }
+      }
     }
+
+    revise_batch(edit store, edit batches[at], edit revision, edit work)
   }
 
   store.manifest.batches = batches
   RatesEdited {
     rate_count: new_rates.size,
-    visits,
-    segments_read,
+    visits: work.visits,
+    segments_read: work.segments_read,
     segment_count: store.manifest.batches.sum(batch => batch.segments.size),
     before,
     after: store.manifest.tally(),
   }
 }
 
+data Work { visits: Visits = Visits {}, segments_read: Int = 0 }
+
+fn revise_batch(edit store: Store, edit batch: Batch, edit revision: Revision, edit work: Work) {
+  claim store.manifest.rates == old store.manifest.rates and revision.is_same_edit(old revision)
+  claim every disk: Contents {
+    if succeeds and files_hold(disk) and disk.is_sound_batch(old batch, revision.before) {
+      disk.is_repriced_batch(old batch, batch, revision.after.plan.rates)
+    }
+  }
+
+  spec had = old batch.segments
+  summaries = store.read(batch.summaries).by_segment
+  for at, summary in summaries {
+    invariant store.manifest.rates == old store.manifest.rates
+      and revision.is_same_edit(old revision)
+    invariant batch == Batch { ..old batch, segments: batch.segments }
+    invariant batch.segments.size == had.size
+      and every later in at..had.size { batch.segments[later] == had[later] }
+    invariant every disk: Contents {
+      if files_hold(disk) and disk.is_sound_batch(old batch, revision.before) {
+        identical(summaries, disk.summaries(old batch)) and every done in 0..at {
+          disk.sales(batch.segments[done]) == disk.sales(had[done])
+            and disk.is_priced(batch.segments[done], revision.after.plan.rates)
+        }
+      }
+    }
+
+    if not revision.edited.rates.any(rate => summary.may_overlap(rate.scope)) {
+      prove every disk: Contents {
+        if files_hold(disk) and disk.is_sound_batch(old batch, revision.before) {
+          disk.is_priced(had[at], revision.after.plan.rates)
+        }
+      } by {
+        skipped_entries_stay_right(revision, summary, disk.entries(had[at]))
+      }
+
+      continue
+    }
+
+    work.segments_read += 1
+    work.visits.add(revise_segment(edit store, edit batch.segments[at], edit revision))
+  }
+}
+
 fn revise_segment(edit store: Store, edit segment: Segment, edit revision: Revision) -> Visits {
+  claim store.manifest.rates == old store.manifest.rates and revision.is_same_edit(old revision)
+  claim every disk: Contents {
+    if succeeds and files_hold(disk) and disk.is_priced(old segment, revision.before) {
+      disk.sales(segment) == disk.sales(old segment)
+        and disk.is_priced(segment, revision.after.plan.rates)
+    }
+  }
+
   var entries = store.read(segment.file).entries
   visits = revision.apply(edit entries)
   if visits.changed != 0 { segment = write_segment(edit store, entries) }

@@ -110,6 +110,23 @@ pub spec fn Contents.is_sound(self, manifest: Manifest) -> Bool {
     and every batch in manifest.batches { @is_sound_batch(batch, @rates(manifest)) }
 }
 
+// Whether each segment has the sales that it had, and they're all right for `rates`.
+pub spec fn Contents.is_repriced_batch(self, before: Batch, after: Batch, rates: [Rate]) -> Bool {
+  after == Batch { ..before, segments: after.segments }
+    and @sales_in(after.segments) == @sales_in(before.segments)
+    and @is_sound_batch(after, rates)
+}
+
+// What a rate edit has to leave: the same sales in the same batches, all right for the new rates.
+pub spec fn Contents.is_repriced(self, before: Manifest, after: Manifest) -> Bool {
+  @is_sound(after)
+    and @all_sales(after.batches) == @all_sales(before.batches)
+    and after.batches.size == before.batches.size
+    and every at, batch in before.batches {
+      @is_repriced_batch(batch, after.batches[at], @rates(after))
+    }
+}
+
 // Whether the files of ids have this one.
 pub spec fn Contents.lists(self, batches: [Batch], id: Text) -> Bool {
   any batch in batches {

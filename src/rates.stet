@@ -21,13 +21,23 @@ pub spec fn are_in_order(rates: [Rate]) -> Bool {
   }
 }
 
+// Whether `after` has the given rates, and those of `before` whose ids they don't take.
+pub spec fn are_set(given: [Rate], before: [Rate], after: [Rate]) -> Bool {
+  every rate: Rate {
+    after.has(rate)
+      == (given.has(rate) or (before.has(rate) and not given.any(each => each.id == rate.id)))
+  }
+}
+
+pub spec fn are_removed(ids: [Text], before: [Rate], after: [Rate]) -> Bool {
+  every rate: Rate {
+    after.has(rate) == (before.has(rate) and not ids.has(rate.id))
+  }
+}
+
 // Adds `given` in place of any rates with the same ids.
 pub fn with_rates(rates: [Rate], given: [Rate]) -> List<Rate> {
-  claim every rate: Rate {
-    result.has(rate)
-      == (given.has(rate) or (rates.has(rate) and not given.any(each => each.id == rate.id)))
-  }
-
+  claim are_set(given, rates, result)
   claim if are_in_order(rates) and given.all_distinct(rate => rate.id) { are_in_order(result) }
 
   ids = Set.of(given.map(rate => rate.id))
@@ -38,12 +48,7 @@ pub data UnknownRate { id: Text }
 
 pub fn without_rates(rates: [Rate], ids: [Text]) -> List<Rate> {
   claim succeeds == ids.all(id => rates.any(rate => rate.id == id))
-  claim if succeeds {
-    every rate: Rate {
-      result.has(rate) == (rates.has(rate) and not ids.has(rate.id))
-    }
-  }
-
+  claim if succeeds { are_removed(ids, rates, result) }
   claim if succeeds and are_in_order(rates) { are_in_order(result) }
 
   known = Set.of(rates.map(rate => rate.id))

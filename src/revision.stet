@@ -5,6 +5,7 @@ import ./plan { Plan }
 import ./rates { Rate, are_in_order, differences, is_best }
 import ./sales { Entry, are_right }
 import ./scope { Facts }
+import ./summary { Summary }
 
 pub type Revision {
   pub readonly before: List<Rate>,
@@ -33,6 +34,12 @@ pub spec fn is_covered(facts: Facts, rates: [Rate]) -> Bool {
   rates.any(rate => rate.scope.covers(facts))
 }
 
+pub spec fn Revision.is_same_edit(self, other: Revision) -> Bool {
+  @before == other.before
+    and @after.plan.rates == other.after.plan.rates
+    and @edited.rates == other.edited.rates
+}
+
 pub fn Revision.apply(edit self, edit entries: List<Entry>) -> Visits {
   claim entries.size == old entries.size
   claim every at, entry in entries { entry.sale == (old entries)[at].sale }
@@ -44,7 +51,7 @@ pub fn Revision.apply(edit self, edit entries: List<Entry>) -> Visits {
   claim result.revisited
     == (old entries).count(entry => is_covered(entry.sale.facts, @edited.rates))
   claim if result.changed == 0 { entries == old entries }
-  claim @before == old @before and @after.plan.rates == old @after.plan.rates
+  claim @is_same_edit(old self)
 
   var visits = Visits {}
   for at in 0..entries.size {
@@ -80,6 +87,24 @@ pub fn Revision.apply(edit self, edit entries: List<Entry>) -> Visits {
   }
 
   visits
+}
+
+// This is why a whole segment can be skipped on the word of its summary.
+pub proof fn skipped_entries_stay_right(revision: Revision, summary: Summary, entries: [Entry]) {
+  require summary.admits(entries.map(entry => entry.sale)), are_right(entries, revision.before)
+  require not revision.edited.rates.any(rate => summary.may_overlap(rate.scope))
+
+  claim every entry in entries { not is_covered(entry.sale.facts, revision.edited.rates) }
+  claim are_right(entries, revision.after.plan.rates)
+
+  prove every entry in entries { not is_covered(entry.sale.facts, revision.edited.rates) }
+  prove every entry in entries {
+    entry.decision.is_right(revision.after.plan.rates, entry.sale.facts)
+  } by {
+    only_covering_rates_matter(
+      entry.decision, entry.sale.facts, revision.before, revision.after.plan.rates,
+    )
+  }
 }
 
 // This is why the other sales can be skipped.

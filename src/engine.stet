@@ -3,7 +3,7 @@ import ./layout { Batch, EntryFile, IdFile, RateFile, Segment, SummaryFile }
 import ./ledger { Contents, files_hold, listed_ids_are_stored }
 import ./matcher { Matcher }
 import ./rates { Rate, are_in_order, are_removed, are_set, with_rates, without_rates }
-import ./revision { Revision, Visits, skipped_entries_stay_right }
+import ./revision { Revision, Visits, count_affected, covered_are_due, skipped_entries_stay_right }
 import ./sales { Entry, Sale, Tally, price }
 import ./store { Store }
 import ./summary { Summary }
@@ -175,6 +175,7 @@ pub fn set_rates(edit store: Store, given: [Rate]) -> RatesEdited {
   claim every disk: Contents {
     if succeeds and files_hold(disk) and disk.is_sound(old store.manifest) {
       disk.is_repriced(old store.manifest, store.manifest)
+        and result.visits.revisited == disk.affected_count(old store.manifest, store.manifest)
         and are_set(given, disk.rates(old store.manifest), disk.rates(store.manifest))
     }
   }
@@ -187,6 +188,7 @@ pub fn remove_rates(edit store: Store, ids: [Text]) -> RatesEdited {
   claim every disk: Contents {
     if succeeds and files_hold(disk) and disk.is_sound(old store.manifest) {
       disk.is_repriced(old store.manifest, store.manifest)
+        and result.visits.revisited == disk.affected_count(old store.manifest, store.manifest)
         and are_removed(ids, disk.rates(old store.manifest), disk.rates(store.manifest))
     }
   }
@@ -205,6 +207,7 @@ fn edit_rates(edit store: Store, old_rates: [Rate], new_rates: [Rate]) -> RatesE
         and disk.rates(old store.manifest) == old_rates {
       disk.rates(store.manifest) == new_rates
         and disk.is_repriced(old store.manifest, store.manifest)
+        and result.visits.revisited == disk.affected_count(old store.manifest, store.manifest)
     }
   }
 
@@ -223,6 +226,8 @@ fn edit_rates(edit store: Store, old_rates: [Rate], new_rates: [Rate]) -> RatesE
           and disk.is_sound(old store.manifest)
           and disk.rates(old store.manifest) == old_rates {
         disk.rates(store.manifest) == new_rates
+          and work.visits.revisited
+            == count_affected(disk.all_sales(had[..at]), old_rates, new_rates)
           and every done in 0..at { disk.is_repriced_batch(had[done], batches[done], new_rates) }
       }
     }
@@ -248,6 +253,8 @@ fn revise_batch(edit store: Store, edit batch: Batch, edit revision: Revision, e
   claim every disk: Contents {
     if succeeds and files_hold(disk) and disk.is_sound_batch(old batch, revision.before) {
       disk.is_repriced_batch(old batch, batch, revision.after.plan.rates)
+        and work.visits.revisited
+          == old work.visits.revisited + revision.due(disk.sales_in(old batch.segments))
     }
   }
 
@@ -261,10 +268,13 @@ fn revise_batch(edit store: Store, edit batch: Batch, edit revision: Revision, e
       and every later in at..had.size { batch.segments[later] == had[later] }
     invariant every disk: Contents {
       if files_hold(disk) and disk.is_sound_batch(old batch, revision.before) {
-        identical(summaries, disk.summaries(old batch)) and every done in 0..at {
-          disk.sales(batch.segments[done]) == disk.sales(had[done])
-            and disk.is_priced(batch.segments[done], revision.after.plan.rates)
-        }
+        identical(summaries, disk.summaries(old batch))
+          and work.visits.revisited
+            == old work.visits.revisited + revision.due(disk.sales_in(had[..at]))
+          and every done in 0..at {
+            disk.sales(batch.segments[done]) == disk.sales(had[done])
+              and disk.is_priced(batch.segments[done], revision.after.plan.rates)
+          }
       }
     }
 
@@ -272,6 +282,7 @@ fn revise_batch(edit store: Store, edit batch: Batch, edit revision: Revision, e
       prove every disk: Contents {
         if files_hold(disk) and disk.is_sound_batch(old batch, revision.before) {
           disk.is_priced(had[at], revision.after.plan.rates)
+            and revision.due(disk.sales(had[at])) == 0
         }
       } by {
         skipped_entries_stay_right(revision, summary, disk.entries(had[at]))
@@ -291,10 +302,12 @@ fn revise_segment(edit store: Store, edit segment: Segment, edit revision: Revis
     if succeeds and files_hold(disk) and disk.is_priced(old segment, revision.before) {
       disk.sales(segment) == disk.sales(old segment)
         and disk.is_priced(segment, revision.after.plan.rates)
+        and result.revisited == revision.due(disk.sales(segment))
     }
   }
 
   var entries = store.read(segment.file).entries
+  proof covered_are_due(revision, entries)
   visits = revision.apply(edit entries)
   if visits.changed != 0 { segment = write_segment(edit store, entries) }
   visits

@@ -4,6 +4,7 @@
 // with the data files that the call reads and writes.
 import ./layout { Batch, EntryFile, IdFile, Manifest, RateFile, Segment, SummaryFile }
 import ./rates { Rate }
+import ./revision { count_affected }
 import ./sales { Entry, Sale, are_right }
 import ./store { Store }
 import ./summary { Summary }
@@ -125,6 +126,11 @@ pub spec fn Contents.is_repriced(self, before: Manifest, after: Manifest) -> Boo
     and every at, batch in before.batches {
       @is_repriced_batch(batch, after.batches[at], @rates(after))
     }
+}
+
+// How many stored sales are covered by the old or the new version of an edited rate.
+pub spec fn Contents.affected_count(self, before: Manifest, after: Manifest) -> Int {
+  count_affected(@all_sales(before.batches), @rates(before), @rates(after))
 }
 
 // Whether the files of ids have this one.

@@ -3,7 +3,7 @@ import ./decision { Decision }
 import ./matcher { Matcher }
 import ./plan { Plan }
 import ./rates { Rate, are_in_order, differences, is_best }
-import ./sales { Entry, are_right }
+import ./sales { Entry, Sale, are_right }
 import ./scope { Facts }
 import ./summary { Summary }
 
@@ -32,6 +32,22 @@ pub fn Revision.new(take before: List<Rate>, take after: List<Rate>) -> Revision
 
 pub spec fn is_covered(facts: Facts, rates: [Rate]) -> Bool {
   rates.any(rate => rate.scope.covers(facts))
+}
+
+// Whether the sale is covered by a rate that's in just one of the two lists.
+spec fn is_affected(facts: Facts, before: [Rate], after: [Rate]) -> Bool {
+  any rate: Rate {
+    before.has(rate) != after.has(rate) and rate.scope.covers(facts)
+  }
+}
+
+pub spec fn count_affected(sales: [Sale], before: [Rate], after: [Rate]) -> Int {
+  sales.count(sale => is_affected(sale.facts, before, after))
+}
+
+// How many of the sales this edit has to revisit.
+pub spec fn Revision.due(self, sales: [Sale]) -> Int {
+  count_affected(sales, @before, @after.plan.rates)
 }
 
 pub spec fn Revision.is_same_edit(self, other: Revision) -> Bool {
@@ -89,12 +105,22 @@ pub fn Revision.apply(edit self, edit entries: List<Entry>) -> Visits {
   visits
 }
 
+pub proof fn covered_are_due(revision: Revision, entries: [Entry]) {
+  claim entries.count(entry => is_covered(entry.sale.facts, revision.edited.rates))
+    == revision.due(entries.map(entry => entry.sale))
+
+  prove every entry in entries {
+    is_covered(entry.sale.facts, revision.edited.rates)
+      == is_affected(entry.sale.facts, revision.before, revision.after.plan.rates)
+  }
+}
+
 // This is why a whole segment can be skipped on the word of its summary.
 pub proof fn skipped_entries_stay_right(revision: Revision, summary: Summary, entries: [Entry]) {
   require summary.admits(entries.map(entry => entry.sale)), are_right(entries, revision.before)
   require not revision.edited.rates.any(rate => summary.may_overlap(rate.scope))
 
-  claim every entry in entries { not is_covered(entry.sale.facts, revision.edited.rates) }
+  claim revision.due(entries.map(entry => entry.sale)) == 0
   claim are_right(entries, revision.after.plan.rates)
 
   prove every entry in entries { not is_covered(entry.sale.facts, revision.edited.rates) }

@@ -2,10 +2,13 @@
 //
 // A proof can't see the disk. So a claim about a store is made for every `Contents` that agrees
 // with the data files that the call reads and writes.
+part proofs/ledger
+
+import ./decision { Outcome }
 import ./layout { Batch, EntryFile, IdFile, Manifest, RateFile, Segment, SummaryFile }
 import ./rates { Rate }
 import ./revision { count_affected }
-import ./sales { Entry, Sale, are_right }
+import ./sales { Entry, Sale, Tally, are_right, outcomes_add_up }
 import ./store { Store }
 import ./summary { Summary }
 
@@ -101,8 +104,12 @@ pub spec fn Contents.all_sales(self, batches: [Batch]) -> [Sale] {
   batches.flat_map(batch => @sales_in(batch.segments))
 }
 
+pub spec fn Contents.entries_in(self, segments: [Segment]) -> [Entry] {
+  segments.flat_map(segment => @entries(segment))
+}
+
 pub spec fn Contents.all_entries(self, batches: [Batch]) -> [Entry] {
-  batches.flat_map(batch => batch.segments.flat_map(segment => @entries(segment)))
+  batches.flat_map(batch => @entries_in(batch.segments))
 }
 
 // What every change has to keep true.
@@ -133,6 +140,41 @@ pub spec fn Contents.affected_count(self, before: Manifest, after: Manifest) -> 
   count_affected(@all_sales(before.batches), @rates(before), @rates(after))
 }
 
+// The store's totals are those of its sales, and its three counts add up to them.
+pub proof fn store_adds_up(disk: Contents, manifest: Manifest) {
+  require disk.is_sound(manifest)
+
+  claim if manifest.tally() returns total {
+    total.is_of(disk.all_entries(manifest.batches))
+      and accounts_for(total, disk.all_sales(manifest.batches))
+  }
+
+  if manifest.tally() returns total {
+    segments = manifest.batches.flat_map(batch => batch.segments)
+    prove every segment in segments { segment.tally.is_of(disk.entries(segment)) }
+    batches_flatten(disk, manifest.batches)
+    segments_add_up(disk, segments, total)
+  }
+}
+
+// The same for one batch, and the sales that it was made from.
+pub proof fn batch_adds_up(disk: Contents, batch: Batch, rates: [Rate], added: [Sale]) {
+  require disk.is_sound_batch(batch, rates), is_permutation(disk.sales_in(batch.segments), added)
+
+  claim if batch.tally() returns total {
+    total.is_of(disk.entries_in(batch.segments)) and accounts_for(total, added)
+  }
+
+  if batch.tally() returns total { segments_add_up(disk, batch.segments, total) }
+}
+
+// Whether each of these sales, and its amount, is in exactly one of the three outcomes.
+spec fn accounts_for(total: Tally, sales: [Sale]) -> Bool {
+  total.priced.count + total.unmatched.count + total.ambiguous.count == sales.size
+    and total.priced.amount + total.unmatched.amount + total.ambiguous.amount
+      == sales.sum(sale => sale.amount.units)
+}
+
 // Whether the files of ids have this one.
 pub spec fn Contents.lists(self, batches: [Batch], id: Text) -> Bool {
   any batch in batches {
@@ -153,11 +195,4 @@ pub proof fn listed_ids_are_stored(disk: Contents, manifest: Manifest, id: Text)
     prove disk.are_indexed(batch.segments, disk.ids(batch), disk.summaries(batch))
     ids_list_the_sales(disk, batch, id)
   }
-}
-
-proof fn ids_list_the_sales(disk: Contents, batch: Batch, id: Text) {
-  require disk.are_indexed(batch.segments, disk.ids(batch), disk.summaries(batch))
-
-  claim disk.ids(batch).any(ids => ids.has(id))
-    == disk.sales_in(batch.segments).any(sale => sale.id == id)
 }

@@ -6,6 +6,7 @@ import ./audit
 import ./decision { Outcome }
 import ./engine
 import ./input
+import ./ledger { Contents, files_hold }
 import ./plan { Plan }
 import ./queries { Filter }
 import ./rates { Rate }
@@ -41,6 +42,26 @@ type Ids = List<Text> where it.size > 0
 
 Arguments is cli.Cli { store as "STORE", command as "COMMAND" }
 ReportOptions is cli.Cli { only as "--only" }
+
+// No command, including one that's added later, turns a sound store into an unsound one.
+claim before store.save_manifest(_, saved) {
+  every disk: Contents {
+    if files_hold(disk) and every store.read_manifest(_) returned found { disk.is_sound(found) } {
+      disk.is_sound(saved)
+    }
+  }
+}
+
+// Nothing is written or removed in any other way.
+claim never uses files except [
+  files.read,
+  store.save_manifest,
+  Store.write,
+  Store.remove_file,
+  io.make_folders,
+  io.lock,
+  io.sync,
+]
 
 // Exit codes. A wrong command line gives 2.
 const refused: u8 = 1

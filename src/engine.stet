@@ -38,6 +38,7 @@ pub fn add_batch(
     }
   }
 
+  claim if succeeds and (old store.manifest).is_numbered() { store.manifest.is_numbered() }
   claim store.manifest.rates == old store.manifest.rates
   claim if succeeds {
     store.manifest.batches == old store.manifest.batches + [result.batch]
@@ -68,8 +69,8 @@ pub fn add_batch(
   for positions in order.chunks(segment_size) {
     invariant done + _rest.remaining().flat_map(part => part) == order
     invariant every at in done { 0 <= at < added.size }
-    invariant store.manifest.rates == old store.manifest.rates
-    invariant store.manifest.batches == old store.manifest.batches
+    invariant store.manifest.only_wrote_since(old store.manifest)
+    invariant every segment in segments { segment.file.number < store.manifest.next_file_number }
     invariant every disk: Contents {
       if files_hold(disk) {
         matcher.plan.rates == disk.rates(store.manifest)
@@ -150,9 +151,11 @@ fn refuse_stored_ids(store: Store, added: [Sale]) {
 }
 
 fn write_segment(edit store: Store, take entries: List<Entry>) -> Segment {
-  claim store.manifest.rates == old store.manifest.rates
-    and store.manifest.batches == old store.manifest.batches
-  claim if succeeds { result.tally.is_of(old entries) }
+  claim store.manifest.only_wrote_since(old store.manifest)
+  claim if succeeds {
+    result.tally.is_of(old entries) and result.file.number < store.manifest.next_file_number
+  }
+
   claim every disk: Contents {
     if succeeds and files_hold(disk) { disk.entries(result) == old entries }
   }
@@ -200,6 +203,7 @@ pub fn remove_rates(edit store: Store, ids: [Text]) -> RatesEdited {
 // Replaces the rates, and reprices the sales that this affects.
 fn edit_rates(edit store: Store, old_rates: [Rate], new_rates: [Rate]) -> RatesEdited {
   proved require are_in_order(new_rates)
+  claim if succeeds and (old store.manifest).is_numbered() { store.manifest.is_numbered() }
   claim every disk: Contents {
     if succeeds
         and files_hold(disk)
@@ -217,7 +221,13 @@ fn edit_rates(edit store: Store, old_rates: [Rate], new_rates: [Rate]) -> RatesE
   var revision = Revision(old_rates, new_rates), work = Work {}
   var batches = copy store.manifest.batches
   spec had = old store.manifest.batches
+  spec started = store.manifest
   for at in 0..batches.size {
+    invariant store.manifest.only_wrote_since(started)
+    invariant if started.is_numbered() {
+      every batch in batches { batch.is_below(store.manifest.next_file_number) }
+    }
+
     invariant revision.before == old_rates and revision.after.plan.rates == new_rates
     invariant batches.size == had.size
       and every later in at..had.size { batches[later] == had[later] }
@@ -249,7 +259,11 @@ fn edit_rates(edit store: Store, old_rates: [Rate], new_rates: [Rate]) -> RatesE
 data Work { visits: Visits = Visits {}, segments_read: Int = 0 }
 
 fn revise_batch(edit store: Store, edit batch: Batch, edit revision: Revision, edit work: Work) {
-  claim store.manifest.rates == old store.manifest.rates and revision.is_same_edit(old revision)
+  claim store.manifest.only_wrote_since(old store.manifest) and revision.is_same_edit(old revision)
+  claim if (old batch).is_below(old store.manifest.next_file_number) {
+    batch.is_below(store.manifest.next_file_number)
+  }
+
   claim every disk: Contents {
     if succeeds and files_hold(disk) and disk.is_sound_batch(old batch, revision.before) {
       disk.is_repriced_batch(old batch, batch, revision.after.plan.rates)
@@ -261,8 +275,12 @@ fn revise_batch(edit store: Store, edit batch: Batch, edit revision: Revision, e
   spec had = old batch.segments
   summaries = store.read(batch.summaries).by_segment
   for at, summary in summaries {
-    invariant store.manifest.rates == old store.manifest.rates
+    invariant store.manifest.only_wrote_since(old store.manifest)
       and revision.is_same_edit(old revision)
+    invariant if (old batch).is_below(old store.manifest.next_file_number) {
+      batch.is_below(store.manifest.next_file_number)
+    }
+
     invariant batch == Batch { ..old batch, segments: batch.segments }
     invariant batch.segments.size == had.size
       and every later in at..had.size { batch.segments[later] == had[later] }
@@ -297,7 +315,8 @@ fn revise_batch(edit store: Store, edit batch: Batch, edit revision: Revision, e
 }
 
 fn revise_segment(edit store: Store, edit segment: Segment, edit revision: Revision) -> Visits {
-  claim store.manifest.rates == old store.manifest.rates and revision.is_same_edit(old revision)
+  claim store.manifest.only_wrote_since(old store.manifest) and revision.is_same_edit(old revision)
+  claim segment == old segment or segment.file.number < store.manifest.next_file_number
   claim every disk: Contents {
     if succeeds and files_hold(disk) and disk.is_priced(old segment, revision.before) {
       disk.sales(segment) == disk.sales(old segment)

@@ -47,14 +47,51 @@ pub EntryFile is Bytes { is_saved = true }
 pub IdFile is Bytes { is_saved = true }
 pub SummaryFile is Bytes { is_saved = true }
 
+pub spec fn Manifest.needs(self, number: Int) -> Bool {
+  (@rates is some(file) and file.number == number) or any batch in @batches { batch.needs(number) }
+}
+
+spec fn Batch.needs(self, number: Int) -> Bool {
+  @ids.number == number
+    or @summaries.number == number
+    or any segment in @segments { segment.file.number == number }
+}
+
+// Whether new files will get numbers that aren't in use.
+pub spec fn Manifest.is_numbered(self) -> Bool {
+  (if @rates is some(file) { file.number < @next_file_number } else { true })
+    and every batch in @batches { batch.is_below(@next_file_number) }
+}
+
+pub spec fn Batch.is_below(self, limit: Int) -> Bool {
+  @ids.number < limit
+    and @summaries.number < limit
+    and every segment in @segments { segment.file.number < limit }
+}
+
+// Whether nothing has changed since `earlier`, except that files may have been written.
+pub spec fn Manifest.only_wrote_since(self, earlier: Manifest) -> Bool {
+  @rates == earlier.rates
+    and @batches == earlier.batches
+    and @next_file_number >= earlier.next_file_number
+}
+
 // Every file that the store needs. A commit deletes the others.
 pub fn Manifest.file_numbers(self) -> Set<Int> {
+  claim every number: Int { result.has(number) == @needs(number) }
+
   var numbers = Set<Int>()
   if @rates is some(file) { numbers.add(file.number) }
-  for batch in @batches {
+  for at, batch in @batches {
+    invariant every number: Int {
+      numbers.has(number)
+        == ((@rates is some(file) and file.number == number)
+          or any done in @batches[..at] { done.needs(number) })
+    }
+
     numbers.add(batch.ids.number)
     numbers.add(batch.summaries.number)
-    for segment in batch.segments { numbers.add(segment.file.number) }
+    numbers.extend(batch.segments.map(segment => segment.file.number))
   }
 
   numbers

@@ -52,6 +52,30 @@ claim before store.save_manifest(_, saved) {
   }
 }
 
+// No command overwrites or removes a file that the saved manifest needs.
+claim before store.save_manifest(_, saved) {
+  if was_numbered() { saved.is_numbered() }
+}
+
+claim before Store.write(opened, _) {
+  every store.read_manifest(_) returned found {
+    if found.is_numbered() { not found.needs(opened.manifest.next_file_number) }
+  }
+}
+
+claim before Store.remove_file(_, number) {
+  if store.save_manifest called {
+    last store.save_manifest(_, saved) returned _ and not saved.needs(number)
+  } else {
+    last store.read_manifest returned found
+      and if found.is_numbered() { not found.needs(number) } else { true }
+  }
+}
+
+spec fn was_numbered() -> Bool {
+  every store.read_manifest(_) returned found { found.is_numbered() }
+}
+
 // Nothing is written or removed in any other way.
 claim never uses files except [
   files.read,

@@ -57,6 +57,11 @@ pub fn Store.read<T: Bytes<Anywhere> + Owned>(self, file: FileOf<T>) -> T {
 
 // The file only becomes part of the store if it's put in the manifest.
 pub fn Store.write<T: Bytes<Anywhere>>(edit self, value: T) -> FileOf<T> {
+  claim @manifest.only_wrote_since(old @manifest)
+  claim if succeeds {
+    old @manifest.next_file_number <= result.number < @manifest.next_file_number
+  }
+
   encoded = bytes.encode(value)
   number = @manifest.next_file_number
   io.save("{@folder}/{data_name(number)}", encoded)

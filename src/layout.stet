@@ -47,6 +47,14 @@ pub EntryFile is Bytes { is_saved = true }
 pub IdFile is Bytes { is_saved = true }
 pub SummaryFile is Bytes { is_saved = true }
 
+// Each kind of file reads back as it was written.
+claim every file: Manifest { bytes.try_decode<Manifest>(bytes.encode(file)) == file }
+claim every file: RateFile { bytes.try_decode<RateFile>(bytes.encode(file)) == file }
+claim every file: EntryFile { bytes.try_decode<EntryFile>(bytes.encode(file)) == file }
+claim every file: IdFile { bytes.try_decode<IdFile>(bytes.encode(file)) == file }
+
+claim every file: SummaryFile { bytes.try_decode<SummaryFile>(bytes.encode(file)) == file }
+
 pub spec fn Manifest.needs(self, number: Int) -> Bool {
   (@rates is some(file) and file.number == number) or any batch in @batches { batch.needs(number) }
 }

@@ -52,6 +52,15 @@ claim before store.save_manifest(_, saved) {
   }
 }
 
+// Nor does one lose or alter a stored sale.
+claim before store.save_manifest(_, saved) {
+  every disk: Contents {
+    if files_hold(disk) and last store.read_manifest returned found and disk.is_sound(found) {
+      disk.all_sales(found.batches).is_prefix_of(disk.all_sales(saved.batches))
+    }
+  }
+}
+
 // No command overwrites or removes a file that the saved manifest needs.
 claim before store.save_manifest(_, saved) {
   if was_numbered() { saved.is_numbered() }

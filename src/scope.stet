@@ -48,6 +48,13 @@ pub fn Pattern.rank(self) -> Int {
   16 * Int(@track) + 8 * Int(@album) + 4 * Int(@territory) + 2 * Int(@format) + Int(@period)
 }
 
+// The first field that only one of two rates specifies decides between them.
+pub proof fn first_difference_decides(a: Pattern, b: Pattern) {
+  claim (a.rank() > b.rank())
+    == ((a.track, a.album, a.territory, a.format, a.period)
+      > (b.track, b.album, b.territory, b.format, b.period))
+}
+
 // Rates tie only if they specify the same fields.
 pub proof fn only_equal_patterns_tie(a: Pattern, b: Pattern) {
   claim (a.rank() == b.rank()) == (a == b)

@@ -43,16 +43,21 @@ test "an edit reads and rewrites only the segments with sales of the old or the 
 
 type Slot = Int where 0 <= it <= 5
 
+type Held = Map<Slot, ModelRate>
+type FewSales = List<ModelSale> where it.size <= 7
+type FewSlots = List<Slot> where it.size <= 3
+
 type Step =
-  | sell(ModelSale, ModelSale?, ModelSale?)
-  | set_rate(Slot, ModelRate)
-  | rival(Slot, model.Tenths)
-  | remove_rate(Slot)
+  | sell(FewSales)
+  | sell_again(u8, ModelSale)
+  | set_some(Held)
+  | rivals(FewSlots, model.Tenths)
+  | remove_some(FewSlots)
 
 // What the model expects of a sale, or the store says of it. The royalty is in millionths.
 data Finding { rate_ids: List<Text>, royalty: Int? }
 
-fn model_finding(sold: ModelSale, held: Map<Slot, ModelRate>) -> Finding {
+fn model_finding(sold: ModelSale, held: Held) -> Finding {
   var rate_ids = List<Text>(), tenths = Set<Int>()
   for slot, rate in held {
     if not model.wins(rate, held.values(), sold) { continue }
@@ -73,8 +78,10 @@ fn stored_finding(entry: Entry) -> Finding {
   Finding { rate_ids, royalty: entry.royalty()?.units }
 }
 
-fn expect_store_matches(sold: [ModelSale], held: Map<Slot, ModelRate>) {
+fn expect_store_matches(sold: [ModelSale], held: Held) {
   store = open_to_read("books")
+  expect stored_rates(store) == held.keys().sorted().map(slot => model.to_rate(slot, held[slot]))
+
   var stored = Map<Text, Finding>()
   for batch in store.manifest.batches {
     for segment in batch.segments {
@@ -92,36 +99,66 @@ fn expect_store_matches(sold: [ModelSale], held: Map<Slot, ModelRate>) {
   expect tally.sales().amount == sold.sum(one => one.amount) * 1_000_000
   expect tally.priced.count == expected.count(one => one.royalty is not none)
   expect tally.unmatched.count == expected.count(one => one.rate_ids.is_empty())
+  expect tally.priced.amount
+    == sold.sum(one => if model_finding(one, held).royalty is none { 0 } else { one.amount })
+      * 1_000_000
   expect tally.royalties == expected.sum(one => one.royalty else 0)
 }
 
 test "after every batch and edit, the store agrees with the model" (steps: List<Step>) {
   create("books")
-  var sold = List<ModelSale>(), held = Map<Slot, ModelRate>()
+  var sold = List<ModelSale>(), held = Held()
   for step in steps {
     match step {
-      :sell(a, b, c) => {
-        batch = [some(a), b, c].filter_map(one => one)
+      :sell(batch) => {
         add(List.filled_by(batch.size, at => model.to_sale(sold.size + at, batch[at])))
         sold += batch
       }
-      :set_rate(slot, rate) => hold(edit held, slot, rate)
+      :sell_again(pick, one) => if not sold.is_empty() {
+        repeat = model.to_sale(Int(pick) % sold.size, one)
+        expect add([model.to_sale(sold.size, one), repeat]) fails AlreadyStored(e)
+          and e.sale_id == repeat.id
+      }
+      :set_some(given) => set_in_both(edit held, given, sold)
       // Ties would be rare without a step that copies a rate's scope.
-      :rival(slot, tenths) => if held.values().last() is some(rate) {
-        hold(edit held, slot, ModelRate { ..rate, tenths })
+      :rivals(slots, tenths) => if held.values().last() is some(rate) {
+        set_in_both(edit held, Map.of(slots, slot => (slot, ModelRate { ..rate, tenths })), sold)
       }
-      :remove_rate(slot) => if held.swap_remove(slot) is none {
-        expect remove([model.rate_id(slot)]) fails rates.UnknownRate { .. }
-      } else {
-        _ = remove([model.rate_id(slot)])
-      }
+      :remove_some(slots) => remove_from_both(edit held, slots, sold)
     }
 
     expect_store_matches(sold, held)
   }
 }
 
-fn hold(edit held: Map<Slot, ModelRate>, slot: Slot, rate: ModelRate) {
-  held[slot] = rate
-  _ = set([model.to_rate(slot, rate)])
+fn set_in_both(edit held: Held, given: Held, sold: [ModelSale]) {
+  before = copy held
+  for slot, rate in given { held[slot] = rate }
+  expect_visits(set(given.map((slot, rate) => model.to_rate(slot, rate))), before, held, sold)
+}
+
+fn remove_from_both(edit held: Held, slots: [Slot], sold: [ModelSale]) {
+  ids = slots.map(slot => model.rate_id(slot))
+  if slots.first_where(slot => not held.has(slot)) is some(unknown) {
+    expect remove(ids) fails rates.UnknownRate(e) and e.id == model.rate_id(unknown)
+    return
+  }
+
+  before = copy held
+  held.retain((slot, _) => not slots.has(slot))
+  expect_visits(remove(ids), before, held, sold)
+}
+
+fn expect_visits(edited: RatesEdited, before: Held, after: Held, sold: [ModelSale]) {
+  versions = before.filter_map((slot, rate) => if after.get(slot) != rate {
+    some(rate)
+  } else {
+    none
+  }) + after.filter_map((slot, rate) => if before.get(slot) != rate { some(rate) } else { none })
+
+  expect edited.visits.revisited
+    == sold.count(one => versions.any(rate => model.applies(rate, one)))
+  expect edited.rate_count == after.size
+  expect edited.before.royalties == sold.sum(one => model_finding(one, before).royalty else 0)
+  expect edited.after.royalties == sold.sum(one => model_finding(one, after).royalty else 0)
 }

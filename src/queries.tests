@@ -1,0 +1,108 @@
+import system { FakeDisk }
+import ./engine { add_batch, set_rates }
+import ./model { ModelRate, ModelSale }
+import ./store { change, create, open_to_read }
+
+with Fs, Disk, FileInfo, FileControl = FakeDisk.new()
+
+// A sale as the model sees it.
+data Row { batch_number: Int, id: Text, sold: ModelSale, outcome: Outcome, rate_ids: List<Text> }
+
+type Batches = List<List<ModelSale>> where it.size <= 3
+
+// A rate, and perhaps what a rival with the same scope pays. Ties would be rare without those.
+type Drawn = (ModelRate, model.Tenths?)
+
+// Fills a store whose segments are tiny, and returns its sales in the order they were given.
+fn fill(drawn: [Drawn], batches: Batches) -> List<Row> {
+  var held = List<ModelRate>(), rows = List<Row>()
+  for (rate, rival) in drawn {
+    held.push(rate)
+    if rival is some(tenths) { held.push(ModelRate { ..rate, tenths }) }
+  }
+
+  create("books")
+  _ = change("books", (edit store) => set_rates(edit store, model.to_rates(held)))
+  for at, batch in batches {
+    added = List.filled_by(batch.size, i => model.to_sale(rows.size + i, batch[i]))
+    _ = change("books", (edit store) => add_batch(edit store, "test", added, segment_size: 2))
+    for i, sold in batch { rows.push(model_row(at + 1, added[i].id, sold, held)) }
+  }
+
+  rows
+}
+
+fn model_row(batch_number: Int, id: Str, sold: ModelSale, held: [ModelRate]) -> Row {
+  var rate_ids = List<Text>(), tenths = Set<Int>()
+  for at, rate in held {
+    if not model.wins(rate, held, sold) { continue }
+    rate_ids.push(model.rate_id(at))
+    tenths.add(rate.tenths)
+  }
+
+  outcome: Outcome = match tenths.size {
+    0 => :unmatched
+    1 => :priced
+    else => :ambiguous
+  }
+
+  Row { batch_number, id, sold, outcome, rate_ids }
+}
+
+test "every filter lists just its sales, by batch, album and track, and then as they were given" (
+  drawn: List<Drawn>,
+  batches: Batches,
+) {
+  rows = fill(drawn, batches)
+    .sorted_by(row => (row.batch_number, Int(row.sold.fields[1]), Int(row.sold.fields[0])))
+  store = open_to_read("books")
+  outcomes: List<Outcome?> = [none, :priced, :unmatched, :ambiguous]
+  numbers: List<Int?> = [none, 1, 2, 3]
+  for outcome in outcomes {
+    for batch_number in numbers {
+      var listed = List<(Int, Text)>()
+      each_entry(
+        store,
+        Filter { outcome, batch_number },
+        (number, entry) => listed.push((number, entry.sale.id)),
+      )
+      expect listed
+        == rows
+          .filter(
+            row => (outcome else row.outcome) == row.outcome
+              and (batch_number else row.batch_number) == row.batch_number
+          )
+          .map(row => (row.batch_number, row.id))
+    }
+  }
+}
+
+test "every sale is found by its id" (drawn: List<Drawn>, batches: Batches) {
+  rows = fill(drawn, batches)
+  store = open_to_read("books")
+  for at, row in rows {
+    (batch_number, entry) = find_sale(store, row.id)
+    expect batch_number == row.batch_number and entry.sale == model.to_sale(at, row.sold)
+    expect entry.decision.outcome() == row.outcome
+  }
+
+  expect find_sale(store, "s{rows.size}") fails UnknownSale { .. }
+}
+
+test "every conflict is listed once, with all that it holds up" (
+  drawn: List<Drawn>,
+  batches: Batches,
+) {
+  ties = fill(drawn, batches).filter(row => row.outcome == :ambiguous).group_by(row => row.rate_ids)
+  listed = conflicts(open_to_read("books"))
+  expect listed.size == ties.size
+  expect listed.map(conflict => -conflict.sale_count).is_sorted()
+  for rate_ids, rows in ties {
+    expect listed.any(conflict => {
+      conflict.tie.offers.map(offer => offer.rate_id) == rate_ids
+        and conflict.sale_count == rows.size
+        and conflict.amount == rows.sum(row => row.sold.amount) * 1_000_000
+        and rows.any(row => row.id == conflict.example_id)
+    })
+  }
+}

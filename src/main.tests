@@ -1,6 +1,7 @@
 // These tests run the real main on a simulated machine.
 import server/scenarios {
-  CommandResult, check_all_or_nothing, check_concurrent, run_command, start_command, write_file,
+  CommandResult, check_all_or_nothing, check_concurrent, read_file_bytes, run_command,
+  start_command, write_file,
 }
 
 const rate_header = "id,track,album,territory,format,from,to,percent\n"
@@ -228,6 +229,60 @@ test "verify names any file that's damaged" with scenarios {
   })
 }
 
+// Each command, and whether it needs the manifest, the rates, the segment, the ids or the
+// summaries.
+table Reader   | line: Str                   | needs: Str {
+  init         | "books init"                | "m"
+  set_rates    | "books set-rates edit.csv"  | "m 1 2 4"
+  remove_rates | "books remove-rates spring" | "m 1 2 4"
+  add_sales    | "books add-sales june.csv"  | "m 1 3"
+  status       | "books status"              | "m"
+  report       | "books report"              | "m 2"
+  explain      | "books explain s1"          | "m 1 2 3"
+  conflicts    | "books conflicts"           | "m 2"
+  rates        | "books rates"               | "m 1"
+  plan         | "books plan"                | "m 1"
+  verify       | "books verify"              | "m 1 2 3 4"
+}
+
+test "a command that needs a damaged file says so, prints no figures and changes nothing"
+    with scenarios {
+  command = each(Reader.all)
+  with_sales(() => {
+    before = reads.map(read => output(read))
+    for name in command.needs.words()
+        .map(file => if file == "m" { "manifest" } else { "0000000{file}.dat" }) {
+      whole = read_file_bytes("books/{name}") else panic("the store has that file")
+      var flipped = copy whole
+      flipped[whole.size - 1] ^= 1
+      write_file("books/{name}", flipped)
+      outcome = run_command(command.line)
+      expect CommandResult { ..outcome, stdout: outcome.stdout.trim_prefix(report_header) }
+        == failure(3, "the store is damaged: {name} doesn't match its checksum")
+
+      write_file("books/{name}", whole)
+      expect reads.map(read => output(read)) == before
+    }
+  })
+}
+
+test "a segment from before an edit isn't taken for its replacement" with scenarios {
+  with_sales(() => {
+    stale = read_file_bytes("books/00000002.dat") else panic("the store has that file")
+    _ = output("books set-rates edit.csv")
+    write_file("books/00000006.dat", stale)
+    outcome = run_command("books report")
+    expect CommandResult { ..outcome, stdout: outcome.stdout.trim_prefix(report_header) }
+      == failure(3, "the store is damaged: 00000006.dat doesn't match its checksum")
+  })
+}
+
+test "init refuses a folder that holds something else" with scenarios {
+  with_store(() => {
+    expect run_command(". init") == failure(3, "a new store needs an empty folder")
+  })
+}
+
 test "a change whose summary can't be printed has its own exit code" with scenarios {
   with_sales(() => {
     process = start_command("books add-sales june.csv")
@@ -256,6 +311,14 @@ test "whatever fails, a change is saved whole or not at all" with scenarios {
   set_time_limit(120s)
   writer = each(Writer.all)
   with_sales(() => check_all_or_nothing(writer.command, reads: reads))
+}
+
+test "whatever fails, an edit reprices all its segments or none" with scenarios {
+  set_time_limit(120s)
+  with_sales(() => {
+    _ = output("books add-sales june.csv")
+    check_all_or_nothing("books set-rates edit.csv", reads: reads)
+  })
 }
 
 test "whatever fails, init can be run again" with scenarios {

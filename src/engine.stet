@@ -135,13 +135,7 @@ fn refuse_stored_ids(store: Store, added: [Sale]) {
   }
 
   new_ids = Set.of(added.map(sale => sale.id))
-  for at, batch in store.manifest.batches {
-    invariant every disk: Contents {
-      if files_hold(disk) {
-        every sale in added { not disk.lists(store.manifest.batches[..at], sale.id) }
-      }
-    }
-
+  for batch in store.manifest.batches {
     for ids in store.read(batch.ids).by_segment {
       if ids.first_where(id => new_ids.has(id)) is some(sale_id) {
         fail AlreadyStored { sale_id, batch_number: batch.number }
@@ -277,13 +271,7 @@ fn revise_batch(edit store: Store, edit batch: Batch, edit revision: Revision, e
   for at, summary in summaries {
     invariant store.manifest.only_wrote_since(old store.manifest)
       and revision.is_same_edit(old revision)
-    invariant if (old batch).is_below(old store.manifest.next_file_number) {
-      batch.is_below(store.manifest.next_file_number)
-    }
 
-    invariant batch == Batch { ..old batch, segments: batch.segments }
-    invariant batch.segments.size == had.size
-      and every later in at..had.size { batch.segments[later] == had[later] }
     invariant every disk: Contents {
       if files_hold(disk) and disk.is_sound_batch(old batch, revision.before) {
         identical(summaries, disk.summaries(old batch))

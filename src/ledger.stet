@@ -151,7 +151,6 @@ pub proof fn store_adds_up(disk: Contents, manifest: Manifest) {
 
   if manifest.tally() returns total {
     segments = manifest.batches.flat_map(batch => batch.segments)
-    prove every segment in segments { segment.tally.is_of(disk.entries(segment)) }
     batches_flatten(disk, manifest.batches)
     segments_add_up(disk, segments, total)
   }
@@ -192,7 +191,6 @@ pub proof fn listed_ids_are_stored(disk: Contents, manifest: Manifest, id: Text)
     (any ids in disk.ids(batch) { ids.has(id) })
       == disk.sales_in(batch.segments).any(sale => sale.id == id)
   } by {
-    prove disk.are_indexed(batch.segments, disk.ids(batch), disk.summaries(batch))
     ids_list_the_sales(disk, batch, id)
   }
 }

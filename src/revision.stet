@@ -123,7 +123,6 @@ pub proof fn skipped_entries_stay_right(revision: Revision, summary: Summary, en
   claim revision.due(entries.map(entry => entry.sale)) == 0
   claim are_right(entries, revision.after.plan.rates)
 
-  prove every entry in entries { not is_covered(entry.sale.facts, revision.edited.rates) }
   prove every entry in entries {
     entry.decision.is_right(revision.after.plan.rates, entry.sale.facts)
   } by {

@@ -11,7 +11,6 @@ proof fn segments_add_up(disk: Contents, segments: [Segment], total: Tally) {
   tallies_add_up(disk, segments, :unmatched)
   tallies_add_up(disk, segments, :ambiguous)
   royalties_add_up(disk, segments)
-  prove total.is_of(disk.entries_in(segments))
   outcomes_add_up(total, disk.entries_in(segments))
   entries_hold_the_sales(disk, segments)
 }

@@ -256,9 +256,9 @@ test "a command that needs a damaged file says so, prints no figures and changes
       var flipped = copy whole
       flipped[whole.size - 1] ^= 1
       write_file("books/{name}", flipped)
-      outcome = run_command(command.line)
-      expect CommandResult { ..outcome, stdout: outcome.stdout.trim_prefix(report_header) }
-        == failure(3, "the store is damaged: {name} doesn't match its checksum")
+      printed = if command == :report and name != "manifest" { report_header } else { "" }
+      refusal = failure(3, "the store is damaged: {name} doesn't match its checksum")
+      expect run_command(command.line) == CommandResult { ..refusal, stdout: printed }
 
       write_file("books/{name}", whole)
       expect reads.map(read => output(read)) == before
@@ -271,9 +271,8 @@ test "a segment from before an edit isn't taken for its replacement" with scenar
     stale = read_file_bytes("books/00000002.dat") else panic("the store has that file")
     _ = output("books set-rates edit.csv")
     write_file("books/00000006.dat", stale)
-    outcome = run_command("books report")
-    expect CommandResult { ..outcome, stdout: outcome.stdout.trim_prefix(report_header) }
-      == failure(3, "the store is damaged: 00000006.dat doesn't match its checksum")
+    refusal = failure(3, "the store is damaged: 00000006.dat doesn't match its checksum")
+    expect run_command("books report") == CommandResult { ..refusal, stdout: report_header }
   })
 }
 

@@ -2,6 +2,7 @@
 import cli
 import io
 import system
+import unicode
 import ./audit
 import ./decision { Outcome }
 import ./engine
@@ -105,11 +106,11 @@ fn run(folder: Path, command: Command) {
   match command {
     :init => store.create(folder)
     :set_rates(file) => set_rates(folder, input.read_rates(read_input(file.path())))
-    :remove_rates(ids) => remove_rates(folder, ids)
+    :remove_rates(ids) => remove_rates(folder, ids.map(id => Text(unicode.trim(id))))
     :add_sales(file) => add_sales(folder, file.text(), input.read_sales(read_input(file.path())))
     :status => print(views.status(store.open_to_read(folder).manifest))
     :report(options) => print_report(store.open_to_read(folder), options)
-    :explain(sale_id) => print(explain(store.open_to_read(folder), sale_id))
+    :explain(sale_id) => print(explain(store.open_to_read(folder), unicode.trim(sale_id)))
     :conflicts => print(views.conflict_table(queries.conflicts(store.open_to_read(folder))))
     :rates => print(views.rates_csv(read_rates(folder)))
     :plan => print(views.probe_order(Plan(read_rates(folder))))

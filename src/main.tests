@@ -206,6 +206,13 @@ test "explain shows the probes, and the rates that lost" with scenarios {
   })
 }
 
+test "spaces around an id on the command line are dropped, as they are in a file" with scenarios {
+  with_sales(() => {
+    expect output("books explain ' s1 '") == output("books explain s1")
+    expect output("books remove-rates ' hit' 'fr '").starts_with("rates: 3\n")
+  })
+}
+
 test "conflicts lists each tie once, until it's settled" with scenarios {
   with_sales(() => {
     _ = output("books add-sales -", sale_header + "s7,,Tides,FR,vinyl,2026-05-31,25\n")

@@ -19,7 +19,8 @@
 1. Every sale is priced once, unmatched or ambiguous, and those counts add up to the sales put in.
 2. A general rate never beats an applicable rate of higher precedence.
 3. Equally ranked rates that disagree are all reported, and none of them is used.
-4. After a rate edit, every sale has the price that it would get if it were added afresh.
+4. After a rate edit, every sale has the price and the explanation that it would get if it were added
+   afresh.
 5. A rate edit revisits only the sales that the old or the new rate covers.
 6. A batch or an edit is saved whole or not at all, whatever fails and whoever else is working.
 7. A damaged store is reported, and is never read as other figures.
@@ -42,5 +43,6 @@
 - `init` needs a missing or empty folder, and leaves an existing store as it is.
 - The report is in order of batch, album and track, and then as in the input. A cell that a
   spreadsheet would run as a formula gets a `'` before it.
+- A report that meets a damaged file stops there, with exit code 3. The rows before it are printed.
 - A change waits for other commands on its store, including a report that's still being read.
 - After a crash or a disk error, a change may have been saved. Running it again never applies it twice.

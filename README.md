@@ -64,25 +64,48 @@ Editing one album's rate then took 0.02 s, and adding a rate that covers every s
 
 ## What's proved and what's tested
 Proved, for all rates and sales in memory:
-- Pricing gives each sale exactly one decision, and a segment's three counts add up to its sales.
+- Pricing gives each sale exactly one decision, whether that's made afresh or reused.
 - A priced sale gets the percentage of a rate that applies to it, and no applicable rate has higher
   precedence. A sale is unmatched only if no rate applies.
-- A sale is ambiguous exactly when its best rates disagree, and its decision lists all of them.
-- A rate outranks any that names only some of its fields, and rates tie only if they name the same
-  fields.
-- A reused decision meets those same rules.
-- Revising a segment after an edit leaves each of its decisions right for the new rates, if they were
-  right for the old. It revisits just the sales that an old or new version of an edited rate covers,
-  and leaves the others as they were. A summary never rules out a rate that covers one of its sales.
-- A royalty is within half a millionth of the exact share, and never larger than its sale's amount.
+- A sale is ambiguous exactly when its best rates disagree, and then it earns nothing.
+- A decision lists each of the best rates once, in order of id, and a priced one is paid by the
+  first. So only one decision is right for a sale, however the rates arrived.
+- Precedence goes by the first of the five fields that only one of two rates names. Rates tie only
+  if they name the same fields.
+- A royalty is the decided percentage of its sale's amount, rounded to 6 places with a half going to
+  the even digit. It's never larger than that amount.
+- The rates or sales that are read from one file never share an id.
+
+A store is *sound* (src/ledger.stet) if no sale id is in it twice, every decision is right for its
+rates, and each segment's totals, ids and summary fit that segment's sales. Proved, for a store of
+any size:
+- A new store is sound, and no command commits an unsound one in place of a sound one, or loses or
+  alters a stored sale. These are claims of the whole program, so a new command has to meet them too.
+- A batch holds each sale that it was given exactly once. It's refused as a repeat only if one of its
+  ids is already stored.
+- Setting rates adds the given ones and drops just those with the same ids. Removing rates drops just
+  the named ones, and is refused if one is unknown.
+- After an edit, every sale has the decision that it would get afresh, even in a skipped segment. The
+  sales revisited are just those that an old or new version of an edited rate covers.
+- A batch's and the store's counts, amounts and royalties are those of their sales, and the three
+  outcomes add up to all of the sales.
+- No command overwrites or removes a data file that the manifest needs.
+- Each kind of file decodes to what was encoded.
+
+The proofs about a store can't see the disk. They suppose that the store was sound when it was opened,
+that reading a file gives what was written under its number, and that nobody else changes it meanwhile.
+They say what's committed if a change succeeds, and not that it will succeed.
 
 Only tested:
-- The two definitions that those proofs rest on: when a rate applies, and the order of the five
-  fields. They're compared with an independent model, as is the whole engine over random histories
-  of batches and edits. test/large.py compares the built program with a plain join on 100,000 sales.
-- Reading CSV, refusing repeated ids, replacing rates by id, cutting batches into segments, visiting
-  the segments in an edit, totals of money and across segments, and all that's printed.
-- That a change is saved whole or not at all under kills, power cuts and disk failures, and that
-  commands run at once act as if they took turns.
+- The definitions of when a rate applies and of which fields it names. They're compared with an
+  independent model, as is the whole engine over random histories of batches and edits.
+  test/large.py compares the built program with a plain join on 100,000 sales.
+- Reading CSV, passing each command's input to the engine, and all that's printed.
+- Finding the sales for `report`, `explain` and `conflicts`, the report's order, and `verify`.
+- That an edit doesn't read the segments that their summaries rule out.
+- That a valid change is accepted, and is saved whole or not at all under kills, power cuts and disk
+  failures. That commands run at once act as if they took turns.
+- That a command which needs a damaged file reports it, and changes nothing.
 
-Checked at run time: the checksum of each file, whenever it's read.
+Checked at run time, whenever a file is read: its checksum, and that the rates are in order of id
+with none twice. `verify` checks that a store is sound.

@@ -1,6 +1,6 @@
 // These tests run the real main on a simulated machine.
 import server/scenarios {
-  CommandResult, check_all_or_nothing, check_concurrent, read_file_bytes, run_command,
+  CommandResult, check_all_or_nothing, check_concurrent, read_file, read_file_bytes, run_command,
   start_command, write_file,
 }
 
@@ -286,6 +286,14 @@ test "a segment from before an edit isn't taken for its replacement" with scenar
 test "init refuses a folder that holds something else" with scenarios {
   with_store(() => {
     expect run_command(". init") == failure(3, "a new store needs an empty folder")
+  })
+}
+
+test "a sales file that's named for its date can be kept in the store's folder" with scenarios {
+  with_store(() => {
+    write_file("books/20260531.dat", may_sales)
+    _ = output("books add-sales books/20260531.dat")
+    expect read_file("books/20260531.dat") == may_sales
   })
 }
 

@@ -25,6 +25,40 @@ test "a commit removes the files that it replaces, and nobody else's" {
   expect io.list_names("books") == ["00000002.dat", "2026.dat", "manifest"]
 }
 
+type FileCount = Int where 0 <= it <= 3
+
+// A change that writes some files, and then commits the last of them or fails.
+data Attempt { file_count: FileCount, is_refused: Bool }
+
+type Attempts = List<Attempt> where it.size <= 5
+
+data Refused {}
+
+fn make(attempt: Attempt) {
+  change("books", (edit store) => {
+    for _ in 0..attempt.file_count { store.manifest.rates = store.write(one_rate("a")) }
+    if attempt.is_refused { fail Refused {} }
+  }) catch Refused(_) {}
+}
+
+test "after any history, the folder has just the needed files and everyone else's" (
+  attempts: Attempts,
+  distances: List<u32>,
+) {
+  // The store counts up from 1, so these are all the names of its kind that it never gets to.
+  next_number = attempts.sum(attempt => attempt.file_count) + 1
+  others = distances.flat_map(far => [-Int(far), next_number + 1 + Int(far)].map(data_name))
+  create("books")
+  for name in others { io.save("books/{name}", "mine") }
+
+  for attempt in attempts { make(attempt) }
+  make(Attempt { file_count: 0, is_refused: false })
+
+  needed = open_to_read("books").manifest.file_numbers().map(data_name)
+  expect Set.of(io.list_names("books")) == Set.of(["manifest"] + needed + others)
+  for name in others { expect io.read_text("books/{name}") == "mine" }
+}
+
 test "a change that fails commits nothing" {
   create("books")
   expect change("books", (edit store) => {

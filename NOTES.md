@@ -41,6 +41,8 @@
 - Removing a rate that isn't there refuses the whole command.
 - A file with no sales makes an empty batch.
 - `init` needs a missing or empty folder, and leaves an existing store as it is.
+- The store names its files `manifest`, and `00000001.dat` upward. Other files in its folder are left
+  alone, including one such as `20260531.dat`, whose number it hasn't reached.
 - The report is in order of batch, album and track, and then as in the input. A cell that a
   spreadsheet would run as a formula gets a `'` before it.
 - A report that meets a damaged file stops there, with exit code 3. The rows before it are printed.

@@ -84,7 +84,10 @@ pub spec fn Manifest.only_wrote_since(self, earlier: Manifest) -> Bool {
     and @next_file_number >= earlier.next_file_number
 }
 
-// Every file that the store needs. A commit deletes the others.
+// Whether the store has given this number to a file. A name such as 20260531.dat is someone else's.
+pub fn Manifest.has_issued(self, number: Int) -> Bool { 1 <= number < @next_file_number }
+
+// Every file that the store needs. A commit deletes the others that it has issued.
 pub fn Manifest.file_numbers(self) -> Set<Int> {
   claim every number: Int { result.has(number) == @needs(number) }
 

@@ -1,7 +1,7 @@
 // Reads and commits a store's files.
 //
 // A change writes new data files, and then replaces the manifest in one step. A crash before that
-// leaves the old state, so there's nothing to recover. The next change deletes any unused files.
+// leaves the old state, so there's nothing to recover. The next change deletes what it wrote.
 import bytes { Anywhere, Bytes }
 import crc
 import file_trees
@@ -33,8 +33,7 @@ pub fn create(folder: Path) {
     return
   }
 
-  // A commit deletes data files that it doesn't know, such as those of a store with a lost
-  // manifest.
+  // A new store would delete or overwrite the data files of one that has lost its manifest.
   if names.any(name => not file_trees.is_unfinished(name)) { fail StoreError.folder_in_use }
   save_manifest(folder, Manifest {})
 }
@@ -94,10 +93,12 @@ fn Store.clear_leftovers(self) {
     fail StoreError.missing(data_name(number))
   }
 
-  // No manifest has ever named these, so they can go first. They may be what filled the disk.
-  for number in present {
-    if number >= @manifest.next_file_number { @remove_file(number) }
-  }
+  // An unfinished change leaves an unbroken run of numbers, so a file past a gap is someone else's.
+  // The run can go before the manifest is durable, and may be what filled the disk. It's removed
+  // from the end, so that it's still unbroken if we're stopped.
+  var end = @manifest.next_file_number
+  while present.has(end) { end += 1 }
+  for number in reverse @manifest.next_file_number..end { @remove_file(number) }
 
   // The manifest may have been replaced without being made durable. It has to be durable before
   // older files go, and before a retry is refused because its sales are already stored.
@@ -105,7 +106,9 @@ fn Store.clear_leftovers(self) {
 }
 
 fn Store.remove_unused_files(self) {
-  for number in @present_files().difference(@manifest.file_numbers()) { @remove_file(number) }
+  for number in @present_files().difference(@manifest.file_numbers()) {
+    if @manifest.has_issued(number) { @remove_file(number) }
+  }
 
   io.sync(@folder)
 }

@@ -306,6 +306,21 @@ test "a change whose summary can't be printed has its own exit code" with scenar
   })
 }
 
+test "an old file that can't be removed is only mentioned once a change is saved" with scenarios {
+  with_store(() => {
+    _ = output("books set-rates edit.csv")
+    write_file("books/00000001.dat", "left by a crash")
+    scenarios.main_host().edit_disk(disk => { disk.denied = ["books/00000001.dat"] })
+    expect run_command("books remove-rates miss") == failure(1, `there is no rate "miss"`)
+
+    saved = run_command("books remove-rates hit")
+    expect saved.exit_code == 0 and saved.stderr == """
+      bestmatch: the change is saved, but unused files are left until the next one: "books/00000001.dat": access is denied
+
+      """
+  })
+}
+
 const reads: List<Text> = ["books report", "books status", "books rates", "books verify"]
 
 table Writer   | command: Str {

@@ -45,7 +45,10 @@ pub fn change<R: Owned, E>(folder: Path, work: fn(edit Store) -> R fails E) -> R
   var store = open(folder, shared: false)
   store.clear_leftovers()
   outcome = work(edit store)
-  store.commit()
+  if store.commit() is some(e) {
+    Log.line("bestmatch: the change is saved, but unused files are left until the next one: {e}")
+  }
+
   outcome
 }
 
@@ -74,14 +77,14 @@ fn open(folder: Path, shared: Bool) -> Store {
   Store { folder, _lock: lock, manifest: read_manifest(folder) }
 }
 
-fn Store.commit(self) {
+// Once the manifest is saved, a failure to remove the unused files is returned and not raised.
+fn Store.commit(self) -> io.Error? {
   // Until the new manifest is durable, a power cut could bring back one that needs the old files.
   claim before io.remove(_, _) { save_manifest returned _ }
 
   save_manifest(@folder, @manifest)
-  @remove_unused_files() catch e {
-    Log.line("bestmatch: the change is saved, but unused files are left until the next one: {e}")
-  }
+  @remove_unused_files() catch e { return e }
+  none
 }
 
 // Tidies up in case the last change was interrupted.
@@ -101,8 +104,9 @@ fn Store.clear_leftovers(self) {
   for number in reverse @manifest.next_file_number..end { @remove_file(number) }
 
   // The manifest may have been replaced without being made durable. It has to be durable before
-  // older files go, and before a retry is refused because its sales are already stored.
-  @commit()
+  // older files go, and before a retry is refused because its sales are already stored. Any that
+  // can't go are tried again, and reported, when the change itself is committed.
+  _ = @commit()
 }
 
 fn Store.remove_unused_files(self) {

@@ -24,6 +24,14 @@ test "a sale's columns may come in any order and case, among others" {
   ) == [Sale { id: "s1", facts: Facts { names, day: 0 }, amount: -1.5 }]
 }
 
+test "a sales file may repeat the name of an extra column" {
+  names = Names { album: "LP", territory: "FR", format: "cd" }
+  expect read_sales(
+    "id,track,album,territory,format,date,gross,Currency,amount,Currency\n"
+      + "s1,,LP,FR,cd,1970-01-01,2,EUR,1.5,EUR\n"
+  ) == [Sale { id: "s1", facts: Facts { names, day: 0 }, amount: 1.5 }]
+}
+
 test "a rate file needs exactly its columns" {
   expect rate_problem("", header: "") == `1: there is no column named "id"`
   expect rate_problem("", header: "id,trak\n") == `1: there is no column named "track"`

@@ -32,6 +32,41 @@ test "a sales file may repeat the name of an extra column" {
   ) == [Sale { id: "s1", facts: Facts { names, day: 0 }, amount: 1.5 }]
 }
 
+table Extra  | heading: Str {
+  blank      | ""
+  note       | "note"
+  note_again | " Note"
+  quoted     | `"id,amount"`
+}
+
+test "extra columns make no difference to the sales, whatever and wherever they are" (
+  extras: List<(Extra, u8)>,
+) {
+  var header = copy sale_columns
+  var row: List<Text> = ["s", "t", "a", "FR", "cd", "2026-01-01", "1.5"]
+  plain = read_sales(header.join(",") + "\n" + row.join(","))
+  for (extra, position) in extras {
+    at = Int(position) % (header.size + 1)
+    header.insert(at, extra.heading)
+    row.insert(at, "9")
+  }
+
+  expect read_sales(header.join(",") + "\n" + row.join(",")) == plain
+}
+
+test "a column that's read can't be there twice" {
+  again = each(sale_columns)
+  expect read_sales(
+    each(again, again.upper_ascii(), " {again}") + "," + sale_header
+  ) fails BadInput { line: 1, .. }
+  expect read_rates(each(rate_columns) + "," + rate_header) fails BadInput { line: 1, .. }
+}
+
+test "a row needs one cell for each column" {
+  expect sale_problem(each("s,t,,FR,cd,2026-01-01", "s,t,,FR,cd,2026-01-01,1,000", ",,"))
+    == "2: a row has a different number of cells than the header"
+}
+
 test "a rate file needs exactly its columns" {
   expect rate_problem("", header: "") == `1: there is no column named "id"`
   expect rate_problem("", header: "id,trak\n") == `1: there is no column named "track"`

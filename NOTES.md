@@ -30,7 +30,7 @@
 - A sale needs an id, a territory, a format, a date, an amount, and a track or an album. A rate that
   names a track doesn't cover a sale with no track, and likewise for an album.
 - Columns may come in any order and case. Extra ones are ignored in sales, but refused in rates,
-  where one might have been meant to narrow the rate.
+  where one might have been meant to narrow the rate. Only an extra column's name may be repeated.
 - An amount has up to 6 decimal places and is within about 9.2 trillion of 0. A refund is negative.
   A percentage is from 0 to 100, with up to 4 places.
 - Each sale's royalty is rounded to 6 places, with a half going to the even digit. Totals are exact sums.

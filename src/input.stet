@@ -19,6 +19,11 @@ const wildcard = "*"
 
 pub data BadInput { line: Int, problem: Text }
 
+// How many cells a row has, and where to find the columns that we read.
+data Header { width: Int, positions: Map<Text, Int> }
+
+data Row { header: read Header, cells: [Text], line: Int }
+
 pub fn read_rates(text: Str) -> List<Rate> {
   claim if succeeds { result.all_distinct(rate => rate.id) }
 
@@ -52,30 +57,26 @@ fn read_rows<T: Owned>(
   text: Str,
   columns: [Text],
   allows_other_columns: Bool,
-  read_row: fn(csv.Reader) -> T fails BadInput,
+  read_row: fn(Row) -> T fails BadInput,
   id_of: fn(T) -> Text,
 ) -> List<T> {
   claim if succeeds { result.all_distinct(id_of) }
 
-  var reader = csv.named_reader(text, ',')
-  reader.rename_columns(name => unicode.trim(name).lower_ascii())
-  if columns.first_where(column => not reader.names.has(column)) is some(missing) {
-    fail bad(reader, "there is no column named \"{missing}\"")
-  }
-
-  if not allows_other_columns
-      and reader.names.first_where(name => not columns.has(name)) is some(other) {
-    fail bad(reader, "the column \"{other}\" isn't known")
-  }
-
+  // csv's own reader of headers refuses a repeated name, even of a column that we ignore.
+  var reader = csv.reader(text, ',')
+  header = read_header(edit reader, columns, allows_other_columns)
   var rows = List<T>(), line_of_id = Map<Text, Int>()
   while reader.next() {
     invariant rows.all_distinct(id_of) and every row in rows { line_of_id.has(id_of(row)) }
 
+    if reader.row.size != header.width {
+      fail malformed(csv.ParseError { line: reader.line, kind: :wrong_cell_count })
+    }
+
     if reader.row.all(value => value.is_blank()) { continue }
-    row = read_row(reader)
+    row = read_row(Row { header, cells: reader.row, line: reader.line })
     if line_of_id.put(id_of(row), reader.line) is some(first_line) {
-      fail bad(reader, "the id \"{id_of(row)}\" is also on line {first_line}")
+      fail bad(reader.line, "the id \"{id_of(row)}\" is also on line {first_line}")
     }
 
     rows.push(row)
@@ -84,7 +85,26 @@ fn read_rows<T: Owned>(
   rows
 }
 
-fn read_rate(row: csv.Reader) -> Rate {
+fn read_header(edit reader: csv.Reader, columns: [Text], allows_other_columns: Bool) -> Header {
+  _ = reader.next()
+  names = reader.row.map(name => unicode.trim(name).lower_ascii())
+  var positions = Map<Text, Int>()
+  for column in columns {
+    positions[column] =
+      names.find(column) else fail bad(reader.line, "there is no column named \"{column}\"")
+    if names.count(name => name == column) > 1 {
+      fail bad(reader.line, "two columns are named \"{column}\"")
+    }
+  }
+
+  if not allows_other_columns and names.first_where(name => not columns.has(name)) is some(other) {
+    fail bad(reader.line, "the column \"{other}\" isn't known")
+  }
+
+  Header { width: names.size, positions }
+}
+
+fn read_rate(row: Row) -> Rate {
   scope = Scope {
     names: read_names(row),
     first_day: read_day(row, "from"),
@@ -92,17 +112,17 @@ fn read_rate(row: csv.Reader) -> Rate {
   }
 
   if scope.first_day is some(first) and scope.last_day is some(last) and first > last {
-    fail bad(row, "the period ends before it starts")
+    fail bad(row.line, "the period ends before it starts")
   }
 
   percent = read_percent(required(row, "percent"))
-    else fail bad(row, "percent must be a number from 0 to 100, with at most 4 decimal places")
+    else fail bad(row.line, "percent must be a number from 0 to 100, with at most 4 decimal places")
   Rate { id: required(row, "id"), scope, percent }
 }
 
 fn read_percent(text: Str) -> Percent? { Percent.of(try Percentage.read(text)) }
 
-fn read_sale(row: csv.Reader) -> Sale {
+fn read_sale(row: Row) -> Sale {
   // A sale with a gap in it would quietly be paid a general rate in place of its own.
   names = read_names(row)
   if names.track is none and names.album is none { fail missing_value(row, "track or album") }
@@ -111,13 +131,13 @@ fn read_sale(row: csv.Reader) -> Sale {
 
   day = read_day(row, "date") else fail missing_value(row, "date")
   amount = Money.read(required(row, "amount")) else fail bad(
-    row,
+    row.line,
     "amount must be a number within 9.2 trillion of 0, with at most 6 decimal places",
   )
   Sale { id: required(row, "id"), facts: Facts { names, day }, amount }
 }
 
-fn read_names(row: csv.Reader) -> Names {
+fn read_names(row: Row) -> Names {
   Names {
     track: cell(row, "track"),
     album: cell(row, "album"),
@@ -126,28 +146,28 @@ fn read_names(row: csv.Reader) -> Names {
   }
 }
 
-fn read_day(row: csv.Reader, column: Str) -> Day? {
+fn read_day(row: Row, column: Str) -> Day? {
   date = time.Date.parse(try cell(row, column))
-    else fail bad(row, "{column} must be a date such as 2026-01-31")
+    else fail bad(row.line, "{column} must be a date such as 2026-01-31")
   date.day_number()
 }
 
 // Returns none for a cell that's blank or a wildcard.
-fn cell(row: csv.Reader, column: Str) -> Str? {
+fn cell(row: Row, column: Str) -> Str? {
   from row
 
-  value = unicode.trim(row.get(column) else panic("the header was checked"))
+  value = unicode.trim(row.cells[row.header.positions[column]])
   if value.is_empty() or value == wildcard { none } else { value }
 }
 
-fn required(row: csv.Reader, column: Str) -> Str {
+fn required(row: Row, column: Str) -> Str {
   from row
 
   cell(row, column) else fail missing_value(row, column)
 }
 
-fn missing_value(row: csv.Reader, column: Str) -> BadInput { bad(row, "{column} needs a value") }
-fn bad(row: csv.Reader, problem: Str) -> BadInput { BadInput { line: row.line, problem } }
+fn missing_value(row: Row, column: Str) -> BadInput { bad(row.line, "{column} needs a value") }
+fn bad(line: Int, problem: Str) -> BadInput { BadInput { line, problem } }
 
 fn malformed(e: csv.ParseError) -> BadInput {
   BadInput { line: e.line, problem: "{e.kind.message()}" }

@@ -62,6 +62,12 @@ claim before store.save_manifest(_, saved) {
   }
 }
 
+// Nor does one get around those two by saving over a manifest that it hasn't read.
+claim before store.save_manifest(_, _) {
+  store.read_manifest returned _
+    or (last io.list_names returned names and not names.has("manifest"))
+}
+
 // No command overwrites or removes a file that the saved manifest needs.
 claim before store.save_manifest(_, saved) {
   if was_numbered() { saved.is_numbered() }

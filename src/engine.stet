@@ -187,6 +187,7 @@ pub fn remove_rates(edit store: Store, ids: [Text]) -> RatesEdited {
       disk.is_repriced(old store.manifest, store.manifest)
         and result.visits.revisited == disk.affected_count(old store.manifest, store.manifest)
         and are_removed(ids, disk.rates(old store.manifest), disk.rates(store.manifest))
+        and ids.all(id => disk.rates(old store.manifest).any(rate => rate.id == id))
     }
   }
 

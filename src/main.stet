@@ -124,20 +124,35 @@ fn run(folder: Path, command: Command) {
   }
 }
 
+// Whether the manifest that the engine left in `opened` is the last that was saved.
+spec fn is_saved(opened: Store) -> Bool {
+  last store.save_manifest(_, saved) returned _ and saved == opened.manifest
+}
+
 fn set_rates(folder: Path, given: [Rate]) {
   proved require given.all_distinct(rate => rate.id)
+  claim if succeeds {
+    any engine.set_rates(opened, passed) returned _ { passed == given and is_saved(opened) }
+  }
 
   edited = store.change(folder, (edit opened) => engine.set_rates(edit opened, given))
   confirm(views.rates_edited(edited))
 }
 
 fn remove_rates(folder: Path, ids: [Text]) {
+  claim if succeeds {
+    any engine.remove_rates(opened, passed) returned _ { passed == ids and is_saved(opened) }
+  }
+
   edited = store.change(folder, (edit opened) => engine.remove_rates(edit opened, ids))
   confirm(views.rates_edited(edited))
 }
 
 fn add_sales(folder: Path, source: Str, given: [Sale]) {
   proved require given.all_distinct(sale => sale.id)
+  claim if succeeds {
+    any engine.add_batch(opened, _, passed) returned _ { passed == given and is_saved(opened) }
+  }
 
   added = store.change(folder, (edit opened) => engine.add_batch(edit opened, source, given))
   confirm(views.batch_added(added))

@@ -14,6 +14,18 @@
   A mistake is offset by a sale with a new id and the opposite amount.
 - **Are `FR` and `fr` the same territory?** We say no. Names and ids are compared exactly, once the
   spaces around them are dropped.
+- **Should an old copy of the manifest be refused?** We only notice one if a file that it needs is
+  gone. If just batches were added since, it looks like a crash before they were saved: `verify`
+  passes without them, and the next change deletes their files. Refusing it would need a record of
+  unfinished changes, and would also refuse a backup that's copied over the store.
+- **Should a file have to end with a line break?** We say no, as CSV does. So a file that's cut inside
+  its last cell can be accepted, with `12` for `125.50`, and a stored sale can't be removed.
+  Requiring one would catch that, but not a cut between rows, and would refuse some whole files.
+- **Should a huge tie be refused?** We say no, and each sale stores all of its tied rates. A file of
+  2,000 rates that name no field by mistake makes 100,000 sales take 2.2 GB.
+- **Should a change wait for a report that's still being read?** We say yes. So a report left open in
+  a pager holds up every change, and a script that makes changes while it reads a long report from a
+  pipe waits forever. Letting the change go ahead would mean copying the report aside first.
 
 ## Rules that must always hold
 1. Every sale is priced once, unmatched or ambiguous, and those counts add up to the sales put in.
@@ -23,12 +35,14 @@
    afresh.
 5. A rate edit revisits only the sales that the old or the new rate covers.
 6. A batch or an edit is saved whole or not at all, whatever fails and whoever else is working.
-7. A damaged store is reported, and is never read as other figures.
+7. A damaged store is reported, and is never read as other figures. An old manifest is the open case.
+8. A command never calls a change saved before it is.
 
 ## Other rules
 - One bad row refuses its whole file. So does an id that the file repeats, or a sale id that's stored.
 - A sale needs an id, a territory, a format, a date, an amount, and a track or an album. A rate that
   names a track doesn't cover a sale with no track, and likewise for an album.
+- A cell that's just `*` counts as blank in sales too, so it can't be a name or an id.
 - Columns may come in any order and case. Extra ones are ignored in sales, but refused in rates,
   where one might have been meant to narrow the rate. Only an extra column's name may be repeated.
 - An amount has up to 6 decimal places and is within about 9.2 trillion of 0. A refund is negative.

@@ -61,6 +61,8 @@ Unmatched and ambiguous sales aren't errors.
 
 With 10,000 rates, adding a million sales took 3 to 4 s and 410 MB, since a batch is held in memory.
 Editing one album's rate then took 0.02 s, and adding a rate that covers every sale took 1.2 s.
+Rates that differ only in their periods are searched one by one, so thousands of those are slow:
+changing 9,000 daily rates at once took 55 s.
 
 ## What's proved and what's tested
 Proved, for all rates and sales in memory:
@@ -81,6 +83,7 @@ rates, and each segment's totals, ids and summary fit that segment's sales. Prov
 any size:
 - A new store is sound, and no command commits an unsound one in place of a sound one, or loses or
   alters a stored sale. These are claims of the whole program, so a new command has to meet them too.
+- If `add-sales`, `set-rates` or `remove-rates` succeeds, the store that it made was saved.
 - A batch holds each sale that it was given exactly once. It's refused as a repeat only if one of its
   ids is already stored.
 - Setting rates adds the given ones and drops just those with the same ids. Removing rates drops just
@@ -94,18 +97,20 @@ any size:
 
 The proofs about a store can't see the disk. They suppose that the store was sound when it was opened,
 that reading a file gives what was written under its number, and that nobody else changes it meanwhile.
-They say what's committed if a change succeeds, and not that it will succeed.
+They say what's committed if a change succeeds, and not that it will succeed. They know a data file by
+its number, and turning that into its name is only tested.
 
 Only tested:
 - The definitions of when a rate applies and of which fields it names. They're compared with an
   independent model, as is the whole engine over random histories of batches and edits.
   test/large.py compares the built program with a plain join on 100,000 sales.
-- Reading CSV, passing each command's input to the engine, and all that's printed.
+- Reading CSV and the command line, and all that's printed.
 - Finding the sales for `report`, `explain` and `conflicts`, the report's order, and `verify`.
 - That an edit doesn't read the segments that their summaries rule out.
 - That a valid change is accepted, and is saved whole or not at all under kills, power cuts and disk
   failures. That commands run at once act as if they took turns.
 - That a command which needs a damaged file reports it, and changes nothing.
+- That a change removes the store's unused files, and nobody else's.
 
 Checked at run time, whenever a file is read: its checksum, and that the rates are in order of id
 with none twice. `verify` checks that a store is sound.

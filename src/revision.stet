@@ -10,7 +10,7 @@ import ./summary { Summary }
 pub type Revision {
   pub readonly before: List<Rate>,
   pub readonly after: Matcher,
-  pub readonly edited: Plan,  // It's probed too, so a large edit costs no more for each sale.
+  pub readonly edited: Plan,  // It's probed too, so that a sale isn't tried against every rate.
 }
   claim every rate: Rate {
     @edited.rates.has(rate) == (@before.has(rate) != @after.plan.rates.has(rate))

@@ -283,6 +283,31 @@ test "a segment from before an edit isn't taken for its replacement" with scenar
   })
 }
 
+fn all_files() -> Map<Text, List<u8>> { scenarios.main_host().edit_disk(disk => copy disk.files) }
+
+test "every command refuses an old manifest, until the newest is back" with scenarios {
+  later_change = each("books add-sales june.csv", "books remove-rates summer")
+  with_sales(() => {
+    outdated = read_file_bytes("books/manifest") else panic("the store has that file")
+    _ = output(later_change)
+    newest = read_file_bytes("books/manifest") else panic("the store has that file")
+    saved = reads.map(read => output(read))
+
+    write_file("books/manifest", outdated)
+    before = all_files()
+    for command in Reader.all.map(reader => Text(reader.line)) + ["books remove-rates nope"] {
+      outcome = run_command(command)
+      expect outcome == CommandResult { exit_code: 3, stderr: outcome.stderr }
+      expect outcome.stderr.starts_with("bestmatch: the store is damaged: its manifest is older")
+      expect all_files() == before
+    }
+
+    write_file("books/manifest", newest)
+    expect reads.map(read => output(read)) == saved
+    _ = output("books set-rates edit.csv")
+  })
+}
+
 test "init refuses a folder that holds something else" with scenarios {
   with_store(() => {
     expect run_command(". init") == failure(3, "a new store needs an empty folder")

@@ -1,5 +1,5 @@
 import system { FakeDisk }
-import ./layout { RateFile }
+import ./layout { Batch, IdFile, RateFile, SummaryFile }
 import ./rates { Rate }
 import ./scope { Scope }
 
@@ -132,4 +132,119 @@ test "the files of a failed change don't keep the disk full" {
 
   save_rate("a")
   expect saved_rates() == one_rate("a")
+}
+
+type Kind = add_batch | edit_rates
+type OperationCount = Int where 0 <= it <= 50
+
+// What stops a change, and after how many disk operations.
+type Mishap = no_mishap | refusal | disk_error(OperationCount) | power_cut(OperationCount, seed: u8)
+
+data Step { kind: Kind, mishap: Mishap = :no_mishap }
+type Steps = List<Step> where it.size <= 5
+
+// Returns whether the change was reported as saved.
+fn play(step: Step) -> Bool {
+  if step.mishap is :disk_error(count) { Fs.failing_changes = [count] }
+  if step.mishap is :power_cut(count, _) { Disk.power_loss_after = count }
+
+  var is_reported = true
+  change("books", (edit store) => {
+    match step.kind {
+      :edit_rates => store.manifest.rates = store.write(one_rate("a"))
+      :add_batch => {
+        (ids, summaries) = (store.write(IdFile {}), store.write(SummaryFile {}))
+        store.manifest.batches.push(Batch { number: 1, source: "", segments: [], ids, summaries })
+      }
+    }
+
+    if step.mishap is :refusal { fail Refused {} }
+  }) catch _ {
+    is_reported = false
+  }
+
+  Fs.failing_changes = []
+  if step.mishap is :power_cut(_, seed) { Disk.restart(seed) }
+  is_reported
+}
+
+type Files = Map<Text, List<u8>>
+
+fn files_in(folder: Path) -> Files {
+  Map.of(io.list_names(folder), name => (name, io.read("{folder}/{name}")))
+}
+
+fn copy_into(folder: Path, files: Files) {
+  io.make_folders(folder)
+  for name, contents in files { io.save("{folder}/{name}", contents, durable: false) }
+}
+
+fn expect_refused(folder: Path) {
+  before = files_in(folder)
+  expect open_to_read(folder) fails StoreError(_)
+  expect change(folder, (edit _store) => {}) fails StoreError(_)
+  expect create(folder) fails StoreError(_)
+  expect files_in(folder) == before
+}
+
+fn expect_works(folder: Path, manifest: Manifest) {
+  create(folder)
+  change(folder, (edit _store) => {})
+  expect open_to_read(folder).manifest == manifest
+}
+
+data Backup { files: Files, manifest: Manifest, is_before_reported_change: Bool = false }
+
+// Takes a backup before each step, and at the end restores each in three ways.
+fn check_restores(steps: [Step]) {
+  create("books")
+  var backups = List<Backup>()
+  for step in steps {
+    backups.push(Backup { files: files_in("books"), manifest: open_to_read("books").manifest })
+    is_reported = play(step)
+    expect is_reported or step.mishap != :no_mishap
+    if is_reported {
+      for edit backup in backups { backup.is_before_reported_change = true }
+    }
+  }
+
+  (files, newest) = (files_in("books"), copy open_to_read("books").manifest)
+  for at, backup in backups {
+    copy_into("partial{at}", files)
+    io.save("partial{at}/manifest", backup.files["manifest"])
+    if backup.manifest != newest {
+      expect_refused("partial{at}")
+      io.save("partial{at}/manifest", files["manifest"])
+    }
+
+    expect_works("partial{at}", newest)
+
+    if backup.is_before_reported_change {
+      copy_into("overlaid{at}", files)
+      copy_into("overlaid{at}", backup.files)
+      expect_refused("overlaid{at}")
+    }
+
+    copy_into("empty{at}", backup.files)
+    expect_works("empty{at}", backup.manifest)
+  }
+}
+
+test "after any history, a manifest is refused just if a later change was saved" (steps: Steps) {
+  check_restores(steps)
+}
+
+test "wherever a change stops, a manifest is refused just if a later change was saved" {
+  count = each(0..=50)
+  mishap: Mishap = each(:disk_error(count), :power_cut(count, 0), :power_cut(count, 1))
+  retries = List.filled(each(0, 1), Step { kind: :add_batch })
+  check_restores([Step { kind: :edit_rates }, Step { kind: each(Kind.all), mishap }] + retries)
+}
+
+test "those mishaps reach every disk operation of a change" {
+  create("books")
+  expect play(Step { kind: :edit_rates })
+  before = Fs.changes_tried
+  expect play(Step { kind: each(Kind.all) })
+  expect OperationCount.of(Fs.changes_tried - before) is not none
 }

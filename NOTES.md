@@ -14,10 +14,6 @@
   A mistake is offset by a sale with a new id and the opposite amount.
 - **Are `FR` and `fr` the same territory?** We say no. Names and ids are compared exactly, once the
   spaces around them are dropped.
-- **Should an old copy of the manifest be refused?** We only notice one if a file that it needs is
-  gone. If just batches were added since, it looks like a crash before they were saved: `verify`
-  passes without them, and the next change deletes their files. Refusing it would need a record of
-  unfinished changes, and would also refuse a backup that's copied over the store.
 - **Should a file have to end with a line break?** We say no, as CSV does. So a file that's cut inside
   its last cell can be accepted, with `12` for `125.50`, and a stored sale can't be removed.
   Requiring one would catch that, but not a cut between rows, and would refuse some whole files.
@@ -35,8 +31,9 @@
    afresh.
 5. A rate edit revisits only the sales that the old or the new rate covers.
 6. A batch or an edit is saved whole or not at all, whatever fails and whoever else is working.
-7. A damaged store is reported, and is never read as other figures. An old manifest is the open case.
+7. A damaged store is reported, and is never read as other figures.
 8. A command never calls a change saved before it is.
+9. No command deletes sales that were once reported as saved.
 
 ## Other rules
 - One bad row refuses its whole file. So does an id that the file repeats, or a sale id that's stored.
@@ -57,6 +54,8 @@
 - `init` needs a missing or empty folder, and leaves an existing store as it is.
 - The store names its files `manifest`, and `00000001.dat` upward. Other files in its folder are left
   alone, including one such as `20260531.dat`, whose number it hasn't reached.
+- A manifest that's older than a change saved in its folder is damage. Every command, even `status`
+  or `init`, then exits with 3, prints no figures, and alters nothing. A crash isn't damage.
 - The report is in order of batch, album and track, and then as in the input. A cell that a
   spreadsheet would run as a formula gets a `'` before it.
 - A report that meets a damaged file stops there, with exit code 3. The rows before it are printed.

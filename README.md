@@ -48,13 +48,28 @@ The exit code is 1 if the request was refused, 2 for a wrong command line, 3 if 
 or written or the store is damaged, and 4 if a change was saved but its summary couldn't be printed.
 Unmatched and ambiguous sales aren't errors.
 
+## Backups
+Copy the whole folder between commands, and **restore it whole, into an empty folder.**
+
+If a sync tool or a partial restore puts back an old `manifest`, every command says that the store is
+damaged, and leaves it alone until the newest one is back. A backup that's copied over a newer store
+is refused in the same way. There are limits:
+- An old manifest is noticed by the files that later changes left. If those are gone too, the folder
+  is just an earlier store, and opens as one.
+- Earlier versions of this program left no drafts or receipts (see below). Their stores open, and an
+  old manifest is noticed in them too, but one that they left in the middle of a change is refused.
+  Let that version finish the change first.
+- Don't go back to an earlier version once this one has changed a store. An old manifest may then
+  go unnoticed, and the later sales be lost.
+
 ## How it works
 - **The join** (src/plan.stet, decision.stet) groups rates by which fields they specify. It makes one
   hash probe for each group, in order of precedence, and stops at the first that has a match.
 - **Reuse** (src/matcher.stet). Sales share a decision if they differ only in values that no rate
   names, and in days between which no period starts or ends.
 - **The store** (src/layout.stet, store.stet) is a folder of checksummed files that never change. A
-  commit writes new ones and then replaces the manifest.
+  change makes a *draft*, writes new files, and commits by renaming the draft over the manifest. It
+  then leaves an empty *receipt*. Those two tell the files of a crash from those of a saved change.
 - **Edits** (src/engine.stet, revision.stet). A batch is sorted by album and track, and cut into
   segments of 4,096 sales. An edit reads only the segments whose summaries allow a covered sale, and
   rewrites only those in which a decision changed.

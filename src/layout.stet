@@ -47,6 +47,16 @@ pub EntryFile is Bytes { is_saved = true }
 pub IdFile is Bytes { is_saved = true }
 pub SummaryFile is Bytes { is_saved = true }
 
+// How data files begin: those of rates, of entries, and of ids or summaries. A new field changes
+// its record's header, and the old one then has to stay here for the files that are already saved.
+pub const header_size = 3
+
+pub const data_headers: List<List<u8>> = [
+  [0x81, 0x52, 0x7e],
+  [0x81, 0xab, 0xed],
+  [0x81, 0x33, 0xfb],
+]
+
 // Each kind of file reads back as it was written.
 claim every file: Manifest { bytes.try_decode<Manifest>(bytes.encode(file)) == file }
 claim every file: RateFile { bytes.try_decode<RateFile>(bytes.encode(file)) == file }

@@ -98,6 +98,8 @@ claim never uses files except [
   store.save_manifest,
   Store.write,
   Store.remove_file,
+  Store.add_mark,
+  Store.remove_mark,
   io.make_folders,
   io.lock,
   io.sync,
@@ -198,6 +200,8 @@ fn store_problem(problem: StoreError) -> Text {
   match problem {
     :no_store => "that folder has no manifest, so it isn't a store (init makes one)"
     :folder_in_use => "a new store needs an empty folder"
+    :outdated(file) =>
+      "the store is damaged: its manifest is older than {file}, so put the newest manifest back"
     :missing(file) => "the store is damaged: {file} is missing"
     :damaged(file) => "the store is damaged: {file} doesn't match its checksum"
     :unreadable(file) => "{file} is in a form that this version can't read"

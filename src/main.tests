@@ -377,14 +377,14 @@ test "whatever fails, an edit reprices all its segments or none" with scenarios 
 
 test "whichever disk operation fails, a change is only called saved if it is" with scenarios {
   command = each(Writer.all.map(writer => Text(writer.command)) + ["books remove-rates miss"])
-  passing_count = each(0..40)
+  passing_count = each(0..45)
   with_sales(() => {
     before = output("books report")
     scenarios.main_host().edit_disk(disk => { disk.failing_changes = [passing_count] })
     outcome = run_command(command)
     is_unreached =
       scenarios.main_host().edit_disk(disk => not replace(edit disk.failing_changes, []).is_empty())
-    expect is_unreached or passing_count < 39  // So every operation gets its turn to fail.
+    expect is_unreached or passing_count < 44  // So every operation gets its turn to fail.
 
     expect outcome.stderr.count("is saved") <= Int(outcome.exit_code == 0)
     if outcome.exit_code == 0 { expect output("books report") != before }

@@ -2,25 +2,40 @@
 //
 // A change writes new data files, and then replaces the manifest in one step. A crash before that
 // leaves the old state, so there's nothing to recover. The next change deletes what it wrote.
+//
+// Files that the manifest hasn't reached may also be a saved change's, if an old copy of it has
+// been put back. A change leaves marks in the folder that tell the two apart.
 import bytes { Anywhere, Bytes }
 import crc
+import file_details
 import file_trees
 import io
-import ./layout { FileOf, Manifest }
+import ./layout { FileOf, Manifest, data_headers, header_size }
 
 const manifest_name = "manifest"
 const data_suffix = ".dat"
 const checksum_size = 8
 
+// A file that's named for a manifest's next file number. Only its name is ever read.
+table Mark | suffix: Str {
+  // A change from that manifest has begun to write. It's saved by renaming its draft over the
+  // manifest, so no crash can leave a saved change looking unfinished.
+  draft    | ".bestmatch-draft"
+  // That manifest was saved. A backup that's copied over the store may bring back an old draft, but
+  // can't take away a later receipt.
+  receipt  | ".bestmatch-receipt"
+}
+
 pub type StoreError =
   | no_store
   | folder_in_use
+  | outdated(later_file: Text)
   | missing(file: Text)
   | damaged(file: Text)
   | unreadable(file: Text)
 
 // An open store. It holds the folder's lock, which readers share and a writer has alone.
-pub type Store { folder: Path, _lock: io.Lock, pub manifest: Manifest }
+pub type Store { folder: Path, _lock: io.Lock, first_new_number: Int, pub manifest: Manifest }
 
 // Makes an empty store. One that's already there is kept as it is.
 pub fn create(folder: Path) {
@@ -64,6 +79,8 @@ pub fn Store.write<T: Bytes<Anywhere>>(edit self, value: T) -> FileOf<T> {
     old @manifest.next_file_number <= result.number < @manifest.next_file_number
   }
 
+  if not @has_written() { @add_mark(:draft) }
+
   encoded = bytes.encode(value)
   number = @manifest.next_file_number
   io.save("{@folder}/{data_name(number)}", encoded)
@@ -74,34 +91,37 @@ pub fn Store.write<T: Bytes<Anywhere>>(edit self, value: T) -> FileOf<T> {
 fn open(folder: Path, shared: Bool) -> Store {
   if not io.exists("{folder}/{manifest_name}") { fail StoreError.no_store }
   lock = io.lock("{folder}/", shared: shared)
-  Store { folder, _lock: lock, manifest: read_manifest(folder) }
+  manifest = read_manifest(folder)
+  Store { folder, _lock: lock, first_new_number: manifest.next_file_number, manifest }
 }
+
+fn Store.has_written(self) -> Bool { @manifest.next_file_number != @first_new_number }
 
 // Once the manifest is saved, a failure to remove the unused files is returned and not raised.
 fn Store.commit(self) -> io.Error? {
   // Until the new manifest is durable, a power cut could bring back one that needs the old files.
   claim before io.remove(_, _) { save_manifest returned _ }
 
-  save_manifest(@folder, @manifest)
+  draft: Text? = if @has_written() { Mark.draft.file_name(@first_new_number) } else { none }
+  save_manifest(@folder, @manifest, draft)
+  @add_mark(:receipt)
   @remove_unused_files() catch e { return e }
   none
 }
 
 // Tidies up in case the last change was interrupted.
 fn Store.clear_leftovers(self) {
-  (used, present) = (@manifest.file_numbers(), @present_files())
+  (used, present) = (@manifest.file_numbers(), numbers_in(io.list_names(@folder), data_suffix))
 
   // With a file missing, the manifest may be an old copy, and the "leftovers" the only good data.
   if used.difference(present).keys().first() is some(number) {
     fail StoreError.missing(data_name(number))
   }
 
-  // An unfinished change leaves an unbroken run of numbers, so a file past a gap is someone else's.
   // The run can go before the manifest is durable, and may be what filled the disk. It's removed
   // from the end, so that it's still unbroken if we're stopped.
-  var end = @manifest.next_file_number
-  while present.has(end) { end += 1 }
-  for number in reverse @manifest.next_file_number..end { @remove_file(number) }
+  next = @manifest.next_file_number
+  for number in reverse next..end_of_run(present, next) { @remove_file(number) }
 
   // The manifest may have been replaced without being made durable. It has to be durable before
   // older files go, and before a retry is refused because its sales are already stored. Any that
@@ -109,9 +129,22 @@ fn Store.clear_leftovers(self) {
   _ = @commit()
 }
 
+// A change takes an unbroken run of numbers, so it didn't write a file that's past a gap.
+fn end_of_run(present: Set<Int>, start: Int) -> Int {
+  var end = start
+  while present.has(end) { end += 1 }
+  end
+}
+
 fn Store.remove_unused_files(self) {
-  for number in @present_files().difference(@manifest.file_numbers()) {
+  names = io.list_names(@folder)
+  for number in numbers_in(names, data_suffix).difference(@manifest.file_numbers()) {
     if @manifest.has_issued(number) { @remove_file(number) }
+  }
+
+  for number in numbers_in(names, Mark.draft.suffix) { @remove_mark(:draft, number) }
+  for number in numbers_in(names, Mark.receipt.suffix) {
+    if number != @manifest.next_file_number { @remove_mark(:receipt, number) }
   }
 
   io.sync(@folder)
@@ -121,19 +154,62 @@ fn Store.remove_file(self, number: Int) {
   io.remove("{@folder}/{data_name(number)}", durable: false)
 }
 
-fn Store.present_files(self) -> Set<Int> {
-  Set.of(io.list_names(@folder).filter_map(name => data_number(name)))
+fn Store.add_mark(self, mark: Mark) {
+  // A draft will become the manifest, so it's given that file's permissions.
+  path: Path = "{@folder}/{mark.file_name(@manifest.next_file_number)}"
+  if not io.exists(path) {
+    _ = io.create_new(path, replacing: "{@folder}/{manifest_name}")
+  }
+
+  io.sync(@folder)
 }
 
-fn save_manifest(folder: Path, manifest: Manifest) {
+fn Store.remove_mark(self, mark: Mark, number: Int) {
+  io.remove("{@folder}/{mark.file_name(number)}", durable: false)
+}
+
+fn save_manifest(folder: Path, manifest: Manifest, draft: Text? = none) {
   encoded = bytes.encode(manifest)
-  io.save("{folder}/{manifest_name}", concat([checksum(encoded).le_bytes(), encoded]))
+  path: Path = "{folder}/{draft else manifest_name}"
+  io.save(path, concat([checksum(encoded).le_bytes(), encoded]))
+  if draft is not none { io.rename(path, "{folder}/{manifest_name}") }
 }
 
+// Fails if the manifest is damaged, or older than a change that was saved in the folder.
 fn read_manifest(folder: Path) -> Manifest {
   saved = io.read("{folder}/{manifest_name}")
   expected = saved.le64(0) else fail StoreError.damaged(manifest_name)
-  decode<Manifest>(manifest_name, saved[checksum_size..], expected)
+  manifest = decode<Manifest>(manifest_name, saved[checksum_size..], expected)
+  refuse_later_files(folder, manifest.next_file_number)
+  manifest
+}
+
+fn refuse_later_files(folder: Path, next: Int) {
+  names = io.list_names(folder)
+  receipts = numbers_in(names, Mark.receipt.suffix)
+  for number in receipts {
+    if number > next { fail StoreError.outdated(Mark.receipt.file_name(number)) }
+  }
+
+  // Receipts miss only a change that stopped just after it was saved, and its files are the run.
+  // But earlier versions left no receipts, and their rate edits may have made gaps.
+  present = numbers_in(names, data_suffix)
+  end = end_of_run(present, next)
+  is_unfinished = names.has(Mark.draft.file_name(next))
+  for number in present {
+    if number < next { continue }
+    may_be_saved = if number < end { not is_unfinished } else { receipts.is_empty() }
+    if may_be_saved and is_data_file(folder, number) { fail StoreError.outdated(data_name(number)) }
+  }
+}
+
+// Tells a store's data file from someone else's that has the same kind of name.
+fn is_data_file(folder: Path, number: Int) -> Bool {
+  path: Path = "{folder}/{data_name(number)}"
+  if file_details.metadata(path, follow: false)?.kind != :file { return false }
+  file = io.open(path) catch io.Error { reason: :denied, .. } { return false }
+  header = file.read_exact(0, header_size) else return false
+  data_headers.has(header)
 }
 
 fn decode<T: Bytes<Anywhere> + Owned>(name: Str, encoded: [u8], expected: u64) -> T {
@@ -142,9 +218,15 @@ fn decode<T: Bytes<Anywhere> + Owned>(name: Str, encoded: [u8], expected: u64) -
 }
 
 fn checksum(encoded: [u8]) -> u64 { crc.crc64(0, encoded) }
-fn data_name(number: Int) -> Text { number.zero_pad(8) + data_suffix }
+fn data_name(number: Int) -> Text { numbered_name(number, data_suffix) }
+fn Mark.file_name(self, number: Int) -> Text { numbered_name(number, @suffix) }
+fn numbered_name(number: Int, suffix: Str) -> Text { number.zero_pad(8) + suffix }
 
-fn data_number(name: Str) -> Int? {
-  number = try (try name.strip_suffix(data_suffix)).to_int()
-  if data_name(number) == name { number } else { none }
+fn numbers_in(names: [Text], suffix: Str) -> Set<Int> {
+  Set.of(names.filter_map(name => number_in(name, suffix)))
+}
+
+fn number_in(name: Str, suffix: Str) -> Int? {
+  number = try (try name.strip_suffix(suffix)).to_int()
+  if numbered_name(number, suffix) == name { number } else { none }
 }

@@ -22,7 +22,8 @@ test "a commit removes the files that it replaces, and nobody else's" {
   save_rate("a")
   save_rate("b")
   expect saved_rates() == one_rate("b")
-  expect io.list_names("books") == ["00000002.dat", "2026.dat", "manifest"]
+  expect io.list_names("books")
+    == ["00000002.dat", "00000003.bestmatch-receipt", "2026.dat", "manifest"]
 }
 
 type FileCount = Int where 0 <= it <= 3
@@ -54,7 +55,9 @@ test "after any history, the folder has just the needed files and everyone else'
   for attempt in attempts { make(attempt) }
   make(Attempt { file_count: 0, is_refused: false })
 
-  needed = open_to_read("books").manifest.file_numbers().map(data_name)
+  manifest = copy open_to_read("books").manifest
+  needed =
+    manifest.file_numbers().map(data_name) + [Mark.receipt.file_name(manifest.next_file_number)]
   expect Set.of(io.list_names("books")) == Set.of(["manifest"] + needed + others)
   for name in others { expect io.read_text("books/{name}") == "mine" }
 }
@@ -119,8 +122,22 @@ test "an old manifest that's put back doesn't get the newer files deleted" {
   outdated = io.read("books/manifest")
   save_rate("b")
   io.save("books/manifest", outdated)
-  expect save_rate("c") fails StoreError.missing("00000001.dat")
+  expect save_rate("c") fails StoreError.outdated("00000003.bestmatch-receipt")
   expect io.exists("books/00000002.dat")
+}
+
+test "a store that has lost a file isn't changed" {
+  create("books")
+  save_rate("a")
+  io.remove("books/00000001.dat")
+  expect save_rate("b") fails StoreError.missing("00000001.dat")
+}
+
+test "a change keeps the manifest's permissions" {
+  create("books")
+  file_details.chmod("books/manifest", 0o600)
+  save_rate("a")
+  expect file_details.metadata("books/manifest", follow: false)?.mode == 0o600
 }
 
 test "the files of a failed change don't keep the disk full" {
@@ -181,9 +198,9 @@ fn copy_into(folder: Path, files: Files) {
 
 fn expect_refused(folder: Path) {
   before = files_in(folder)
-  expect open_to_read(folder) fails StoreError(_)
-  expect change(folder, (edit _store) => {}) fails StoreError(_)
-  expect create(folder) fails StoreError(_)
+  expect open_to_read(folder) fails StoreError.outdated(_)
+  expect change(folder, (edit _store) => {}) fails StoreError.outdated(_)
+  expect create(folder) fails StoreError.outdated(_)
   expect files_in(folder) == before
 }
 
@@ -247,4 +264,27 @@ test "those mishaps reach every disk operation of a change" {
   before = Fs.changes_tried
   expect play(Step { kind: each(Kind.all) })
   expect OperationCount.of(Fs.changes_tried - before) is not none
+}
+
+test "a store from before there were marks opens, but not with an old manifest" (
+  kinds: List<Kind>,
+) {
+  create("books")
+  io.save("books/20260531.dat", "mine")
+  var old_manifests = List<List<u8>>()
+  for kind in kinds {
+    old_manifests.push(io.read("books/manifest"))
+    expect play(Step { kind })
+  }
+
+  var files = files_in("books")
+  files.retain((name, _) => name == "manifest" or name.ends_with(".dat"))
+  copy_into("earlier", files)
+  for outdated in old_manifests {
+    io.save("earlier/manifest", outdated)
+    expect_refused("earlier")
+  }
+
+  io.save("earlier/manifest", files["manifest"])
+  expect_works("earlier", open_to_read("books").manifest)
 }

@@ -322,6 +322,16 @@ test "a sales file that's named for its date can be kept in the store's folder" 
   })
 }
 
+test "someone else's file is kept even if it has the store's next number" with scenarios {
+  with_sales(() => {
+    write_file("books/00000005.dat", "mine")
+    expect output("books verify") == "verified 5 sales\n"
+    _ = output("books add-sales june.csv")
+    expect output("books verify") == "verified 6 sales\n"
+    expect read_file("books/00000005.dat") == "mine"
+  })
+}
+
 test "a change whose summary can't be printed has its own exit code" with scenarios {
   with_sales(() => {
     process = start_command("books add-sales june.csv")

@@ -32,6 +32,7 @@ type FileCount = Int where 0 <= it <= 3
 data Attempt { file_count: FileCount, is_refused: Bool }
 
 type Attempts = List<Attempt> where it.size <= 5
+type NearNumber = Int where 1 <= it <= 16
 
 data Refused {}
 
@@ -45,10 +46,11 @@ fn make(attempt: Attempt) {
 test "after any history, the folder has just the needed files and everyone else's" (
   attempts: Attempts,
   distances: List<u32>,
+  in_the_way: List<NearNumber>,
 ) {
-  // The store counts up from 1, so these are all the names of its kind that it never gets to.
   next_number = attempts.sum(attempt => attempt.file_count) + 1
   others = distances.flat_map(far => [-Int(far), next_number + 1 + Int(far)].map(data_name))
+    + in_the_way.map(number => data_name(number))
   create("books")
   for name in others { io.save("books/{name}", "mine") }
 
@@ -60,6 +62,35 @@ test "after any history, the folder has just the needed files and everyone else'
     manifest.file_numbers().map(data_name) + [Mark.receipt.file_name(manifest.next_file_number)]
   expect Set.of(io.list_names("books")) == Set.of(["manifest"] + needed + others)
   for name in others { expect io.read_text("books/{name}") == "mine" }
+}
+
+type Stranger = empty_file | private_file | folder | pipe | link
+
+test "whatever else has a data file's name, it's kept and isn't damage" {
+  create("books")
+  path: Path = "books/{data_name(each(1, 2, 20260531))}"
+  match each(Stranger.all) {
+    :empty_file => io.save(path, "")
+    :private_file => {
+      io.save(path, "mine")
+      file_details.chmod(path, 0)
+    }
+    :folder => io.make_folders(path)
+    :pipe => file_details.make_pipe(path, 0o600)
+    :link => file_details.make_symlink("../elsewhere", path)
+  }
+
+  for id in ["a", "b", "c"] { save_rate(id) }
+  expect saved_rates() == one_rate("c") and io.exists(path)
+  expect io.list_names("books").size == 4  // It's beside the rates, the manifest and the receipt.
+}
+
+test "a copy of a data file that's named for its date isn't damage" {
+  create("books")
+  save_rate("a")
+  io.copy_file("books/00000001.dat", "books/20260531.dat")
+  save_rate("b")
+  expect saved_rates() == one_rate("b") and io.exists("books/20260531.dat")
 }
 
 test "a change that fails commits nothing" {

@@ -94,7 +94,7 @@ pub spec fn Manifest.only_wrote_since(self, earlier: Manifest) -> Bool {
     and @next_file_number >= earlier.next_file_number
 }
 
-// Whether the store has given this number to a file. A name such as 20260531.dat is someone else's.
+// Whether the store's numbering has passed this. A name such as 20260531.dat is someone else's.
 pub fn Manifest.has_issued(self, number: Int) -> Bool { 1 <= number < @next_file_number }
 
 // Every file that the store needs. A commit deletes the others that it has issued.

@@ -343,8 +343,9 @@ test "a change whose summary can't be printed has its own exit code" with scenar
 
 test "an old file that can't be removed is only mentioned once a change is saved" with scenarios {
   with_store(() => {
+    leftover = read_file_bytes("books/00000001.dat") else panic("the store has that file")
     _ = output("books set-rates edit.csv")
-    write_file("books/00000001.dat", "left by a crash")
+    write_file("books/00000001.dat", leftover)
     scenarios.main_host().edit_disk(disk => { disk.denied = ["books/00000001.dat"] })
     expect run_command("books remove-rates miss") == failure(1, `there is no rate "miss"`)
 

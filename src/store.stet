@@ -81,6 +81,11 @@ pub fn Store.write<T: Bytes<Anywhere>>(edit self, value: T) -> FileOf<T> {
 
   if not @has_written() { @add_mark(:draft) }
 
+  // Someone else's file may have the next name.
+  while io.exists("{@folder}/{data_name(@manifest.next_file_number)}") {
+    @manifest.next_file_number += 1
+  }
+
   encoded = bytes.encode(value)
   number = @manifest.next_file_number
   io.save("{@folder}/{data_name(number)}", encoded)
@@ -151,7 +156,7 @@ fn Store.remove_unused_files(self) {
 }
 
 fn Store.remove_file(self, number: Int) {
-  io.remove("{@folder}/{data_name(number)}", durable: false)
+  if is_data_file(@folder, number) { io.remove("{@folder}/{data_name(number)}", durable: false) }
 }
 
 fn Store.add_mark(self, mark: Mark) {

@@ -372,6 +372,34 @@ test "two commands at once act as if one ran after the other" with scenarios {
   with_sales(() => check_concurrent(first, second, reads: reads))
 }
 
+// Starts a command that keeps the store, stuck on its first segment, until `release_segment`.
+fn start_stuck(command: Str) -> scenarios.HostProcess {
+  expect scenarios.main_host().edit_disk(disk => disk.stall("books/00000002.dat"))
+  process = start_command(command)
+  expect process.wait_for_exit(1s) is none
+  process
+}
+
+fn release_segment() {
+  _ = scenarios.main_host().edit_disk(disk => disk.stall(none))
+}
+
+const busy = "the store is busy with another command, such as a report that's still being read"
+
+test "a change gives up on a report that doesn't end" with scenarios {
+  with_sales(() => {
+    whole = output("books report")
+    report = start_stuck("books report")
+    change = start_command("books remove-rates summer")
+    expect change.wait_for_exit(2m) == 3
+    expect change.stderr() == "bestmatch: {busy}\n"
+
+    release_segment()
+    expect report.wait_for_exit(1s) == 0 and report.stdout() == whole
+    expect output("books report") == whole
+  })
+}
+
 test "whatever fails, a change is saved whole or not at all" with scenarios {
   set_time_limit(120s)
   writer = each(Writer.all)

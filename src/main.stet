@@ -92,6 +92,9 @@ spec fn was_numbered() -> Bool {
   every store.read_manifest(_) returned found { found.is_numbered() }
 }
 
+// Every command waits 60 seconds for its turn, and no longer.
+claim before io.lock(_, wait) { wait == 60s and io.lock never called }
+
 // Nothing is written or removed in any other way.
 claim never uses files except [
   files.read,

@@ -400,6 +400,38 @@ test "a change gives up on a report that doesn't end" with scenarios {
   })
 }
 
+test "every command gives up after waiting 60 seconds, and changes nothing" with scenarios {
+  command = each(Reader.all)
+  with_sales(() => {
+    holder = start_stuck("books remove-rates summer")
+    before = all_files()
+    waiter = start_command(command.line)
+    expect waiter.wait_for_exit(59s) is none
+    expect waiter.wait_for_exit(2s) == 3
+    expect waiter.stdout() == "" and waiter.stderr() == "bestmatch: {busy}\n"
+    expect all_files() == before
+
+    release_segment()
+    expect holder.wait_for_exit(1s) == 0
+    expect holder.stdout().ends_with("royalties: 7.40 (were 2.00)\n")
+  })
+}
+
+test "a command that gets its turn in time goes ahead, however long its input took" with scenarios {
+  with_sales(() => {
+    holder = start_stuck("books report")
+    waiter = start_command("books add-sales -")
+    expect waiter.wait_for_exit(5m) is none
+    waiter.type_text(sale_header + "s6,T,,FR,cd,2026-01-01,1\n")
+    waiter.close_input()
+    expect waiter.wait_for_exit(59s) is none
+
+    release_segment()
+    expect holder.wait_for_exit(1s) == 0 and waiter.wait_for_exit(1s) == 0
+    expect reported_ids("--batch 2") == ["s6"]
+  })
+}
+
 test "whatever fails, a change is saved whole or not at all" with scenarios {
   set_time_limit(120s)
   writer = each(Writer.all)

@@ -19,9 +19,6 @@
   Requiring one would catch that, but not a cut between rows, and would refuse some whole files.
 - **Should a huge tie be refused?** We say no, and each sale stores all of its tied rates. A file of
   2,000 rates that name no field by mistake makes 100,000 sales take 2.2 GB.
-- **Should a change wait for a report that's still being read?** We say yes. So a report left open in
-  a pager holds up every change, and a script that makes changes while it reads a long report from a
-  pipe waits forever. Letting the change go ahead would mean copying the report aside first.
 
 ## Rules that must always hold
 1. Every sale is priced once, unmatched or ambiguous, and those counts add up to the sales put in.
@@ -30,7 +27,8 @@
 4. After a rate edit, every sale has the price and the explanation that it would get if it were added
    afresh.
 5. A rate edit revisits only the sales that the old or the new rate covers.
-6. A batch or an edit is saved whole or not at all, whatever fails and whoever else is working.
+6. A batch or an edit is saved whole or not at all, whatever fails and whoever else is working. One
+   that gives up waiting has changed nothing.
 7. A damaged store is reported, and is never read as other figures.
 8. A command never calls a change saved before it is.
 9. No command deletes sales that were once reported as saved.
@@ -60,5 +58,6 @@
 - The report is in order of batch, album and track, and then as in the input. A cell that a
   spreadsheet would run as a formula gets a `'` before it.
 - A report that meets a damaged file stops there, with exit code 3. The rows before it are printed.
-- A change waits for other commands on its store, including a report that's still being read.
+- Commands take turns on a store, though those that only read can share one. A command that has waited
+  60 seconds for its turn exits with 3, and says that the store is busy. Its own work has no limit.
 - After a crash or a disk error, a change may have been saved. Running it again never applies it twice.

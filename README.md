@@ -45,8 +45,11 @@ A blank or `*` leaves a rate's field open. `from` and `to` are both included in 
 [NOTES.md](NOTES.md) has the finer rules.
 
 The exit code is 1 if the request was refused, 2 for a wrong command line, 3 if a file can't be read
-or written or the store is damaged, and 4 if a change was saved but its summary couldn't be printed.
-Unmatched and ambiguous sales aren't errors.
+or written or the store is damaged or busy, and 4 if a change was saved but its summary couldn't be
+printed. Unmatched and ambiguous sales aren't errors.
+
+Commands take turns, and one that has waited 60 seconds gives up as busy. A report has the store until
+it's been read, so a script should save it to a file before making changes.
 
 ## Backups
 Copy the whole folder between commands, and **restore it whole, into an empty folder.**

@@ -203,6 +203,7 @@ fn store_problem(problem: StoreError) -> Text {
   match problem {
     :no_store => "that folder has no manifest, so it isn't a store (init makes one)"
     :folder_in_use => "a new store needs an empty folder"
+    :busy => "the store is busy with another command, such as a report that's still being read"
     :outdated(file) =>
       "the store is damaged: its manifest is older than {file}, so put the newest manifest back"
     :missing(file) => "the store is damaged: {file} is missing"

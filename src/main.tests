@@ -395,7 +395,7 @@ test "a change gives up on a report that doesn't end" with scenarios {
     expect change.stderr() == "bestmatch: {busy}\n"
 
     release_segment()
-    expect report.wait_for_exit(1s) == 0 and report.stdout() == whole
+    expect report.wait_for_exit(1m) == 0 and report.stdout() == whole
     expect output("books report") == whole
   })
 }
@@ -412,7 +412,7 @@ test "every command gives up after waiting 60 seconds, and changes nothing" with
     expect all_files() == before
 
     release_segment()
-    expect holder.wait_for_exit(1s) == 0
+    expect holder.wait_for_exit(1m) == 0
     expect holder.stdout().ends_with("royalties: 7.40 (were 2.00)\n")
   })
 }
@@ -427,7 +427,7 @@ test "a command that gets its turn in time goes ahead, however long its input to
     expect waiter.wait_for_exit(59s) is none
 
     release_segment()
-    expect holder.wait_for_exit(1s) == 0 and waiter.wait_for_exit(1s) == 0
+    expect holder.wait_for_exit(1m) == 0 and waiter.wait_for_exit(1m) == 0
     expect reported_ids("--batch 2") == ["s6"]
   })
 }

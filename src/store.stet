@@ -15,6 +15,7 @@ import ./layout { FileOf, Manifest, data_headers, header_size }
 const manifest_name = "manifest"
 const data_suffix = ".dat"
 const checksum_size = 8
+const max_wait = 60s
 
 // A file that's named for a manifest's next file number. Only its name is ever read.
 table Mark | suffix: Str {
@@ -29,6 +30,7 @@ table Mark | suffix: Str {
 pub type StoreError =
   | no_store
   | folder_in_use
+  | busy
   | outdated(later_file: Text)
   | missing(file: Text)
   | damaged(file: Text)
@@ -40,7 +42,7 @@ pub type Store { folder: Path, _lock: io.Lock, first_new_number: Int, pub manife
 // Makes an empty store. One that's already there is kept as it is.
 pub fn create(folder: Path) {
   io.make_folders(folder)
-  _lock = io.lock("{folder}/")
+  _lock = take_turn(folder, shared: false)
   names = io.list_names(folder)
   if names.has(manifest_name) {
     // It's saved again because an earlier run may have stopped before it was durable.
@@ -95,9 +97,15 @@ pub fn Store.write<T: Bytes<Anywhere>>(edit self, value: T) -> FileOf<T> {
 
 fn open(folder: Path, shared: Bool) -> Store {
   if not io.exists("{folder}/{manifest_name}") { fail StoreError.no_store }
-  lock = io.lock("{folder}/", shared: shared)
+  lock = take_turn(folder, shared)
   manifest = read_manifest(folder)
   Store { folder, _lock: lock, first_new_number: manifest.next_file_number, manifest }
+}
+
+fn take_turn(folder: Path, shared: Bool) -> io.Lock {
+  io.lock("{folder}/", max_wait, shared) catch io.Error { reason: :busy, .. } {
+    fail StoreError.busy
+  }
 }
 
 fn Store.has_written(self) -> Bool { @manifest.next_file_number != @first_new_number }

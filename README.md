@@ -111,6 +111,8 @@ any size:
 - A batch's and the store's counts, amounts and royalties are those of their sales, and the three
   outcomes add up to all of the sales.
 - No command overwrites or removes a data file that the manifest needs.
+- A changed manifest has a higher next file number than the one it replaces, and is saved by a draft.
+- A command asks for the store's lock at most once, with a limit of 60 seconds.
 - Each kind of file decodes to what was encoded.
 
 The proofs about a store can't see the disk. They suppose that the store was sound when it was opened,
@@ -128,6 +130,10 @@ Only tested:
 - That a valid change is accepted, and is saved whole or not at all under kills, power cuts and disk
   failures. That commands run at once act as if they took turns.
 - That a command which needs a damaged file reports it, and changes nothing.
+- That every command refuses an old manifest and leaves the later sales alone, and that neither a
+  crash nor someone else's file is taken for one.
+- That a command which has waited too long says so, changes nothing and disturbs nobody.
+  slow/busy.sh tries that with a real pipe.
 - That a change removes the store's unused files, and nobody else's.
 
 Checked at run time, whenever a file is read: its checksum, and that the rates are in order of id

@@ -39,6 +39,10 @@ pub fn add_batch(
   }
 
   claim if succeeds and (old store.manifest).is_numbered() { store.manifest.is_numbered() }
+  claim if succeeds {
+    store.manifest.next_file_number > old store.manifest.next_file_number
+  }
+
   claim store.manifest.rates == old store.manifest.rates
   claim if succeeds {
     store.manifest.batches == old store.manifest.batches + [result.batch]
@@ -199,6 +203,10 @@ pub fn remove_rates(edit store: Store, ids: [Text]) -> RatesEdited {
 fn edit_rates(edit store: Store, old_rates: [Rate], new_rates: [Rate]) -> RatesEdited {
   proved require are_in_order(new_rates)
   claim if succeeds and (old store.manifest).is_numbered() { store.manifest.is_numbered() }
+  claim if succeeds {
+    store.manifest.next_file_number > old store.manifest.next_file_number
+  }
+
   claim every disk: Contents {
     if succeeds
         and files_hold(disk)

@@ -92,6 +92,13 @@ spec fn was_numbered() -> Bool {
   every store.read_manifest(_) returned found { found.is_numbered() }
 }
 
+// Every change takes a new number and goes through a draft, so that an old manifest can be noticed.
+claim before store.save_manifest(_, saved, draft) {
+  if last store.read_manifest returned found and saved != found {
+    saved.next_file_number > found.next_file_number and draft is not none
+  }
+}
+
 // Every command waits 60 seconds for its turn, and no longer.
 claim before io.lock(_, wait) { wait == 60s and io.lock never called }
 

@@ -114,6 +114,7 @@ fn Store.has_written(self) -> Bool { @manifest.next_file_number != @first_new_nu
 fn Store.commit(self) -> io.Error? {
   // Until the new manifest is durable, a power cut could bring back one that needs the old files.
   claim before io.remove(_, _) { save_manifest returned _ }
+  claim if succeeds { Store.add_mark(_, :receipt) returned _ }
 
   draft: Text? = if @has_written() { Mark.draft.file_name(@first_new_number) } else { none }
   save_manifest(@folder, @manifest, draft)

@@ -1,25 +1,5 @@
 # Notes
 
-## Open questions for the owner
-- **Which of two rates is more specific, if each names a field that the other leaves open?** The
-  spec doesn't say. We take its order of fields as their order of importance: track, album,
-  territory, format, period. The first field that only one of the rates names decides. So a rate for
-  a track beats one for an album, a territory and a format together.
-- **Should a short period beat a long one around it?** We say no, since the spec ranks rates by which
-  fields they name. A rate for March and a different one for the whole year conflict in March.
-- **Do equally ranked rates conflict if they pay the same?** We say no. The sale is priced once, by
-  the rate whose id sorts first, and its explanation names the others.
-- **What is a rate?** We take it to be a percentage of the sale's amount, in a single currency.
-- **Should a wrong batch be removable?** The spec has only rate edits, so stored sales never change.
-  A mistake is offset by a sale with a new id and the opposite amount.
-- **Are `FR` and `fr` the same territory?** We say no. Names and ids are compared exactly, once the
-  spaces around them are dropped.
-- **Should a file have to end with a line break?** We say no, as CSV does. So a file that's cut inside
-  its last cell can be accepted, with `12` for `125.50`, and a stored sale can't be removed.
-  Requiring one would catch that, but not a cut between rows, and would refuse some whole files.
-- **Should a huge tie be refused?** We say no, and each sale stores all of its tied rates. A file of
-  2,000 rates that name no field by mistake makes 100,000 sales take 2.2 GB.
-
 ## Rules that must always hold
 1. Every sale is priced once, unmatched or ambiguous, and those counts add up to the sales put in.
 2. A general rate never beats an applicable rate of higher precedence.
@@ -34,6 +14,18 @@
 9. No command deletes sales that were once reported as saved.
 
 ## Other rules
+- Precedence goes by track, album, territory, format and period. The first of those that only one of
+  two rates names decides. So a rate for a track beats one for an album, a territory and a format.
+- A short period doesn't beat a long one around it. A rate for March and a different one for the whole
+  year conflict in March.
+- Equally ranked rates that pay the same don't conflict. The sale is priced once, by the rate whose id
+  sorts first, and its explanation names the others.
+- Names and ids are compared exactly, once the spaces around them are dropped. `FR` isn't `fr`.
+- No command removes a batch. A mistake is offset by a sale with a new id and the opposite amount.
+- A rate is a percentage of the sale's amount, and a store has one currency. A currency column is
+  ignored like any other extra one.
+- A file needn't end with a line break.
+- A huge tie is accepted, and each sale stores all of its tied rates.
 - One bad row refuses its whole file. So does an id that the file repeats, or a sale id that's stored.
 - A sale needs an id, a territory, a format, a date, an amount, and a track or an album. A rate that
   names a track doesn't cover a sale with no track, and likewise for an album.

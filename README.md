@@ -42,7 +42,12 @@ Build it with `stet build -o tmp/bestmatch`. The first argument is the store's f
 
 Files are UTF-8 CSV with the columns of those in [examples/](examples), and `-` is standard input.
 A blank or `*` leaves a rate's field open. `from` and `to` are both included in the period.
-[NOTES.md](NOTES.md) has the finer rules.
+[NOTES.md](NOTES.md) has the finer rules. Three need care:
+- **Convert amounts to one currency first.** A currency column is ignored, and the amounts are added up.
+- **A file that was cut short can be accepted,** even with `12` for `125.50` in its last cell. A stored
+  sale can't be removed, so check that a file is whole.
+- **Each sale stores all of its tied rates.** A file of 2,000 rates that name no field by mistake makes
+  100,000 sales take 2.2 GB.
 
 The exit code is 1 if the request was refused, 2 for a wrong command line, 3 if a file can't be read
 or written or the store is damaged or busy, and 4 if a change was saved but its summary couldn't be

@@ -322,6 +322,58 @@ test "a sales file that's named for its date can be kept in the store's folder" 
   })
 }
 
+test "periods, agreeing rates, case, currencies and line ends follow the settled rules"
+    with scenarios {
+  scenarios.run(main, autostart: false, () => {
+    expect output("books init") == ""
+    write_file(
+      "rates.csv",
+      rate_header + """
+        year,,Tides,,,2026-01-01,2026-12-31,15
+        march,,Tides,,,2026-03-01,2026-03-31,20
+        fr-b,,,FR,,,,10
+        fr-a,,,FR,,,,10.0
+        """,
+    )
+    expect output("books set-rates rates.csv") == """
+      rates: 4
+      segments read: 0 of 0
+      revisited: 0 of 0 sales, 0 changed
+      sales: 0 priced + 0 unmatched + 0 ambiguous
+      royalties: 0.00 (were 0.00)
+
+      """
+
+    write_file(
+      "books/20260531.dat",
+      """
+        id,track,album,territory,format,date,currency,amount
+        s1,,Tides,US,cd,2026-02-28,USD,20.00
+        s2,,Tides,US,cd,2026-03-01,USD,20.00
+        s3,Stray,,FR,stream,2026-03-01,EUR,5.00
+        s4,Stray,,fr,stream,2026-03-01,EUR,12
+        """,
+    )
+    expect output("books add-sales books/20260531.dat") == """
+      batch 1: 4 sales = 2 priced + 1 unmatched + 1 ambiguous
+      decisions: 4 probed, 0 reused
+      royalties: 3.50
+
+      """
+
+    expect run_command("books remove-rates nope") == failure(1, `there is no rate "nope"`)
+    expect run_command("books add-sales books/20260531.dat")
+      == failure(1, `sale "s3" is already in batch 1`)
+    expect output("books verify") == "verified 4 sales\n"
+
+    write_file("books/manifest", "this is not a manifest\n")
+    for command in ["books status", "books init"] {
+      expect run_command(command)
+        == failure(3, "the store is damaged: manifest doesn't match its checksum")
+    }
+  })
+}
+
 test "someone else's file is kept even if it has the store's next number" with scenarios {
   with_sales(() => {
     write_file("books/00000005.dat", "mine")

@@ -66,7 +66,8 @@ is refused in the same way. There are limits:
   is just an earlier store, and opens as one.
 - Earlier versions of this program left no drafts or receipts (see below). Their stores open, and an
   old manifest is noticed in them too, but one that they left in the middle of a change is refused.
-  Let that version finish the change first.
+  Let that version finish the change first. A copy of a data file under a later number is refused in
+  those stores too, until it's moved away.
 - Don't go back to an earlier version once this one has changed a store. An old manifest may then
   go unnoticed, and the later sales be lost.
 
@@ -116,7 +117,7 @@ any size:
 - A batch's and the store's counts, amounts and royalties are those of their sales, and the three
   outcomes add up to all of the sales.
 - No command overwrites or removes a data file that the manifest needs.
-- A changed manifest has a higher next file number than the one it replaces, and is saved by a draft.
+- A changed manifest has a higher next file number than the one that it replaces.
 - A command asks for the store's lock at most once, with a limit of 60 seconds.
 - Each kind of file decodes to what was encoded.
 

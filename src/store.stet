@@ -132,8 +132,8 @@ fn Store.clear_leftovers(self) {
     fail StoreError.missing(data_name(number))
   }
 
-  // The run can go before the manifest is durable, and may be what filled the disk. It's removed
-  // from the end, so that it's still unbroken if we're stopped.
+  // An unfinished change's files can go before the manifest is durable, and may be what filled the
+  // disk. They're removed from the end and before their draft, in case we're stopped too.
   next = @manifest.next_file_number
   for number in reverse next..end_of_run(present, next) { @remove_file(number) }
 

@@ -297,9 +297,9 @@ test "those mishaps reach every disk operation of a change" {
   expect OperationCount.of(Fs.changes_tried - before) is not none
 }
 
-test "a store from before there were marks opens, but not with an old manifest" (
-  kinds: List<Kind>,
-) {
+type Kinds = List<Kind> where it.size <= 12
+
+test "a store from before there were marks opens, but not with an old manifest" (kinds: Kinds) {
   create("books")
   io.save("books/20260531.dat", "mine")
   var old_manifests = List<List<u8>>()

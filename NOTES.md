@@ -7,11 +7,15 @@
 4. After a rate edit, every sale has the price and the explanation that it would get if it were added
    afresh.
 5. A rate edit revisits only the sales that the old or the new rate covers.
-6. A batch or an edit is saved whole or not at all, whatever fails and whoever else is working. One
-   that gives up waiting has changed nothing.
+6. A batch, an edit or a statement is saved whole or not at all, whatever fails and whoever else is
+   working. One that gives up waiting has changed nothing.
 7. A damaged store is reported, and is never read as other figures.
 8. A command never calls a change saved before it is.
 9. No command deletes sales that were once reported as saved.
+10. A closed statement never changes and is never lost, whatever is added or edited later.
+11. Nothing is paid twice or missed. Just after a close, each sale dated through its date has been
+    given exactly its current royalty, over all statements together, and later sales nothing.
+12. A statement's lines, and its totals by any field, add up exactly to its payable.
 
 ## Other rules
 - Precedence goes by track, album, territory, format and period. The first of those that only one of
@@ -37,8 +41,8 @@
 - Each sale's royalty is rounded to 6 places, with a half going to the even digit. Totals are exact sums.
 - An ambiguous sale earns nothing until its conflict is settled. It doesn't fall back on a lower rate.
 - Conflicting rates are accepted, and are reported once they leave a stored sale ambiguous.
-- A rate edit reprices past sales in every batch, and their earlier prices aren't kept. To change a
-  rate from some day on, end the old rate and add a new one.
+- A rate edit reprices past sales in every batch, and their earlier prices are kept only on
+  statements. To change a rate from some day on, end the old rate and add a new one.
 - Removing a rate that isn't there refuses the whole command.
 - A file with no sales makes an empty batch.
 - `init` needs a missing or empty folder, and leaves an existing store as it is.
@@ -49,7 +53,24 @@
   or `init`, then exits with 3, prints no figures, and alters nothing. A crash isn't damage.
 - The report is in order of batch, album and track, and then as in the input. A cell that a
   spreadsheet would run as a formula gets a `'` before it.
-- A report that meets a damaged file stops there, with exit code 3. The rows before it are printed.
+- A statement considers every stored sale dated on or before its date. A sale's royalty there is the
+  current one, or 0 if it's unmatched or ambiguous. Its payable is that less what earlier statements
+  gave it, and may be negative.
+- A priced sale that's on no earlier statement gets a line, even at 0. It's `late` if it's dated on or
+  before the previous statement's date, and otherwise `new`. A sale that's on an earlier statement gets
+  an `adjusted` line if its payable isn't 0. No other sale gets a line.
+- `held` counts every considered sale that's unmatched or ambiguous at closing, with a line or without.
+- A statement's date has to be later than the previous one's, and no later than today in UTC when the
+  close gets its turn. `preview` accepts a future date too. Sales dated in a closed period are accepted.
+- A date that isn't a real YYYY-MM-DD day, or an unknown `--by` field, is a wrong command line. An
+  unknown statement is refused.
+- A statement may have no lines. Every CSV has its header, even with no rows.
+- A statement's lines have the report's order and style. Its totals are in byte order of the stored
+  values, before any `'` is added, so a blank comes first.
+- A report, a statement or a preview that meets a damaged file stops there, with exit code 3. The rows
+  before it are printed, but totals by a field aren't.
+- `verify` checks that each statement is intact, that its figures fit its lines, and that each line's
+  paid fits the earlier statements. A held sale may have no line, so `held` only has to be large enough.
 - Commands take turns on a store, though those that only read can share one. A command that has waited
   60 seconds for its turn exits with 3, and says that the store is busy. Its own work has no limit.
 - After a crash or a disk error, a change may have been saved. Running it again never applies it twice.

@@ -32,6 +32,11 @@ pub fn Decision.rate_id(self) -> Str? {
   if self is :priced(found) { found.offers[0].rate_id } else { none }
 }
 
+// That rate and its percentage together.
+pub fn Decision.offer(self) -> Offer? {
+  if self is :priced(found) { found.offers[0] } else { none }
+}
+
 pub fn offer_of(rate: Rate) -> Offer { Offer { rate_id: rate.id, percent: rate.percent } }
 
 // Whether this lists every one of the sale's best rates once, in order of id, and no other.

@@ -3,6 +3,8 @@
 import bytes { Bytes }
 import ./rates { Rate, are_in_order }
 import ./sales { Entry, Tally }
+import ./scope { Day }
+import ./statements { Figures, Held, Line }
 import ./summary { Summary }
 
 // A data file that holds a T. The checksum also tells it from another file put in its place.
@@ -12,6 +14,7 @@ pub data Manifest {
   next_file_number: Int = 1,
   rates: FileOf<RateFile>? = none,
   batches: List<Batch> = [],
+  statements: List<Statement> = [],
 }
 
 // The sales of one input file. A sale stays in the segment that it was first put in, so the ids and
@@ -25,6 +28,19 @@ pub data Batch {
 }
 
 pub data Segment { file: FileOf<EntryFile>, tally: Tally }
+
+pub data Statement {
+  number: Int,
+  through: Day,
+  figures: Figures,
+  held: Held,
+  parts: List<Part>,
+  settled: FileOf<SettledFile>,
+}
+
+// A statement's lines for the sales of one segment. `position` is that segment's place in
+// `Manifest.segments`, which never changes.
+pub data Part { position: Int, batch_number: Int, file: FileOf<LineFile> }
 
 // Its claim is also tested whenever the file is read.
 pub type RateFile { pub readonly rates: List<Rate> }
@@ -40,21 +56,31 @@ pub fn RateFile.new(take rates: List<Rate>) -> RateFile {
 pub data EntryFile { entries: List<Entry> }
 pub data IdFile { by_segment: List<List<Text>> = [] }
 pub data SummaryFile { by_segment: List<Summary> = [] }
+pub data LineFile { lines: List<Line> }
+
+// The numbers of the entry files that had no sale after a statement's date. Nothing is owed for one
+// until an edit replaces it, so the next close needn't read it or its earlier lines.
+pub data SettledFile { entry_files: Set<Int> = Set() }
 
 pub Manifest is Bytes { is_saved = true }
 pub RateFile is Bytes { is_saved = true }
 pub EntryFile is Bytes { is_saved = true }
 pub IdFile is Bytes { is_saved = true }
 pub SummaryFile is Bytes { is_saved = true }
+pub LineFile is Bytes { is_saved = true }
+pub SettledFile is Bytes { is_saved = true }
 
-// How data files begin: those of rates, of entries, and of ids or summaries. A new field changes
-// its record's header, and the old one then has to stay here for the files that are already saved.
+// How data files begin: those of rates, of entries, of ids or summaries, of lines, and of what's
+// settled. A new field changes its record's header, and the old one then has to stay here for the
+// files that are already saved.
 pub const header_size = 3
 
 pub const data_headers: List<List<u8>> = [
   [0x81, 0x52, 0x7e],
   [0x81, 0xab, 0xed],
   [0x81, 0x33, 0xfb],
+  [0x81, 0xd8, 0xc7],
+  [0x81, 0xd8, 0x4e],
 ]
 
 // Each kind of file reads back as it was written.
@@ -64,9 +90,17 @@ claim every file: EntryFile { bytes.try_decode<EntryFile>(bytes.encode(file)) ==
 claim every file: IdFile { bytes.try_decode<IdFile>(bytes.encode(file)) == file }
 
 claim every file: SummaryFile { bytes.try_decode<SummaryFile>(bytes.encode(file)) == file }
+claim every file: LineFile { bytes.try_decode<LineFile>(bytes.encode(file)) == file }
+claim every file: SettledFile { bytes.try_decode<SettledFile>(bytes.encode(file)) == file }
 
 pub spec fn Manifest.needs(self, number: Int) -> Bool {
-  (@rates is some(file) and file.number == number) or any batch in @batches { batch.needs(number) }
+  (@rates is some(file) and file.number == number)
+    or (any batch in @batches { batch.needs(number) })
+    or any statement in @statements { statement.needs(number) }
+}
+
+spec fn Statement.needs(self, number: Int) -> Bool {
+  @settled.number == number or any part in @parts { part.file.number == number }
 }
 
 spec fn Batch.needs(self, number: Int) -> Bool {
@@ -78,7 +112,12 @@ spec fn Batch.needs(self, number: Int) -> Bool {
 // Whether new files will get numbers that aren't in use.
 pub spec fn Manifest.is_numbered(self) -> Bool {
   (if @rates is some(file) { file.number < @next_file_number } else { true })
-    and every batch in @batches { batch.is_below(@next_file_number) }
+    and (every batch in @batches { batch.is_below(@next_file_number) })
+    and every statement in @statements { statement.is_below(@next_file_number) }
+}
+
+spec fn Statement.is_below(self, limit: Int) -> Bool {
+  @settled.number < limit and every part in @parts { part.file.number < limit }
 }
 
 pub spec fn Batch.is_below(self, limit: Int) -> Bool {
@@ -91,6 +130,7 @@ pub spec fn Batch.is_below(self, limit: Int) -> Bool {
 pub spec fn Manifest.only_wrote_since(self, earlier: Manifest) -> Bool {
   @rates == earlier.rates
     and @batches == earlier.batches
+    and @statements == earlier.statements
     and @next_file_number >= earlier.next_file_number
 }
 
@@ -115,7 +155,19 @@ pub fn Manifest.file_numbers(self) -> Set<Int> {
     numbers.extend(batch.segments.map(segment => segment.file.number))
   }
 
+  for statement in @statements {
+    numbers.add(statement.settled.number)
+    numbers.extend(statement.parts.map(part => part.file.number))
+  }
+
   numbers
+}
+
+pub fn Manifest.segments(self) -> List<Segment> { @batches.flat_map(batch => batch.segments) }
+
+// The parts that have each segment's lines, oldest first.
+pub fn Manifest.parts_by_position(self) -> Map<Int, List<Part>> {
+  @statements.flat_map(statement => statement.parts).group_by(part => part.position)
 }
 
 pub fn Manifest.tally(self) -> Tally {

@@ -3,7 +3,16 @@ test "every data file begins with a known header" (
   entries: EntryFile,
   ids: IdFile,
   summaries: SummaryFile,
+  lines: LineFile,
+  settled: SettledFile,
 ) {
-  files = [bytes.encode(rates), bytes.encode(entries), bytes.encode(ids), bytes.encode(summaries)]
+  files = [
+    bytes.encode(rates),
+    bytes.encode(entries),
+    bytes.encode(ids),
+    bytes.encode(summaries),
+    bytes.encode(lines),
+    bytes.encode(settled),
+  ]
   for file in files { expect data_headers.has(file[..header_size]) }
 }

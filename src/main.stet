@@ -2,8 +2,10 @@
 import cli
 import io
 import system
+import time
 import unicode
 import ./audit
+import ./closing
 import ./decision { Outcome }
 import ./engine
 import ./input
@@ -12,6 +14,7 @@ import ./plan { Plan }
 import ./queries { Filter }
 import ./rates { Rate }
 import ./sales { Sale }
+import ./scope { Day }
 import ./store { Store, StoreError }
 import ./views
 
@@ -32,6 +35,8 @@ type Command =
   | conflicts                        // list the tied rates that leave sales ambiguous
   | rates                            // print the rates as CSV
   | plan                             // print the groups of rates, in the order they're probed
+  | close(date: time.Date)           // save the next statement, for the sales through a date
+  | statements                       // print each statement's figures as CSV
   | verify                           // check every file, and decide every sale again
 
 data ReportOptions {
@@ -132,6 +137,8 @@ fn run(folder: Path, command: Command) {
     :conflicts => print(views.conflict_table(queries.conflicts(store.open_to_read(folder))))
     :rates => print(views.rates_csv(read_rates(folder)))
     :plan => print(views.probe_order(Plan(read_rates(folder))))
+    :close(date) => close(folder, date.day_number())
+    :statements => print(views.statements_csv(store.open_to_read(folder).manifest.statements))
     :verify => print(views.verified(audit.verify(store.open_to_read(folder))))
   }
 }
@@ -168,6 +175,14 @@ fn add_sales(folder: Path, source: Str, given: [Sale]) {
 
   added = store.change(folder, (edit opened) => engine.add_batch(edit opened, source, given))
   confirm(views.batch_added(added))
+}
+
+fn close(folder: Path, through: Day) {
+  statement = store.change(folder, (edit opened) => {
+    closing.close(edit opened, through, today: time.date(Clock.now()).day_number())
+  })
+
+  confirm(views.statement_closed(statement))
 }
 
 fn print_report(opened: Store, options: ReportOptions) {
@@ -219,6 +234,13 @@ fn store_problem(problem: StoreError) -> Text {
   }
 }
 
+fn date_problem(problem: closing.BadDate) -> Text {
+  match problem {
+    :already_closed(number, through) => "statement {number} is already closed through {views.day_text(through)}, so the date must be later"
+    :after_today(today) => "that date is in the future: today is {views.day_text(today)} in UTC"
+  }
+}
+
 fn stop(exit_code: u8, message: Str) -> u8 {
   io.report(exit_code, "bestmatch: {system.unquoted_line(message)}")
 }
@@ -232,6 +254,7 @@ fn main() -> u8 {
       rates.UnknownRate(e) => stop(refused, "there is no rate \"{e.id}\"")
       engine.AlreadyStored(e) =>
         stop(refused, "sale \"{e.sale_id}\" is already in batch {e.batch_number}")
+      closing.BadDate(e) => stop(refused, date_problem(e))
       queries.UnknownBatch(e) => stop(refused, "there is no batch {e.number}")
       queries.UnknownSale(e) => stop(refused, "there is no sale \"{e.id}\"")
       audit.Inconsistent(e) => stop(file_failed, "batch {e.batch_number} is wrong: {e.problem}")

@@ -49,6 +49,14 @@ fn with_sales(scene: fn()) {
   })
 }
 
+// The same, with a statement for two of those sales.
+fn with_statement(scene: fn()) {
+  with_sales(() => {
+    _ = output("books close 2026-05-02")
+    scene()
+  })
+}
+
 // What a command prints, which has to succeed.
 fn output(command: Str, stdin: Str = "") -> Text {
   outcome = run_command(command, input: stdin)
@@ -226,6 +234,55 @@ test "conflicts lists each tie once, until it's settled" with scenarios {
   })
 }
 
+const statements_header = "statement,through,new,late,adjusted,unmatched,ambiguous,payable\n"
+
+test "each statement pays what's new, late or repriced, and may have no lines" with scenarios {
+  with_sales(() => {
+    expect output("books statements") == statements_header
+    expect output("books close 2026-06-01") == """
+      statement 1: through 2026-06-01
+      lines: 3 new + 0 late + 0 adjusted
+      held: 1 unmatched + 1 ambiguous
+      payable: 2.00
+
+      """
+    _ = output("books close 2026-06-02")
+    _ = output("books add-sales june.csv")
+    _ = output("books set-rates -", rate_header + "hit,Undertow,,,,,,5\n")
+    _ = output("books close 2026-06-03")
+    expect output("books statements") == statements_header + """
+      1,2026-06-01,3,0,0,1,1,2.00
+      2,2026-06-02,0,0,0,1,1,0.00
+      3,2026-06-03,0,1,1,1,1,"-1.45"
+
+      """
+  })
+}
+
+const not_dates: List<Text> = ["2026-02-29", "2026-6-30", "20260630", "2026-06-30T00:00", "''", ""]
+
+// The simulated clock starts just after 09:00 UTC on 2027-03-01.
+test "a statement's date is after the previous one's, and not after today in UTC" with scenarios {
+  with_store(() => {
+    for date in not_dates { expect run_command("books close {date}").exit_code == 2 }
+    _ = output("books close 2027-03-01")
+    for date in ["2027-03-01", "0000-01-01"] {
+      expect run_command("books close {date}")
+        == failure(1, "statement 1 is already closed through 2027-03-01, so the date must be later")
+    }
+
+    scenarios.wait(14h + 50m)
+    for date in ["2027-03-02", "9999-12-31"] {
+      expect run_command("books close {date}")
+        == failure(1, "that date is in the future: today is 2027-03-01 in UTC")
+    }
+
+    expect output("books statements") == statements_header + "1,2027-03-01,0,0,0,0,0,0.00\n"
+    scenarios.wait(10m)
+    expect output("books close 2027-03-02").starts_with("statement 2: through 2027-03-02\n")
+  })
+}
+
 test "verify names any file that's damaged" with scenarios {
   name = each("manifest", "00000001.dat", "00000002.dat", "00000003.dat", "00000004.dat")
   with_sales(() => {
@@ -236,8 +293,8 @@ test "verify names any file that's damaged" with scenarios {
   })
 }
 
-// Each command, and whether it needs the manifest, the rates, the segment, the ids or the
-// summaries.
+// Each command, and whether it needs the manifest, the rates, the segment, the ids, the summaries,
+// the statement's lines or its list of what's settled.
 table Reader   | line: Str                   | needs: Str {
   init         | "books init"                | "m"
   set_rates    | "books set-rates edit.csv"  | "m 1 2 4"
@@ -249,13 +306,15 @@ table Reader   | line: Str                   | needs: Str {
   conflicts    | "books conflicts"           | "m 2"
   rates        | "books rates"               | "m 1"
   plan         | "books plan"                | "m 1"
+  close        | "books close 2026-06-30"    | "m 2 5 6"
+  statements   | "books statements"          | "m"
   verify       | "books verify"              | "m 1 2 3 4"
 }
 
 test "a command that needs a damaged file says so, prints no figures and changes nothing"
     with scenarios {
   command = each(Reader.all)
-  with_sales(() => {
+  with_statement(() => {
     before = reads.map(read => output(read))
     for name in command.needs.words()
         .map(file => if file == "m" { "manifest" } else { "0000000{file}.dat" }) {
@@ -286,8 +345,14 @@ test "a segment from before an edit isn't taken for its replacement" with scenar
 fn all_files() -> Map<Text, List<u8>> { scenarios.main_host().edit_disk(disk => copy disk.files) }
 
 test "every command refuses an old manifest, until the newest is back" with scenarios {
-  later_change = each("books add-sales june.csv", "books remove-rates summer")
-  with_sales(() => {
+  // The second of these statements has no lines.
+  later_change = each(
+    "books add-sales june.csv",
+    "books remove-rates summer",
+    "books close 2026-06-30",
+    "books close 2026-05-03",
+  )
+  with_statement(() => {
     outdated = read_file_bytes("books/manifest") else panic("the store has that file")
     _ = output(later_change)
     newest = read_file_bytes("books/manifest") else panic("the store has that file")
@@ -409,12 +474,15 @@ test "an old file that can't be removed is only mentioned once a change is saved
   })
 }
 
-const reads: List<Text> = ["books report", "books status", "books rates", "books verify"]
+const reads: List<Text> = [
+  "books report", "books status", "books rates", "books statements", "books verify",
+]
 
 table Writer   | command: Str {
   add_sales    | "books add-sales june.csv"
   set_rates    | "books set-rates edit.csv"
   remove_rates | "books remove-rates spring"
+  close        | "books close 2026-06-30"
 }
 
 test "two commands at once act as if one ran after the other" with scenarios {
@@ -487,7 +555,7 @@ test "a command that gets its turn in time goes ahead, however long its input to
 test "whatever fails, a change is saved whole or not at all" with scenarios {
   set_time_limit(120s)
   writer = each(Writer.all)
-  with_sales(() => check_all_or_nothing(writer.command, reads: reads))
+  with_statement(() => check_all_or_nothing(writer.command, reads: reads))
 }
 
 test "whatever fails, an edit reprices all its segments or none" with scenarios {
@@ -502,7 +570,7 @@ test "whichever disk operation fails, a change is only called saved if it is" wi
   command = each(Writer.all.map(writer => Text(writer.command)) + ["books remove-rates miss"])
   passing_count = each(0..45)
   with_sales(() => {
-    before = output("books report")
+    before = output("books report") + output("books statements")
     scenarios.main_host().edit_disk(disk => { disk.failing_changes = [passing_count] })
     outcome = run_command(command)
     is_unreached =
@@ -510,7 +578,9 @@ test "whichever disk operation fails, a change is only called saved if it is" wi
     expect is_unreached or passing_count < 44  // So every operation gets its turn to fail.
 
     expect outcome.stderr.count("is saved") <= Int(outcome.exit_code == 0)
-    if outcome.exit_code == 0 { expect output("books report") != before }
+    if outcome.exit_code == 0 {
+      expect output("books report") + output("books statements") != before
+    }
   })
 }
 

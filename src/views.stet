@@ -5,7 +5,7 @@ import unicode
 import ./decision { Decision, Offer, offer_of }
 import ./engine { BatchAdded, RatesEdited }
 import ./input
-import ./layout { Manifest }
+import ./layout { Manifest, Statement }
 import ./money { amount_text, percent_text, total_text }
 import ./plan { Plan }
 import ./queries { Conflict }
@@ -48,6 +48,36 @@ pub fn batch_added(added: BatchAdded) -> Text {
     royalties: {total_text(tally.royalties)}
 
     """
+}
+
+pub fn statement_closed(statement: Statement) -> Text {
+  (figures, held) = (statement.figures, statement.held)
+  """
+    statement {statement.number}: through {day_text(statement.through)}
+    lines: {figures.new} new + {figures.late} late + {figures.adjusted} adjusted
+    held: {held.unmatched} unmatched + {held.ambiguous} ambiguous
+    payable: {total_text(figures.payable)}
+
+    """
+}
+
+pub fn statements_csv(closed: [Statement]) -> Text {
+  var out = spreadsheet([
+    "statement", "through", "new", "late", "adjusted", "unmatched", "ambiguous", "payable",
+  ])
+  for statement in closed {
+    (figures, held) = (statement.figures, statement.held)
+    out.write_cell("{statement.number}")
+    out.write_cell(day_text(statement.through))
+    for count in [figures.new, figures.late, figures.adjusted, held.unmatched, held.ambiguous] {
+      out.write_cell("{count}")
+    }
+
+    out.write_cell(total_text(figures.payable))
+    out.end_row()
+  }
+
+  out.take_text()
 }
 
 pub fn verified(count: Int) -> Text { "verified {sales_text(count)}\n" }
@@ -146,9 +176,7 @@ pub fn explanation(batch_number: Int, entry: Entry, plan: Plan) -> Text {
 pub type Report { out: csv.Writer }
 
 pub fn Report.new() -> Report {
-  // Names come from other people's files, and mustn't run as formulas in a spreadsheet.
-  var out = csv.Writer.for_people(',', line_ending: :lf)
-  out.write_row(
+  out = spreadsheet(
     input.sale_columns + ["batch", "outcome", "rate", "percent", "royalty", "explanation"]
   )
   Report { out }
@@ -186,6 +214,13 @@ fn offers_text(offers: [Offer]) -> Text {
   offers.map(offer => "{offer.rate_id} ({percent_text(offer.percent)}%)").join(" and ")
 }
 
+fn spreadsheet(header: [Text]) -> csv.Writer {
+  // Names come from other people's files, and mustn't run as formulas in a spreadsheet.
+  var out = csv.Writer.for_people(',', line_ending: :lf)
+  out.write_row(header)
+  out
+}
+
 fn write_names(edit out: csv.Writer, names: Names) {
   out.write_cell(names.track else "")
   out.write_cell(names.album else "")
@@ -193,7 +228,7 @@ fn write_names(edit out: csv.Writer, names: Names) {
   out.write_cell(names.format else "")
 }
 
-fn day_text(day: Day) -> Text { time.Date.from_day_number(day).text() }
+pub fn day_text(day: Day) -> Text { time.Date.from_day_number(day).text() }
 
 fn pattern_text(pattern: Pattern) -> Text {
   var fields = List<Str>()

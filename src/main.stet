@@ -36,6 +36,7 @@ type Command =
   | rates                            // print the rates as CSV
   | plan                             // print the groups of rates, in the order they're probed
   | close(date: time.Date)           // save the next statement, for the sales through a date
+  | statement(number: Int)           // print a statement's lines as CSV
   | statements                       // print each statement's figures as CSV
   | verify                           // check every file, and decide every sale again
 
@@ -138,6 +139,7 @@ fn run(folder: Path, command: Command) {
     :rates => print(views.rates_csv(read_rates(folder)))
     :plan => print(views.probe_order(Plan(read_rates(folder))))
     :close(date) => close(folder, date.day_number())
+    :statement(number) => print_statement(store.open_to_read(folder), number)
     :statements => print(views.statements_csv(store.open_to_read(folder).manifest.statements))
     :verify => print(views.verified(audit.verify(store.open_to_read(folder))))
   }
@@ -194,6 +196,18 @@ fn print_report(opened: Store, options: ReportOptions) {
     queries.each_entry(opened, filter, (batch_number, entry) => {
       report.add(batch_number, entry)
       add(report.take_text())
+    })
+  })
+}
+
+fn print_statement(opened: Store, number: Int) {
+  statement = queries.find_statement(opened, number)
+  io.with_stdout(add => {
+    var sheet = views.LineSheet()
+    add(sheet.take_text())
+    queries.each_line(opened, statement, (batch_number, line) => {
+      sheet.add(batch_number, line)
+      add(sheet.take_text())
     })
   })
 }
@@ -257,6 +271,7 @@ fn main() -> u8 {
       closing.BadDate(e) => stop(refused, date_problem(e))
       queries.UnknownBatch(e) => stop(refused, "there is no batch {e.number}")
       queries.UnknownSale(e) => stop(refused, "there is no sale \"{e.id}\"")
+      queries.UnknownStatement(e) => stop(refused, "there is no statement {e.number}")
       audit.Inconsistent(e) => stop(file_failed, "batch {e.batch_number} is wrong: {e.problem}")
       StoreError(e) => stop(file_failed, store_problem(e))
       Unconfirmed(e) => stop(saved_unconfirmed, "the change is saved, but not shown: {e.cause}")

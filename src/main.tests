@@ -181,10 +181,12 @@ test "the report can be narrowed to an outcome or a batch" with scenarios {
   })
 }
 
-test "a name can't run as a formula when the report is opened" with scenarios {
+test "a name can't run as a formula when a report or a statement is opened" with scenarios {
   with_store(() => {
     _ = output("books add-sales -", sale_header + "s,=1+1,,FR,cd,2026-01-01,1\n")
     expect output("books report").contains("'=1+1")
+    _ = output("books close 2026-01-01")
+    expect output("books statement 1").contains("'=1+1")
   })
 }
 
@@ -259,6 +261,79 @@ test "each statement pays what's new, late or repriced, and may have no lines" w
   })
 }
 
+const line_header =
+  "id,track,album,territory,format,date,amount,batch,kind,rate,percent,royalty,paid,payable\n"
+
+test "a backdated edit is carried into the next statement" with scenarios {
+  scenarios.run(main, autostart: false, () => {
+    expect output("books init") == ""
+    first_rates = rate_header + """
+      album,,Tides,,,,,15
+      hit,Undertow,,,,,,20
+      spring,,Tides,,vinyl,2025-03-01,2025-03-31,18
+      promo,,Tides,,vinyl,2025-03-31,,17.5
+      dunes,,Dunes,,,,,10
+      """
+    expect output("books set-rates -", first_rates).starts_with("rates: 5\n")
+    sold = sale_header + """
+      s1,Undertow,Tides,FR,stream,2025-01-10,10.00
+      s2,,Tides,US,cd,2025-03-31,20.00
+      s3,,Tides,US,vinyl,2025-03-31,30.00
+      s4,Stray,,US,stream,2025-02-03,0.0032
+      s5,,Dunes,GB,cd,2025-02-14,40.00
+      s6,,Tides,US,cd,2025-04-01,8.00
+      """
+    expect output("books add-sales -", sold).ends_with("royalties: 10.20\n")
+    expect output("books close 2025-03-31") == """
+      statement 1: through 2025-03-31
+      lines: 3 new + 0 late + 0 adjusted
+      held: 1 unmatched + 1 ambiguous
+      payable: 9.00
+
+      """
+    first = output("books statement 1")
+
+    edits = rate_header + """
+      album,,Tides,,,,,16
+      promo,,Tides,,vinyl,2025-03-31,,18
+      dunes-new,,Dunes,,,,,12
+      """
+    expect output("books set-rates -", edits) == """
+      rates: 6
+      segments read: 1 of 1
+      revisited: 5 of 6 sales, 4 changed
+      sales: 4 priced + 1 unmatched + 1 ambiguous
+      royalties: 11.88 (were 10.20)
+
+      """
+    expect output("books close 2025-06-30") == """
+      statement 2: through 2025-06-30
+      lines: 1 new + 1 late + 2 adjusted
+      held: 1 unmatched + 1 ambiguous
+      payable: 2.88
+
+      """
+    expect output("books statement 2") == line_header + """
+      s5,,Dunes,GB,cd,2025-02-14,40.00,1,adjusted,,,0.00,4.00,"-4.00"
+      s2,,Tides,US,cd,2025-03-31,20.00,1,adjusted,album,16,3.20,3.00,0.20
+      s3,,Tides,US,vinyl,2025-03-31,30.00,1,late,promo,18,5.40,0.00,5.40
+      s6,,Tides,US,cd,2025-04-01,8.00,1,new,album,16,1.28,0.00,1.28
+
+      """
+    expect output("books statement 1") == first
+  })
+}
+
+test "an empty statement has its header, and an unknown one is refused" with scenarios {
+  with_sales(() => {
+    _ = output("books close 2026-04-30")
+    expect output("books statement 1") == line_header
+    for number in [-1, 0, 2] {
+      expect run_command("books statement {number}") == failure(1, "there is no statement {number}")
+    }
+  })
+}
+
 const not_dates: List<Text> = ["2026-02-29", "2026-6-30", "20260630", "2026-06-30T00:00", "''", ""]
 
 // The simulated clock starts just after 09:00 UTC on 2027-03-01.
@@ -307,8 +382,15 @@ table Reader   | line: Str                   | needs: Str {
   rates        | "books rates"               | "m 1"
   plan         | "books plan"                | "m 1"
   close        | "books close 2026-06-30"    | "m 2 5 6"
+  statement    | "books statement 1"         | "m 5"
   statements   | "books statements"          | "m"
   verify       | "books verify"              | "m 1 2 3 4"
+}
+
+table header_of(command: Reader) -> Str {
+  :report    => report_header
+  :statement => line_header
+  else       => ""
 }
 
 test "a command that needs a damaged file says so, prints no figures and changes nothing"
@@ -322,7 +404,7 @@ test "a command that needs a damaged file says so, prints no figures and changes
       var flipped = copy whole
       flipped[whole.size - 1] ^= 1
       write_file("books/{name}", flipped)
-      printed = if command == :report and name != "manifest" { report_header } else { "" }
+      printed = if name == "manifest" { "" } else { header_of(command) }
       refusal = failure(3, "the store is damaged: {name} doesn't match its checksum")
       expect run_command(command.line) == CommandResult { ..refusal, stdout: printed }
 

@@ -1,7 +1,9 @@
-// Questions about the stored sales. Each reads one segment at a time.
+// Questions about the stored sales and statements. Each reads one segment at a time.
 import ./decision { Match, Outcome }
+import ./layout { Statement }
 import ./money { Total }
 import ./sales { Entry }
+import ./statements { Line }
 import ./store { Store }
 
 pub data Filter { outcome: Outcome? = none, batch_number: Int? = none }
@@ -56,4 +58,18 @@ pub fn conflicts(store: Store) -> List<Conflict> {
   })
 
   found.values().sorted_by(conflict => -conflict.sale_count)
+}
+
+pub data UnknownStatement { number: Int }
+
+pub fn find_statement(store: Store, number: Int) -> Statement {
+  store.manifest.statements.first_where(statement => statement.number == number)
+    else fail UnknownStatement { number }
+}
+
+// Visits each line with its batch number, in the report's order.
+pub fn each_line<E>(store: Store, statement: Statement, visit: fn(Int, Line) fails E) {
+  for part in statement.parts {
+    for line in store.read(part.file).lines { visit(part.batch_number, line) }
+  }
 }

@@ -10,8 +10,9 @@ import ./money { amount_text, percent_text, total_text }
 import ./plan { Plan }
 import ./queries { Conflict }
 import ./rates { Rate }
-import ./sales { Entry, Subtotal, Tally }
+import ./sales { Entry, Sale, Subtotal, Tally }
 import ./scope { Day, Names, Pattern }
+import ./statements { Line }
 
 // The rates in the form that `set-rates` reads.
 pub fn rates_csv(rates: [Rate]) -> Text {
@@ -183,10 +184,7 @@ pub fn Report.new() -> Report {
 }
 
 pub fn Report.add(edit self, batch_number: Int, entry: Entry) {
-  @out.write_cell(entry.sale.id)
-  write_names(edit @out, entry.sale.facts.names)
-  @out.write_cell(day_text(entry.sale.facts.day))
-  @out.write_cell(amount_text(entry.sale.amount))
+  write_sale(edit @out, entry.sale)
   @out.write_cell("{batch_number}")
   @out.write_cell(entry.decision.outcome().name)
   @out.write_cell(entry.decision.rate_id() else "")
@@ -197,6 +195,30 @@ pub fn Report.add(edit self, batch_number: Int, entry: Entry) {
 }
 
 pub fn Report.take_text(edit self) -> Text { @out.take_text() }
+
+// A CSV of a statement's lines, which is taken a piece at a time.
+pub type LineSheet { out: csv.Writer }
+
+pub fn LineSheet.new() -> LineSheet {
+  out = spreadsheet(
+    input.sale_columns + ["batch", "kind", "rate", "percent", "royalty", "paid", "payable"]
+  )
+  LineSheet { out }
+}
+
+pub fn LineSheet.add(edit self, batch_number: Int, line: Line) {
+  write_sale(edit @out, line.sale)
+  @out.write_cell("{batch_number}")
+  @out.write_cell(line.kind.name)
+  @out.write_cell(line.offer?.rate_id else "")
+  @out.write_cell(line.offer.map(offer => percent_text(offer.percent)) else "")
+  @out.write_cell(amount_text(line.royalty))
+  @out.write_cell(total_text(line.paid))
+  @out.write_cell(total_text(line.payable()))
+  @out.end_row()
+}
+
+pub fn LineSheet.take_text(edit self) -> Text { @out.take_text() }
 
 fn reason(decision: Decision) -> Text {
   match decision {
@@ -219,6 +241,13 @@ fn spreadsheet(header: [Text]) -> csv.Writer {
   var out = csv.Writer.for_people(',', line_ending: :lf)
   out.write_row(header)
   out
+}
+
+fn write_sale(edit out: csv.Writer, sale: Sale) {
+  out.write_cell(sale.id)
+  write_names(edit out, sale.facts.names)
+  out.write_cell(day_text(sale.facts.day))
+  out.write_cell(amount_text(sale.amount))
 }
 
 fn write_names(edit out: csv.Writer, names: Names) {

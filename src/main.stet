@@ -5,6 +5,7 @@ import system
 import time
 import unicode
 import ./audit
+import ./breakdown { Breakdown, Field }
 import ./closing
 import ./decision { Outcome }
 import ./engine
@@ -15,6 +16,7 @@ import ./queries { Filter }
 import ./rates { Rate }
 import ./sales { Sale }
 import ./scope { Day }
+import ./statements { Line }
 import ./store { Store, StoreError }
 import ./views
 
@@ -25,30 +27,35 @@ data Arguments {
 }
 
 type Command =
-  | init                             // make an empty store
-  | set_rates(file: cli.FileOrDash)  // add or replace rates from CSV
-  | remove_rates(ids: Ids)           // remove rates
-  | add_sales(file: cli.FileOrDash)  // price a CSV of sales, and commit it as a batch
-  | status                           // print the totals, and those of each batch
-  | report(ReportOptions)            // print each sale, with its price and explanation, as CSV
-  | explain(sale: Text)              // show how one sale was decided
-  | conflicts                        // list the tied rates that leave sales ambiguous
-  | rates                            // print the rates as CSV
-  | plan                             // print the groups of rates, in the order they're probed
-  | close(date: time.Date)           // save the next statement, for the sales through a date
-  | statement(number: Int)           // print a statement's lines as CSV
-  | statements                       // print each statement's figures as CSV
-  | verify                           // check every file, and decide every sale again
+  | init                              // make an empty store
+  | set_rates(file: cli.FileOrDash)   // add or replace rates from CSV
+  | remove_rates(ids: Ids)            // remove rates
+  | add_sales(file: cli.FileOrDash)   // price a CSV of sales, and commit it as a batch
+  | status                            // print the totals, and those of each batch
+  | report(ReportOptions)             // print each sale, with its price and explanation, as CSV
+  | explain(sale: Text)               // show how one sale was decided
+  | conflicts                         // list the tied rates that leave sales ambiguous
+  | rates                             // print the rates as CSV
+  | plan                              // print the groups of rates, in the order they're probed
+  | close(date: time.Date)            // save the next statement, for the sales through a date
+  | statement(number: Int, Grouping)  // print a statement's lines as CSV
+  | statements                        // print each statement's figures as CSV
+  | verify                            // check every file, and decide every sale again
 
 data ReportOptions {
   only: Outcome?,  // just the sales with this outcome
   batch: Int?,     // just the sales of this batch
 }
 
+data Grouping {
+  by: Field?,  // print totals by this field instead
+}
+
 type Ids = List<Text> where it.size > 0
 
 Arguments is cli.Cli { store as "STORE", command as "COMMAND" }
 ReportOptions is cli.Cli { only as "--only" }
+Grouping is cli.Cli { by as "--by" }
 
 // No command, including one that's added later, turns a sound store into an unsound one.
 claim before store.save_manifest(_, saved) {
@@ -139,7 +146,7 @@ fn run(folder: Path, command: Command) {
     :rates => print(views.rates_csv(read_rates(folder)))
     :plan => print(views.probe_order(Plan(read_rates(folder))))
     :close(date) => close(folder, date.day_number())
-    :statement(number) => print_statement(store.open_to_read(folder), number)
+    :statement(number, grouping) => print_statement(store.open_to_read(folder), number, grouping)
     :statements => print(views.statements_csv(store.open_to_read(folder).manifest.statements))
     :verify => print(views.verified(audit.verify(store.open_to_read(folder))))
   }
@@ -200,12 +207,23 @@ fn print_report(opened: Store, options: ReportOptions) {
   })
 }
 
-fn print_statement(opened: Store, number: Int) {
+fn print_statement(opened: Store, number: Int, grouping: Grouping) {
   statement = queries.find_statement(opened, number)
+  print_lines(grouping, visit => queries.each_line(opened, statement, visit))
+}
+
+fn print_lines<E>(grouping: Grouping, each_line: fn(fn(Int, Line) fails io.Error) fails E) {
+  if grouping.by is some(field) {
+    var totals = Breakdown { field }
+    each_line((_, line) => totals.add(line))
+    print(views.breakdown_csv(totals))
+    return
+  }
+
   io.with_stdout(add => {
     var sheet = views.LineSheet()
     add(sheet.take_text())
-    queries.each_line(opened, statement, (batch_number, line) => {
+    each_line((batch_number, line) => {
       sheet.add(batch_number, line)
       add(sheet.take_text())
     })

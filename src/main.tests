@@ -321,6 +321,8 @@ test "a backdated edit is carried into the next statement" with scenarios {
 
       """
     expect output("books statement 1") == first
+    expect output("books statement 1 --by album")
+      == "album,lines,payable\nDunes,1,4.00\nTides,2,5.00\n"
   })
 }
 
@@ -328,8 +330,40 @@ test "an empty statement has its header, and an unknown one is refused" with sce
   with_sales(() => {
     _ = output("books close 2026-04-30")
     expect output("books statement 1") == line_header
+    expect output("books statement 1 --by format") == "format,lines,payable\n"
     for number in [-1, 0, 2] {
       expect run_command("books statement {number}") == failure(1, "there is no statement {number}")
+    }
+  })
+}
+
+test "totals are in byte order of the stored values, and in the report's style" with scenarios {
+  with_store(() => {
+    sold = sale_header + """
+      s1,é,Tides,FR,cd,2026-01-01,1
+      s2,"a, b",Tides,FR,cd,2026-01-01,2
+      s3,Z,Tides,FR,cd,2026-01-01,-3
+      s4,=1,Tides,US,cd,2026-01-01,4
+      s5,1,Tides,US,cd,2026-01-01,0.0001
+      s6,,Tides,US,cd,2026-01-01,6
+      s7,,Tides,US,cd,2026-01-01,-6
+      """
+    _ = output("books add-sales -", sold)
+    expect output("books close 2026-01-01").ends_with("payable: 0.600015\n")
+    expect output("books statement 1 --by track") == """
+      track,lines,payable
+      ,2,0.00
+      1,1,0.000015
+      "'=1","1","0.60"
+      Z,1,"-0.45"
+      "a, b",1,0.30
+      é,1,0.15
+
+      """
+    expect output("books statement 1 --by territory")
+      == "territory,lines,payable\nFR,3,0.00\nUS,4,0.600015\n"
+    for field in ["date", "Album", "''"] {
+      expect run_command("books statement 1 --by {field}").exit_code == 2
     }
   })
 }

@@ -2,6 +2,7 @@
 import csv
 import time
 import unicode
+import ./breakdown { Breakdown }
 import ./decision { Decision, Offer, offer_of }
 import ./engine { BatchAdded, RatesEdited }
 import ./input
@@ -219,6 +220,18 @@ pub fn LineSheet.add(edit self, batch_number: Int, line: Line) {
 }
 
 pub fn LineSheet.take_text(edit self) -> Text { @out.take_text() }
+
+pub fn breakdown_csv(totals: Breakdown) -> Text {
+  var out = spreadsheet([totals.field.name, "lines", "payable"])
+  for row in totals.rows() {
+    out.write_cell(row.key)
+    out.write_cell("{row.value.line_count}")
+    out.write_cell(total_text(row.value.payable))
+    out.end_row()
+  }
+
+  out.take_text()
+}
 
 fn reason(decision: Decision) -> Text {
   match decision {

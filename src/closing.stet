@@ -1,7 +1,7 @@
 // Works out a store's next statement, one segment at a time.
 import ./layout { LineFile, Part, Segment, SettledFile, Statement }
 import ./scope { Day }
-import ./statements { Figures, Held, Payments, Period, Settlement, settle }
+import ./statements { Figures, Held, Line, Payments, Period, Settlement, settle }
 import ./store { Store }
 
 // No statement can be reopened, so a mistaken date would be there for good.
@@ -29,7 +29,8 @@ pub fn close(edit store: Store, through: Day, today: Day) -> Statement {
   statement
 }
 
-data Closing {
+// What's needed to work out the next statement.
+pub type Closing {
   period: Period,
   segments: List<Segment>,
   batch_numbers: List<Int>,
@@ -37,7 +38,7 @@ data Closing {
   settled: SettledFile,
 }
 
-fn Closing.new(store: Store, through: Day) -> Closing {
+pub fn Closing.new(store: Store, through: Day) -> Closing {
   previous = store.manifest.statements.last()
   if previous is some(last) and through <= last.through {
     fail BadDate.already_closed(last.number, last.through)
@@ -49,6 +50,13 @@ fn Closing.new(store: Store, through: Day) -> Closing {
     batch_numbers: store.manifest.batches.flat_map(batch => batch.segments.map(_ => batch.number)),
     earlier_parts: store.manifest.parts_by_position(),
     settled: if previous is some(last) { store.read(last.settled) } else { SettledFile {} },
+  }
+}
+
+// Visits each line that `close` would save, with its batch number.
+pub fn Closing.each_line<E>(self, store: Store, visit: fn(Int, Line) fails E) {
+  for position, batch_number in @batch_numbers {
+    for line in @settle(store, position).lines { visit(batch_number, line) }
   }
 }
 

@@ -116,8 +116,21 @@ fn Books.replace_rates(edit self, given: [ModelRate]) {
 
 // `through` is a day of January 1970, and today is the 31st.
 fn Books.close(edit self, through: Int) {
+  next = @next_statement(through)
+  expect previewed(through) == next.rows
+  close_store(through)
+  @closed.push(next)
+}
+
+fn close_store(through: Int) {
   _ = change("books", (edit store) => close(edit store, through - 1, today: 30))
-  @closed.push(@next_statement(through))
+}
+
+fn previewed(through: Int) -> List<Row> {
+  store = open_to_read("books")
+  var rows = List<Row>()
+  Closing(store, through - 1).each_line(store, (number, line) => rows.push(row_of(number, line)))
+  rows
 }
 
 type FewSales = List<ModelSale> where it.size <= 5
@@ -144,7 +157,7 @@ test "after any history, every statement is the model's and has never changed" (
 
     through = (books.closed.last()?.through else 0) + round.gap
     books.close(through)
-    expect books.close(through) fails BadDate.already_closed(_, _)
+    expect close_store(through) fails BadDate.already_closed(_, _)
 
     store = open_to_read("books")
     expect store.manifest.statements.size == books.closed.size

@@ -15,7 +15,6 @@ import ./plan { Plan }
 import ./queries { Filter }
 import ./rates { Rate }
 import ./sales { Sale }
-import ./scope { Day }
 import ./statements { Line }
 import ./store { Store, StoreError }
 import ./views
@@ -27,20 +26,21 @@ data Arguments {
 }
 
 type Command =
-  | init                              // make an empty store
-  | set_rates(file: cli.FileOrDash)   // add or replace rates from CSV
-  | remove_rates(ids: Ids)            // remove rates
-  | add_sales(file: cli.FileOrDash)   // price a CSV of sales, and commit it as a batch
-  | status                            // print the totals, and those of each batch
-  | report(ReportOptions)             // print each sale, with its price and explanation, as CSV
-  | explain(sale: Text)               // show how one sale was decided
-  | conflicts                         // list the tied rates that leave sales ambiguous
-  | rates                             // print the rates as CSV
-  | plan                              // print the groups of rates, in the order they're probed
-  | close(date: time.Date)            // save the next statement, for the sales through a date
-  | statement(number: Int, Grouping)  // print a statement's lines as CSV
-  | statements                        // print each statement's figures as CSV
-  | verify                            // check every file, and decide every sale again
+  | init                                // make an empty store
+  | set_rates(file: cli.FileOrDash)     // add or replace rates from CSV
+  | remove_rates(ids: Ids)              // remove rates
+  | add_sales(file: cli.FileOrDash)     // price a CSV of sales, and commit it as a batch
+  | status                              // print the totals, and those of each batch
+  | report(ReportOptions)               // print each sale, with its price and explanation, as CSV
+  | explain(sale: Text)                 // show how one sale was decided
+  | conflicts                           // list the tied rates that leave sales ambiguous
+  | rates                               // print the rates as CSV
+  | plan                                // print the groups of rates, in the order they're probed
+  | close(date: time.Date)              // save the next statement, for the sales through a date
+  | preview(date: time.Date, Grouping)  // print the statement that close would save
+  | statement(number: Int, Grouping)    // print a statement's lines as CSV
+  | statements                          // print each statement's figures as CSV
+  | verify                              // check every file, and decide every sale again
 
 data ReportOptions {
   only: Outcome?,  // just the sales with this outcome
@@ -145,7 +145,8 @@ fn run(folder: Path, command: Command) {
     :conflicts => print(views.conflict_table(queries.conflicts(store.open_to_read(folder))))
     :rates => print(views.rates_csv(read_rates(folder)))
     :plan => print(views.probe_order(Plan(read_rates(folder))))
-    :close(date) => close(folder, date.day_number())
+    :close(date) => close(folder, date)
+    :preview(date, grouping) => print_preview(store.open_to_read(folder), date, grouping)
     :statement(number, grouping) => print_statement(store.open_to_read(folder), number, grouping)
     :statements => print(views.statements_csv(store.open_to_read(folder).manifest.statements))
     :verify => print(views.verified(audit.verify(store.open_to_read(folder))))
@@ -186,9 +187,9 @@ fn add_sales(folder: Path, source: Str, given: [Sale]) {
   confirm(views.batch_added(added))
 }
 
-fn close(folder: Path, through: Day) {
+fn close(folder: Path, date: time.Date) {
   statement = store.change(folder, (edit opened) => {
-    closing.close(edit opened, through, today: time.date(Clock.now()).day_number())
+    closing.close(edit opened, date.day_number(), today: time.date(Clock.now()).day_number())
   })
 
   confirm(views.statement_closed(statement))
@@ -205,6 +206,11 @@ fn print_report(opened: Store, options: ReportOptions) {
       add(report.take_text())
     })
   })
+}
+
+fn print_preview(opened: Store, date: time.Date, grouping: Grouping) {
+  next = closing.Closing(opened, date.day_number())
+  print_lines(grouping, visit => next.each_line(opened, visit))
 }
 
 fn print_statement(opened: Store, number: Int, grouping: Grouping) {

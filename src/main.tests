@@ -370,6 +370,33 @@ test "totals are in byte order of the stored values, and in the report's style" 
 
 const not_dates: List<Text> = ["2026-02-29", "2026-6-30", "20260630", "2026-06-30T00:00", "''", ""]
 
+test "a preview prints what the statement will, and saves nothing" with scenarios {
+  options = each("", "--by track", "--by album", "--by territory", "--by format")
+  with_statement(() => {
+    _ = output("books set-rates edit.csv")
+    _ = output("books add-sales june.csv")
+    before = all_files()
+    previewed = output("books preview 2026-06-30 {options}")
+    expect output("books preview 9999-12-31 {options}") == previewed
+    expect all_files() == before
+
+    expect output("books close 2026-06-30").contains("2 new + 0 late + 1 adjusted")
+    expect output("books statement 2 {options}") == previewed
+  })
+}
+
+test "a preview refuses a closed or unreal date, as a close does" with scenarios {
+  with_statement(() => {
+    for date in ["2026-05-01", "2026-05-02"] {
+      expect run_command("books preview {date}")
+        == failure(1, "statement 1 is already closed through 2026-05-02, so the date must be later")
+    }
+
+    for date in not_dates { expect run_command("books preview {date}").exit_code == 2 }
+    expect run_command("books preview 2026-06-30 --by date").exit_code == 2
+  })
+}
+
 // The simulated clock starts just after 09:00 UTC on 2027-03-01.
 test "a statement's date is after the previous one's, and not after today in UTC" with scenarios {
   with_store(() => {
@@ -404,21 +431,22 @@ test "verify names any file that's damaged" with scenarios {
 
 // Each command, and whether it needs the manifest, the rates, the segment, the ids, the summaries,
 // the statement's lines or its list of what's settled.
-table Reader   | line: Str                   | needs: Str {
-  init         | "books init"                | "m"
-  set_rates    | "books set-rates edit.csv"  | "m 1 2 4"
-  remove_rates | "books remove-rates spring" | "m 1 2 4"
-  add_sales    | "books add-sales june.csv"  | "m 1 3"
-  status       | "books status"              | "m"
-  report       | "books report"              | "m 2"
-  explain      | "books explain s1"          | "m 1 2 3"
-  conflicts    | "books conflicts"           | "m 2"
-  rates        | "books rates"               | "m 1"
-  plan         | "books plan"                | "m 1"
-  close        | "books close 2026-06-30"    | "m 2 5 6"
-  statement    | "books statement 1"         | "m 5"
-  statements   | "books statements"          | "m"
-  verify       | "books verify"              | "m 1 2 3 4"
+table Reader   | line: Str                             | needs: Str {
+  init         | "books init"                          | "m"
+  set_rates    | "books set-rates edit.csv"            | "m 1 2 4"
+  remove_rates | "books remove-rates spring"           | "m 1 2 4"
+  add_sales    | "books add-sales june.csv"            | "m 1 3"
+  status       | "books status"                        | "m"
+  report       | "books report"                        | "m 2"
+  explain      | "books explain s1"                    | "m 1 2 3"
+  conflicts    | "books conflicts"                     | "m 2"
+  rates        | "books rates"                         | "m 1"
+  plan         | "books plan"                          | "m 1"
+  close        | "books close 2026-06-30"              | "m 2 5 6"
+  preview      | "books preview 2026-06-30 --by album" | "m 2 5 6"
+  statement    | "books statement 1"                   | "m 5"
+  statements   | "books statements"                    | "m"
+  verify       | "books verify"                        | "m 1 2 3 4"
 }
 
 table header_of(command: Reader) -> Str {

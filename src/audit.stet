@@ -1,20 +1,23 @@
-// Checks a whole store against its own sales and rates.
+// Checks a whole store against its own sales, rates and statements.
 import ./decision { decide }
 import ./engine { stored_rates }
-import ./layout { Batch, IdFile, SummaryFile }
+import ./layout { Batch, IdFile, Statement, SummaryFile }
 import ./plan { Plan }
 import ./rates { are_in_order }
 import ./sales { Tally }
+import ./statements { Figures, Line, Payments }
 import ./store { Store }
 import ./summary { Summary }
 
 pub data Inconsistent { batch_number: Int, problem: Text }
+pub data WrongStatement { number: Int, problem: Text }
 
 // Reads every file, decides every sale afresh with no reuse, and returns the number of sales.
 pub fn verify(store: Store) -> Int {
   plan = Plan(stored_rates(store))
   var seen = Set<Text>()
   for batch in store.manifest.batches { verify_batch(store, batch, plan, edit seen) }
+  verify_statements(store)
   seen.size
 }
 
@@ -45,4 +48,55 @@ fn verify_batch(store: Store, batch: Batch, plan: Plan, edit seen: Set<Text>) {
 
 fn fault(batch: Batch, problem: Str) -> Inconsistent {
   Inconsistent { batch_number: batch.number, problem }
+}
+
+// What's been found in one statement's lines.
+data Recount { figures: Figures = Figures {}, unpriced_count: Int = 0 }
+
+// Takes one segment at a time through all the statements, so that only its payments are in memory.
+fn verify_statements(store: Store) {
+  (closed, segments) = (store.manifest.statements, store.manifest.segments())
+  var recounts = Map.of(closed, statement => (statement.number, Recount {}))
+  parts = closed.flat_map(statement => statement.parts.map(part => (statement.number, part)))
+  for position, history in parts.group_by(((_, part)) => part.position) {
+    entries = store.read(segments[position].file).entries
+    stored = Set.of(entries.map(entry => entry.sale.id))
+    var earlier = Payments {}
+    for (number, part) in history {
+      lines = store.read(part.file).lines
+      for line in lines {
+        verify_line(number, line, stored, earlier)
+        earlier.add(line)
+      }
+
+      edit recount = recounts[number]
+      recount.figures.add(lines)
+      recount.unpriced_count += lines.count(line => line.offer is none)
+    }
+  }
+
+  for statement in closed {
+    verify_figures(statement, recounts[statement.number])
+    _ = store.read(statement.settled)
+  }
+}
+
+fn verify_line(number: Int, line: Line, stored: Set<Text>, earlier: Payments) {
+  id = line.sale.id
+  if not stored.has(id) {
+    fail WrongStatement { number, problem: "sale \"{id}\" isn't stored where it says" }
+  }
+
+  paid = earlier.by_sale.get(id)
+  if line.paid != (paid else 0) or (line.kind == :adjusted) != (paid is not none) {
+    fail WrongStatement { number, problem: "sale \"{id}\" doesn't fit the earlier statements" }
+  }
+}
+
+fn verify_figures(statement: Statement, recount: Recount) {
+  // A held sale may have no line, so the lines only show the least that can have been held.
+  held_count = statement.held.unmatched + statement.held.ambiguous
+  if statement.figures != recount.figures or held_count < recount.unpriced_count {
+    fail WrongStatement { number: statement.number, problem: "its figures don't fit its lines" }
+  }
 }

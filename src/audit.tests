@@ -1,5 +1,6 @@
 import system { FakeDisk }
-import ./engine { add_batch }
+import ./closing { close }
+import ./engine { add_batch, remove_rates, set_rates }
 import ./layout { RateFile }
 import ./rates { Rate }
 import ./sales { Sale }
@@ -40,4 +41,61 @@ test "verify finds a wrong total" {
 test "verify finds a wrong index" {
   expect verdict_after((edit store) => { store.manifest.batches[0].ids = store.write(IdFile {}) })
     == "its indexes don't match its sales"
+}
+
+// The same, for a store whose first statement pays a sale, and whose second takes that back.
+fn statement_verdict_after<E>(mistake: fn(edit Store) fails E) -> Text {
+  create("books")
+  sale = Sale { id: "s", facts: Facts { names: Names {}, day: 0 }, amount: 1 }
+  change("books", (edit store) => {
+    _ = set_rates(edit store, [Rate { id: "r", scope: Scope {}, percent: 10 }])
+    _ = add_batch(edit store, "test", [sale])
+    _ = close(edit store, 0, today: 1)
+    _ = remove_rates(edit store, ["r"])
+    _ = close(edit store, 1, today: 1)
+  })
+
+  expect verify(open_to_read("books")) == 1
+
+  change("books", mistake)
+  _ = verify(open_to_read("books")) catch WrongStatement(e) { return "{e.number}: {e.problem}" }
+  "passed"
+}
+
+test "verify finds figures that don't fit a statement's lines" {
+  right = Figures { adjusted: 1, payable: -100_000 }
+  wrong = each(
+    Figures { ..right, new: 1 },
+    Figures { ..right, late: 1 },
+    Figures { ..right, adjusted: 0 },
+    Figures { ..right, payable: -100_001 },
+  )
+  expect statement_verdict_after((edit store) => { store.manifest.statements[1].figures = wrong })
+    == "2: its figures don't fit its lines"
+}
+
+test "verify finds a line that's unpriced, but wasn't counted as held" {
+  expect statement_verdict_after((edit store) => {
+    store.manifest.statements[1].held.unmatched = 0
+  }) == "2: its figures don't fit its lines"
+}
+
+fn verdict_after_line_edit(mistake: fn(edit Line)) -> Text {
+  statement_verdict_after((edit store) => {
+    var file = store.read(store.manifest.statements[1].parts[0].file)
+    mistake(edit file.lines[0])
+    store.manifest.statements[1].parts[0].file = store.write(file)
+  })
+}
+
+test "verify finds a line whose paid or kind doesn't fit the earlier statements" {
+  is_kind_wrong = each(false, true)
+  expect verdict_after_line_edit((edit line) => {
+    if is_kind_wrong { line.kind = :late } else { line.paid += 1 }
+  }) == `2: sale "s" doesn't fit the earlier statements`
+}
+
+test "verify finds a line for a sale that isn't stored" {
+  expect verdict_after_line_edit((edit line) => { line.sale.id = "t" })
+    == `2: sale "t" isn't stored where it says`
 }

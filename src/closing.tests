@@ -1,4 +1,5 @@
 import system { FakeDisk }
+import ./audit { verify }
 import ./engine { add_batch, remove_rates, set_rates }
 import ./model { January, ModelRate, ModelSale, Tenths }
 import ./queries { each_line, find_statement }
@@ -160,6 +161,7 @@ test "after any history, every statement is the model's and has never changed" (
     expect close_store(through) fails BadDate.already_closed(_, _)
 
     store = open_to_read("books")
+    expect verify(store) == books.sold.size
     expect store.manifest.statements.size == books.closed.size
     for at, expected in books.closed { expect_statement(store, at + 1, expected) }
   }

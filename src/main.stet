@@ -297,6 +297,7 @@ fn main() -> u8 {
       queries.UnknownSale(e) => stop(refused, "there is no sale \"{e.id}\"")
       queries.UnknownStatement(e) => stop(refused, "there is no statement {e.number}")
       audit.Inconsistent(e) => stop(file_failed, "batch {e.batch_number} is wrong: {e.problem}")
+      audit.WrongStatement(e) => stop(file_failed, "statement {e.number} is wrong: {e.problem}")
       StoreError(e) => stop(file_failed, store_problem(e))
       Unconfirmed(e) => stop(saved_unconfirmed, "the change is saved, but not shown: {e.cause}")
       io.Error(e) => stop(file_failed, "{e}")

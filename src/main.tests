@@ -446,7 +446,7 @@ table Reader   | line: Str                             | needs: Str {
   preview      | "books preview 2026-06-30 --by album" | "m 2 5 6"
   statement    | "books statement 1"                   | "m 5"
   statements   | "books statements"                    | "m"
-  verify       | "books verify"                        | "m 1 2 3 4"
+  verify       | "books verify"                        | "m 1 2 3 4 5 6"
 }
 
 table header_of(command: Reader) -> Str {

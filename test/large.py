@@ -1,6 +1,7 @@
 #!/usr/bin/env python3
 """Runs a label-sized store through every command of $PROGRAM, and checks each reported sale against
-a plain join. SALES sets the number of sales. It runs in an empty folder."""
+a plain join, and each statement against the report. SALES sets the number of sales. It runs in an
+empty folder."""
 import csv
 import os
 import random
@@ -102,6 +103,43 @@ def check_store(rates, sales):
     assert Decimal(status["priced"][2]) == royalties, status
 
 
+def check_close(number, previous, through, given):
+    """`given` has what the statements so far gave each sale, and is brought up to date."""
+    expected, counts = [], Counter()
+    for row in csv.DictReader(run("report").splitlines()):
+        if row["date"] > through:
+            continue
+        outcome, royalty, paid = row.pop("outcome"), Decimal(row["royalty"] or 0), given.get(row["id"])
+        counts[outcome] += 1
+        if paid == royalty or (paid is None and outcome != "priced"):
+            continue
+        kind = "adjusted" if paid is not None else "late" if row["date"] <= previous else "new"
+        counts[kind] += 1
+        del row["explanation"]
+        paid = paid or 0
+        expected.append(dict(row, kind=kind, royalty=royalty, paid=paid, payable=royalty - paid))
+        given[row["id"]] = royalty
+
+    previewed = run("preview", through)
+    run("close", through)
+    assert run("statement", number) == previewed
+    for row, line in zip(csv.DictReader(previewed.splitlines()), expected, strict=True):
+        assert row | {key: Decimal(row[key]) for key in ["royalty", "paid", "payable"]} == line, row
+
+    *_, figures = csv.DictReader(run("statements").splitlines())
+    assert Decimal(figures["payable"]) == sum(line["payable"] for line in expected), figures
+    for name in ["new", "late", "adjusted", "unmatched", "ambiguous"]:
+        assert int(figures[name]) == counts[name], figures
+
+    for field in NAMES:
+        groups = defaultdict(list)
+        for line in expected:
+            groups[line[field]].append(line["payable"])
+        _, *rows = csv.reader(run("statement", number, "--by", field).splitlines())
+        totals = [(value, len(group), sum(group)) for value, group in sorted(groups.items())]
+        assert [(value, int(count), Decimal(total)) for value, count, total in rows] == totals
+
+
 rates = [random_rate(n, [rng.choice(NAMES[:2])] + some_of(NAMES)) for n in range(10_000)]
 rates += [random_rate(10_000 + n, ["territory"] + some_of(["format"])) for n in range(20)]
 sales = [random_sale(n) for n in range(SALE_COUNT)]
@@ -111,6 +149,9 @@ run("set-rates", write_csv("rates.csv", rates))
 run("add-sales", write_csv("most.csv", sales[1000:]))
 run("add-sales", write_csv("few.csv", sales[:1000]))
 check_store(rates, sales)
+given = {}
+check_close("1", "", "2026-03-31", given)
+first_statement = run("statement", "1")
 
 narrow = {**dict.fromkeys(rates[0], ""), "id": "narrow", "album": "album500", "percent": "50"}
 printed = run("set-rates", write_csv("album.csv", [narrow]))
@@ -125,6 +166,8 @@ for rate in rates[::2]:
 run("set-rates", write_csv("half.csv", rates))
 run("remove-rates", rates.pop()["id"])
 check_store(rates + [narrow, default], sales)
+check_close("2", "2026-03-31", "2026-06-30", given)
+assert run("statement", "1") == first_statement
 
 assert "default (5%)" in run("explain", "s0")
 assert " and " in run("conflicts")

@@ -20,3 +20,11 @@ sed 's/,10$/,20/' rates.csv | "$PROGRAM" books set-rates - > /dev/null
 wait
 test "$(sort code? | tr -d '\n')" = 0111
 test "$("$PROGRAM" books report | sed 1d | cut -d, -f1,12)" = s1,2.00
+
+# Four runs race to close the same day, and the sale is on one statement.
+for run in 1 2 3 4; do
+  ("$PROGRAM" books close 2026-01-01 > /dev/null 2>&1 && echo 0 || echo $?) > "code$run" &
+done
+wait
+test "$(sort code? | tr -d '\n')" = 0111
+test "$("$PROGRAM" books statements | sed 1d)" = 1,2026-01-01,1,0,0,0,0,2.00

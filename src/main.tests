@@ -326,6 +326,26 @@ test "a backdated edit is carried into the next statement" with scenarios {
   })
 }
 
+// The last version without statements made this store from the files in examples/.
+const earlier_store = embed "golden/before-statements/"
+
+test "a store from before there were statements opens with none, and can be closed" with scenarios {
+  scenarios.run(main, autostart: false, () => {
+    for (name, contents) in earlier_store { write_file("books/{name}", contents) }
+    outdated = read_file_bytes("books/manifest") else panic("the store has that file")
+    expect output("books statements") == statements_header
+    _ = output("books close 2026-06-30")
+    expect output("books statements") == statements_header + "1,2026-06-30,3,0,0,1,1,11.90\n"
+    expect output("books verify") == "verified 5 sales\n"
+
+    write_file("books/manifest", outdated)
+    expect run_command("books statements") == failure(
+      3,
+      "the store is damaged: its manifest is older than 00000007.bestmatch-receipt, so put the newest manifest back",
+    )
+  })
+}
+
 test "an empty statement has its header, and an unknown one is refused" with scenarios {
   with_sales(() => {
     _ = output("books close 2026-04-30")

@@ -9,10 +9,27 @@ pub type BadDate = already_closed(number: Int, through: Day) | after_today(Day)
 
 // Adds the next statement.
 pub fn close(edit store: Store, through: Day, today: Day) -> Statement {
+  claim if succeeds {
+    store.manifest.statements == old store.manifest.statements + [result]
+      and store.manifest.batches == old store.manifest.batches
+      and store.manifest.rates == old store.manifest.rates
+      and store.manifest.next_file_number > old store.manifest.next_file_number
+  }
+
+  claim if succeeds and (old store.manifest).is_numbered() { store.manifest.is_numbered() }
+  claim if succeeds {
+    result.number == store.manifest.statements.size and result.through == through
+  }
+
+  claim (fails BadDate(_)) == (through > today or (old store.manifest).is_closed(through))
+
   if through > today { fail BadDate.after_today(today) }
   closing = Closing(store, through)
   var parts = List<Part>(), figures = Figures {}, held = Held {}, settled = SettledFile {}
   for position, segment in closing.segments {
+    invariant store.manifest.only_wrote_since(old store.manifest)
+    invariant every part in parts { part.file.number < store.manifest.next_file_number }
+
     settlement = closing.settle(store, position)
     figures.add(settlement.lines)
     held.add(settlement.held)

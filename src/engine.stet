@@ -44,6 +44,7 @@ pub fn add_batch(
   }
 
   claim store.manifest.rates == old store.manifest.rates
+  claim store.manifest.statements == old store.manifest.statements
   claim if succeeds {
     store.manifest.batches == old store.manifest.batches + [result.batch]
   }
@@ -202,6 +203,7 @@ pub fn remove_rates(edit store: Store, ids: [Text]) -> RatesEdited {
 // Replaces the rates, and reprices the sales that this affects.
 fn edit_rates(edit store: Store, old_rates: [Rate], new_rates: [Rate]) -> RatesEdited {
   proved require are_in_order(new_rates)
+  claim store.manifest.statements == old store.manifest.statements
   claim if succeeds and (old store.manifest).is_numbered() { store.manifest.is_numbered() }
   claim if succeeds {
     store.manifest.next_file_number > old store.manifest.next_file_number

@@ -126,6 +126,10 @@ pub spec fn Batch.is_below(self, limit: Int) -> Bool {
     and every segment in @segments { segment.file.number < limit }
 }
 
+pub spec fn Manifest.is_closed(self, day: Day) -> Bool {
+  @statements.last() is some(last) and day <= last.through
+}
+
 // Whether nothing has changed since `earlier`, except that files may have been written.
 pub spec fn Manifest.only_wrote_since(self, earlier: Manifest) -> Bool {
   @rates == earlier.rates

@@ -75,7 +75,12 @@ claim before store.save_manifest(_, saved) {
   }
 }
 
-// Nor does one get around those two by saving over a manifest that it hasn't read.
+// Nor does one lose or alter a closed statement.
+claim before store.save_manifest(_, saved) {
+  if last store.read_manifest returned found { found.statements.is_prefix_of(saved.statements) }
+}
+
+// Nor does one get around those by saving over a manifest that it hasn't read.
 claim before store.save_manifest(_, _) {
   store.read_manifest returned _
     or (last io.list_names returned names and not names.has("manifest"))
@@ -188,6 +193,12 @@ fn add_sales(folder: Path, source: Str, given: [Sale]) {
 }
 
 fn close(folder: Path, date: time.Date) {
+  claim if succeeds {
+    any closing.close(opened, passed, _) returned _ {
+      passed == date.day_number() and is_saved(opened)
+    }
+  }
+
   statement = store.change(folder, (edit opened) => {
     closing.close(edit opened, date.day_number(), today: time.date(Clock.now()).day_number())
   })

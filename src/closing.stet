@@ -1,11 +1,26 @@
 // Works out a store's next statement, one segment at a time.
-import ./layout { LineFile, Part, Segment, SettledFile, Statement }
+part proofs/closing
+
+import ./accounts {
+  all_lines, all_parts, all_segments, are_considered, is_filed, is_next, is_paid_through,
+  is_reconciled, next_period, next_statement_reconciles, own_parts_suffice,
+}
+import ./layout { LineFile, Manifest, Part, Segment, SettledFile, Statement }
+import ./ledger { Contents, batches_flatten, files_hold }
 import ./scope { Day }
-import ./statements { Figures, Held, Line, Payments, Period, Settlement, settle }
+import ./statements {
+  Figures, Held, History, Line, Payments, Period, Settlement, are_due,
+  due_lines_are_of_considered_sales, settle,
+}
 import ./store { Store }
 
 // No statement can be reopened, so a mistaken date would be there for good.
 pub type BadDate = already_closed(number: Int, through: Day) | after_today(Day)
+
+// What the claims here suppose of the store as it was opened.
+spec fn is_trusted(disk: Contents, manifest: Manifest) -> Bool {
+  files_hold(disk) and disk.is_sound(manifest) and is_reconciled(disk, manifest)
+}
 
 // Adds the next statement.
 pub fn close(edit store: Store, through: Day, today: Day) -> Statement {
@@ -22,28 +37,143 @@ pub fn close(edit store: Store, through: Day, today: Day) -> Statement {
   }
 
   claim (fails BadDate(_)) == (through > today or (old store.manifest).is_closed(through))
-
-  if through > today { fail BadDate.after_today(today) }
-  closing = Closing(store, through)
-  var parts = List<Part>(), figures = Figures {}, held = Held {}, settled = SettledFile {}
-  for position, segment in closing.segments {
-    invariant store.manifest.only_wrote_since(old store.manifest)
-    invariant every part in parts { part.file.number < store.manifest.next_file_number }
-
-    settlement = closing.settle(store, position)
-    figures.add(settlement.lines)
-    held.add(settlement.held)
-    if not settlement.has_later_sales { settled.entry_files.add(segment.file.number) }
-    if not settlement.lines.is_empty() {
-      file = store.write(LineFile { lines: take settlement.lines })
-      parts.push(Part { position, batch_number: closing.batch_numbers[position], file })
+  claim every disk: Contents {
+    if succeeds and is_trusted(disk, old store.manifest) {
+      is_next(disk, old store.manifest, result)
+        and is_reconciled(disk, store.manifest)
+        and is_paid_through(disk, store.manifest, through)
     }
   }
 
-  number = store.manifest.statements.size + 1
-  statement = Statement { number, through, figures, held, parts, settled: store.write(settled) }
+  spec had = old store.manifest
+  if through > today { fail BadDate.after_today(today) }
+  closing = Closing(store, through)
+  var progress = Progress {}
+  for position in 0..closing.segments.size {
+    invariant store.manifest.only_wrote_since(had)
+    invariant progress.is_below(store.manifest.next_file_number)
+    invariant every disk: Contents {
+      if is_trusted(disk, had) {
+        progress.is_of(disk, closing, all_lines(disk, had), position)
+      }
+    }
+
+    settlement = closing.settle(store, position)
+    prove every disk: Contents {
+      if is_trusted(disk, had) {
+        settlement.is_of(
+          disk.entries(closing.segments[position]),
+          all_lines(disk, had),
+          closing.period,
+        )
+      }
+    }
+
+    progress.add(edit store, closing, position, settlement)
+  }
+
+  statement = Statement {
+    number: store.manifest.statements.size + 1,
+    through,
+    figures: progress.figures,
+    held: progress.held,
+    parts: progress.parts,
+    settled: store.write(progress.settled),
+  }
+
   store.manifest.statements.push(statement)
+  prove every disk: Contents {
+    if is_trusted(disk, had) {
+      is_next(disk, had, statement)
+        and is_reconciled(disk, store.manifest)
+        and is_paid_through(disk, store.manifest, through)
+    }
+  } by {
+    batches_flatten(disk, had.batches)
+    next_statement_reconciles(disk, had, store.manifest, statement)
+  }
+
   statement
+}
+
+// A statement, as far as it's been written.
+data Progress {
+  parts: List<Part> = [],
+  figures: Figures = Figures {},
+  held: Held = Held {},
+  settled: SettledFile = SettledFile {},
+}
+
+spec fn Progress.is_below(self, limit: Int) -> Bool {
+  every part in @parts { part.file.number < limit }
+}
+
+// Whether it's right for the first `count` segments.
+spec fn Progress.is_of(
+  self,
+  disk: Contents,
+  closing: Closing,
+  earlier: [Line],
+  count: Int,
+) -> Bool {
+  if not 0 <= count <= closing.segments.size { return false }
+  (lines, done) = (disk.lines_in(@parts), disk.entries_in(closing.segments[..count]))
+  through = closing.period.through
+  are_due(lines, done, earlier, closing.period)
+    and @figures.is_of(lines)
+    and @held.is_of(done, through)
+    and (every part in @parts { is_filed(disk, part, closing.segments, through) })
+    and every segment: Segment {
+      if @settled.entry_files.has(segment.file.number) {
+        are_considered(disk.entries(segment), done, through)
+      }
+    }
+}
+
+fn Progress.add(
+  edit self,
+  edit store: Store,
+  closing: Closing,
+  position: Int,
+  take settlement: Settlement,
+) {
+  claim store.manifest.only_wrote_since(old store.manifest)
+  claim if (old self).is_below(old store.manifest.next_file_number) {
+    @is_below(store.manifest.next_file_number)
+  }
+
+  claim every disk: Contents {
+    earlier = all_lines(disk, old store.manifest)
+    if succeeds
+        and files_hold(disk)
+        and (old self).is_of(disk, closing, earlier, position)
+        and (old settlement).is_of(
+          disk.entries(closing.segments[position]),
+          earlier,
+          closing.period,
+        ) {
+      @is_of(disk, closing, earlier, position + 1)
+    }
+  } by {
+    progress_advances(
+      disk,
+      closing,
+      all_lines(disk, old store.manifest),
+      position,
+      old settlement,
+      old self,
+      self,
+    )
+  }
+
+  @figures.add(settlement.lines)
+  @held.add(settlement.held)
+  segment = closing.segments[position]
+  if not settlement.has_later_sales { @settled.entry_files.add(segment.file.number) }
+  if not settlement.lines.is_empty() {
+    file = store.write(LineFile { lines: settlement.lines })
+    @parts.push(Part { position, batch_number: closing.batch_numbers[position], file })
+  }
 }
 
 // What's needed to work out the next statement.
@@ -55,7 +185,28 @@ pub type Closing {
   settled: SettledFile,
 }
 
+spec fn Closing.is_for(self, disk: Contents, manifest: Manifest) -> Bool {
+  @period == next_period(manifest, @period.through)
+    and not manifest.is_closed(@period.through)
+    and @segments == all_segments(manifest)
+    and (every position: Int {
+      (@earlier_parts.get(position) else [])
+        == all_parts(manifest).filter(part => part.position == position)
+    })
+    and every segment: Segment {
+      if @settled.entry_files.has(segment.file.number) {
+        manifest.statements.last() is some(last) and disk.is_settled(last, segment)
+      }
+    }
+}
+
 pub fn Closing.new(store: Store, through: Day) -> Closing {
+  claim (fails BadDate(_)) == store.manifest.is_closed(through)
+  claim if succeeds { result.period.through == through }
+  claim every disk: Contents {
+    if succeeds and files_hold(disk) { result.is_for(disk, store.manifest) }
+  }
+
   previous = store.manifest.statements.last()
   if previous is some(last) and through <= last.through {
     fail BadDate.already_closed(last.number, last.through)
@@ -78,17 +229,71 @@ pub fn Closing.each_line<E>(self, store: Store, visit: fn(Int, Line) fails E) {
 }
 
 fn Closing.settle(self, store: Store, position: Int) -> Settlement {
+  claim every disk: Contents {
+    if succeeds and is_trusted(disk, store.manifest) and @is_for(disk, store.manifest) {
+      result.is_of(disk.entries(@segments[position]), all_lines(disk, store.manifest), @period)
+    }
+  }
+
   segment = @segments[position]
   if @settled.entry_files.has(segment.file.number) {
     tally = segment.tally
     held = Held { unmatched: tally.unmatched.count, ambiguous: tally.ambiguous.count }
-    return Settlement { lines: [], held, has_later_sales: false }
+    nothing_due = Settlement { lines: [], held, has_later_sales: false }
+    prove every disk: Contents {
+      if is_trusted(disk, store.manifest) and @is_for(disk, store.manifest) {
+        nothing_due.is_of(disk.entries(segment), all_lines(disk, store.manifest), @period)
+      }
+    } by {
+      accounts.settled_segment_is_owed_nothing(disk, store.manifest, segment, @period)
+    }
+
+    return nothing_due
   }
 
-  var earlier = Payments {}
-  for part in @earlier_parts.get(position) else [] {
-    for line in store.read(part.file).lines { earlier.add(line) }
+  entries = store.read(segment.file).entries
+  earlier = read_payments(store, @earlier_parts.get(position) else [])
+  settlement = settle(entries, earlier, @period)
+  prove every disk: Contents {
+    if is_trusted(disk, store.manifest) and @is_for(disk, store.manifest) {
+      settlement.is_of(disk.entries(segment), all_lines(disk, store.manifest), @period)
+    }
+  } by {
+    prove identical(entries, disk.entries(segment))
+    prove every entry in entries {
+      earlier.agrees(all_lines(disk, store.manifest), entry.sale.id)
+    } by {
+      own_parts_suffice(disk, store.manifest, position, entry)
+    }
+
+    history = History { lines: all_lines(disk, store.manifest) }
+    prove entries.all(entry => earlier.agrees(history.lines, entry.sale.id))
+    prove settlement.is_of(entries, history.lines, @period)
   }
 
-  settle(store.read(segment.file).entries, earlier, @period)
+  settlement
+}
+
+fn read_payments(store: Store, parts: [Part]) -> Payments {
+  claim every disk: Contents {
+    if succeeds and files_hold(disk) { result.is_of(disk.lines_in(parts)) }
+  }
+
+  var payments = Payments {}
+  for at, part in parts {
+    invariant every disk: Contents {
+      if files_hold(disk) { payments.is_of(disk.lines_in(parts[..at])) }
+    }
+
+    lines = store.read(part.file).lines
+    for done, line in lines {
+      invariant every disk: Contents {
+        if files_hold(disk) { payments.is_of(disk.lines_in(parts[..at]) + lines[..done]) }
+      }
+
+      payments.add(line)
+    }
+  }
+
+  payments
 }

@@ -1,4 +1,5 @@
 // The operations on a store.
+import ./accounts { is_reconciled, kept_sales_stay_reconciled }
 import ./layout { Batch, EntryFile, IdFile, RateFile, Segment, SummaryFile }
 import ./ledger { Contents, files_hold, listed_ids_are_stored }
 import ./matcher { Matcher }
@@ -54,6 +55,12 @@ pub fn add_batch(
       is_permutation(disk.sales_in(result.batch.segments), added)
         and disk.is_sound_batch(result.batch, disk.rates(store.manifest))
     }
+  }
+
+  claim every disk: Contents {
+    if succeeds and is_reconciled(disk, old store.manifest) { is_reconciled(disk, store.manifest) }
+  } by {
+    kept_sales_stay_reconciled(disk, old store.manifest, store.manifest)
   }
 
   refuse_stored_ids(store, added)
@@ -182,6 +189,17 @@ pub fn set_rates(edit store: Store, given: [Rate]) -> RatesEdited {
     }
   }
 
+  claim every disk: Contents {
+    if succeeds
+        and files_hold(disk)
+        and disk.is_sound(old store.manifest)
+        and is_reconciled(disk, old store.manifest) {
+      is_reconciled(disk, store.manifest)
+    }
+  } by {
+    kept_sales_stay_reconciled(disk, old store.manifest, store.manifest)
+  }
+
   old_rates = stored_rates(store)
   edit_rates(edit store, old_rates, with_rates(old_rates, given))
 }
@@ -194,6 +212,17 @@ pub fn remove_rates(edit store: Store, ids: [Text]) -> RatesEdited {
         and are_removed(ids, disk.rates(old store.manifest), disk.rates(store.manifest))
         and ids.all(id => disk.rates(old store.manifest).any(rate => rate.id == id))
     }
+  }
+
+  claim every disk: Contents {
+    if succeeds
+        and files_hold(disk)
+        and disk.is_sound(old store.manifest)
+        and is_reconciled(disk, old store.manifest) {
+      is_reconciled(disk, store.manifest)
+    }
+  } by {
+    kept_sales_stay_reconciled(disk, old store.manifest, store.manifest)
   }
 
   old_rates = stored_rates(store)

@@ -5,10 +5,14 @@
 part proofs/ledger
 
 import ./decision { Outcome }
-import ./layout { Batch, EntryFile, IdFile, Manifest, RateFile, Segment, SummaryFile }
+import ./layout {
+  Batch, EntryFile, IdFile, LineFile, Manifest, Part, RateFile, Segment, SettledFile, Statement,
+  SummaryFile,
+}
 import ./rates { Rate }
 import ./revision { count_affected }
 import ./sales { Entry, Sale, Tally, are_right, outcomes_add_up }
+import ./statements { Line }
 import ./store { Store }
 import ./summary { Summary }
 
@@ -18,6 +22,8 @@ pub spec data Contents {
   entry_files: SpecMap<Int, EntryFile>,
   id_files: SpecMap<Int, IdFile>,
   summary_files: SpecMap<Int, SummaryFile>,
+  line_files: SpecMap<Int, LineFile>,
+  settled_files: SpecMap<Int, SettledFile>,
 }
 
 // Whether each file that has been read or written so far holds what `disk` says.
@@ -43,6 +49,18 @@ pub spec fn files_hold(disk: Contents) -> Bool {
     })
     and (every Store.write<SummaryFile>(_, value) returned file {
       has(disk.summary_files, file.number, value)
+    })
+    and (every Store.read<LineFile>(_, file) returned value {
+      has(disk.line_files, file.number, value)
+    })
+    and (every Store.write<LineFile>(_, value) returned file {
+      has(disk.line_files, file.number, value)
+    })
+    and (every Store.read<SettledFile>(_, file) returned value {
+      has(disk.settled_files, file.number, value)
+    })
+    and (every Store.write<SettledFile>(_, value) returned file {
+      has(disk.settled_files, file.number, value)
     })
 }
 
@@ -70,12 +88,29 @@ pub spec fn Contents.summaries(self, batch: Batch) -> [Summary] {
   if @summary_files.get(batch.summaries.number) is some(held) { held.by_segment } else { [] }
 }
 
+pub spec fn Contents.lines(self, part: Part) -> [Line] {
+  if @line_files.get(part.file.number) is some(held) { held.lines } else { [] }
+}
+
+pub spec fn Contents.lines_in(self, parts: [Part]) -> [Line] {
+  parts.flat_map(part => @lines(part))
+}
+
+pub spec fn Contents.is_settled(self, statement: Statement, segment: Segment) -> Bool {
+  @settled_files.get(statement.settled.number) is some(held)
+    and held.entry_files.has(segment.file.number)
+}
+
 pub spec fn Contents.sales(self, segment: Segment) -> [Sale] {
   @entries(segment).map(entry => entry.sale)
 }
 
 pub spec fn Contents.sales_in(self, segments: [Segment]) -> [Sale] {
   segments.flat_map(segment => @sales(segment))
+}
+
+pub spec fn Contents.sales_by_segment(self, segments: [Segment]) -> [[Sale]] {
+  segments.map(segment => @sales(segment))
 }
 
 // Whether the segment's decisions are right for `rates`, and its tally is theirs.
@@ -122,6 +157,7 @@ pub spec fn Contents.is_sound(self, manifest: Manifest) -> Bool {
 pub spec fn Contents.is_repriced_batch(self, before: Batch, after: Batch, rates: [Rate]) -> Bool {
   after == Batch { ..before, segments: after.segments }
     and @sales_in(after.segments) == @sales_in(before.segments)
+    and @sales_by_segment(after.segments) == @sales_by_segment(before.segments)
     and @is_sound_batch(after, rates)
 }
 

@@ -4,6 +4,7 @@ import io
 import system
 import time
 import unicode
+import ./accounts { is_reconciled }
 import ./audit
 import ./breakdown { Breakdown, Field }
 import ./closing
@@ -78,6 +79,17 @@ claim before store.save_manifest(_, saved) {
 // Nor does one lose or alter a closed statement.
 claim before store.save_manifest(_, saved) {
   if last store.read_manifest returned found { found.statements.is_prefix_of(saved.statements) }
+}
+
+// Nor does one leave the statements out of step with the sales.
+claim before store.save_manifest(_, saved) {
+  every disk: Contents {
+    if files_hold(disk) and every store.read_manifest(_) returned found {
+      disk.is_sound(found) and is_reconciled(disk, found)
+    } {
+      is_reconciled(disk, saved)
+    }
+  }
 }
 
 // Nor does one get around those by saving over a manifest that it hasn't read.

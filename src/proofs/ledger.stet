@@ -35,11 +35,11 @@ proof fn royalties_add_up(disk: Contents, segments: [Segment]) {
     == disk.entries_in(segments).sum(entry => entry.earned())
 }
 
-proof fn entries_hold_the_sales(disk: Contents, segments: [Segment]) {
+pub proof fn entries_hold_the_sales(disk: Contents, segments: [Segment]) {
   claim disk.sales_in(segments) == disk.entries_in(segments).map(entry => entry.sale)
 }
 
-proof fn batches_flatten(disk: Contents, batches: [Batch]) {
+pub proof fn batches_flatten(disk: Contents, batches: [Batch]) {
   spec segments = batches.flat_map(batch => batch.segments)
   claim disk.all_entries(batches) == disk.entries_in(segments)
   claim disk.all_sales(batches) == disk.sales_in(segments)

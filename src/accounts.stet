@@ -3,11 +3,10 @@ part proofs/accounts
 
 import ./layout { Batch, Manifest, Part, Segment, Statement }
 import ./ledger { Contents, batches_flatten, entries_hold_the_sales }
-import ./sales { Entry, Sale }
+import ./sales { Entry }
 import ./scope { Day }
 import ./statements {
-  Held, Line, Period, are_due, due_lines_pay_exactly, given, is_listed, is_paid_up, items_due,
-  unlisted_gets_nothing,
+  Held, Line, Period, are_due, due_lines_pay_exactly, given, is_listed, is_paid_up,
 }
 
 pub spec fn all_parts(manifest: Manifest) -> [Part] {

@@ -15,7 +15,6 @@ pub proof fn next_statement_reconciles(
 
   (earlier, lines) = (all_lines(disk, before), disk.lines_in(statement.parts))
   entries = disk.all_entries(before.batches)
-  prove all_parts(after) == all_parts(before) + statement.parts
   prove all_lines(disk, after) == earlier + lines
   entries_are_distinct(disk, before)
   prove every entry in entries {
@@ -27,7 +26,6 @@ pub proof fn next_statement_reconciles(
   } by {
     due_lines_pay_exactly(lines, entries, earlier, next_period(before, statement.through), entry)
     only_closed_sales_are_listed(disk, before, entry)
-    unlisted_gets_nothing(earlier + lines, entry.sale.id)
   }
 }
 
@@ -51,11 +49,6 @@ proof fn only_closed_sales_are_listed(disk: Contents, manifest: Manifest, entry:
   batches_flatten(disk, manifest.batches)
   entries_hold_the_sales(disk, all_segments(manifest))
   sales = disk.sales_in(all_segments(manifest))
-  prove sales.has(entry.sale)
-  prove every segment in all_segments(manifest) {
-    every sale in disk.sales(segment) { sales.has(sale) }
-  }
-
   prove every part in all_parts(manifest) {
     every line in disk.lines(part) { sales.has(line.sale) }
   }
@@ -85,9 +78,6 @@ pub proof fn settled_segment_is_owed_nothing(
   }.is_of(entries, period.through)
 
   prove segment.tally.is_of(entries)
-  prove every entry in entries {
-    items_due(entry, all_lines(disk, manifest), period).size == 0
-  }
 }
 
 // This is why a close only has to look in a segment's own parts for what its sales were paid.
@@ -125,17 +115,6 @@ proof fn segments_share_no_id(disk: Contents, segments: [Segment], first: Int, s
 
   (front, back) = (disk.sales_in(segments[..second]), disk.sales_in(segments[second..]))
   prove disk.sales_in(segments) == front + back
-  halves_share_no_id(front, back)
-  prove every a in disk.sales(segments[first]) { front.has(a) }
-  prove every b in disk.sales(segments[second]) { back.has(b) }
-}
-
-proof fn halves_share_no_id(front: [Sale], back: [Sale]) {
-  require (front + back).all_distinct(sale => sale.id)
-
-  claim every a in front {
-    every b in back { a.id != b.id }
-  }
 }
 
 proof fn other_parts_add_nothing(disk: Contents, parts: [Part], position: Int, id: Text) {
@@ -149,7 +128,6 @@ proof fn other_parts_add_nothing(disk: Contents, parts: [Part], position: Int, i
 
   if parts.last() is some(part) {
     other_parts_add_nothing(disk, parts[..parts.size - 1], position, id)
-    unlisted_gets_nothing(disk.lines(part), id)
   }
 }
 
@@ -165,13 +143,6 @@ pub proof fn kept_sales_stay_reconciled(disk: Contents, before: Manifest, after:
 
   kept = after.batches[..before.batches.size]
   same_sales_by_segment(disk, before.batches, kept)
-  prove all_segments(after)
-    == kept.flat_map(batch => batch.segments)
-      + after.batches[before.batches.size..].flat_map(batch => batch.segments)
-  prove all_segments(before).size <= all_segments(after).size
-  prove every at, segment in all_segments(before) {
-    disk.sales(all_segments(after)[at]) == disk.sales(segment)
-  }
 }
 
 proof fn same_sales_by_segment(disk: Contents, a: [Batch], b: [Batch]) {

@@ -27,9 +27,6 @@ proof fn progress_advances(
 
   claim after.is_of(disk, closing, earlier, position + 1)
 
-  (done, entries) =
-    (disk.entries_in(closing.segments[..position]), disk.entries(closing.segments[position]))
-  prove disk.entries_in(closing.segments[..position + 1]) == done + entries
-  prove are_due(disk.lines_in(after.parts), done + entries, earlier, closing.period)
+  entries = disk.entries(closing.segments[position])
   due_lines_are_of_considered_sales(settlement.lines, entries, earlier, closing.period)
 }

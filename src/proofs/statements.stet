@@ -1,7 +1,7 @@
 // The steps behind the claims of statements.stet.
 part of statements
 
-pub proof fn unlisted_gets_nothing(lines: [Line], id: Text) {
+proof fn unlisted_gets_nothing(lines: [Line], id: Text) {
   claim is_listed(lines, id) or given(lines, id) == 0
 }
 
@@ -35,9 +35,5 @@ pub proof fn due_lines_are_of_considered_sales(
 
   claim every line in lines {
     entries.map(entry => entry.sale).has(line.sale) and line.sale.facts.day <= period.through
-  }
-
-  prove every line in lines {
-    entries.flat_map(entry => items_due(entry, earlier, period)).has(line.item())
   }
 }

@@ -656,6 +656,15 @@ test "two commands at once act as if one ran after the other" with scenarios {
   with_sales(() => check_concurrent(first, second, reads: reads))
 }
 
+test "a close takes its turn beside an earlier close or a preview" with scenarios {
+  set_time_limit(120s)
+  other = each("books close 2026-05-30", "books preview 2026-07-31")
+  with_statement(() => {
+    _ = output("books set-rates edit.csv")
+    check_concurrent(other, Writer.close.command, reads: reads)
+  })
+}
+
 // Starts a command that keeps the store, stuck on its first segment, until `release_segment`.
 fn start_stuck(command: Str) -> scenarios.HostProcess {
   expect scenarios.main_host().edit_disk(disk => disk.stall("books/00000002.dat"))
@@ -727,6 +736,14 @@ test "whatever fails, an edit reprices all its segments or none" with scenarios 
   with_sales(() => {
     _ = output("books add-sales june.csv")
     check_all_or_nothing("books set-rates edit.csv", reads: reads)
+  })
+}
+
+test "whatever fails, a statement has the lines of all its segments or isn't there" with scenarios {
+  set_time_limit(120s)
+  with_sales(() => {
+    _ = output("books add-sales june.csv")
+    check_all_or_nothing(Writer.close.command, reads: reads + ["books preview 2026-07-31"])
   })
 }
 

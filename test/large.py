@@ -109,7 +109,8 @@ def check_close(number, previous, through, given):
     for row in csv.DictReader(run("report").splitlines()):
         if row["date"] > through:
             continue
-        outcome, royalty, paid = row.pop("outcome"), Decimal(row["royalty"] or 0), given.get(row["id"])
+        royalty, paid = Decimal(row["royalty"] or 0), given.get(row["id"])
+        outcome = row.pop("outcome")
         counts[outcome] += 1
         if paid == royalty or (paid is None and outcome != "priced"):
             continue

@@ -2,6 +2,7 @@
 
 A storage engine for a record label's sales and royalty rates. It joins each sale to the one rate
 that takes precedence, stores the result with its explanation, and keeps it current as rates change.
+Statements record what was paid, and carry later corrections forward.
 
 A rate may name a **track, album, territory, format and period**, or leave any of them open. Of two
 rates that apply to a sale, look for the first of those fields that only one names: that rate wins.
@@ -38,7 +39,11 @@ Build it with `stet build -o tmp/bestmatch`. The first argument is the store's f
 | `explain SALE` | Shows how one sale was decided, and which rates it passed over |
 | `conflicts` | Lists the tied rates that leave sales ambiguous |
 | `rates`, `plan` | Print the rates as CSV, or their groups in the order they're probed |
-| `verify` | Checks every file, and decides every sale again |
+| `close DATE` | Saves the next statement, for the sales dated through DATE |
+| `statement N [--by FIELD]` | Prints its lines as CSV, or its totals by `track`, `album`, `territory` or `format` |
+| `preview DATE [--by FIELD]` | Prints what `statement` would after `close DATE`, and saves nothing |
+| `statements` | Prints each statement's figures, as CSV |
+| `verify` | Checks every file and statement, and decides every sale again |
 
 Files are UTF-8 CSV with the columns of those in [examples/](examples), and `-` is standard input.
 A blank or `*` leaves a rate's field open. `from` and `to` are both included in the period.
@@ -53,8 +58,29 @@ The exit code is 1 if the request was refused, 2 for a wrong command line, 3 if 
 or written or the store is damaged or busy, and 4 if a change was saved but its summary couldn't be
 printed. Unmatched and ambiguous sales aren't errors.
 
-Commands take turns, and one that has waited 60 seconds gives up as busy. A report has the store until
-it's been read, so a script should save it to a file before making changes.
+Commands take turns, and one that has waited 60 seconds gives up as busy. A report, statement or
+preview has the store until it's been read, so a script should save it to a file before making changes.
+
+## Statements
+A sale's *payable* is its current royalty less what earlier statements *paid* it. To go on from above:
+
+    $ tmp/bestmatch tmp/books close 2026-06-30
+    statement 1: through 2026-06-30
+    lines: 4 new + 0 late + 0 adjusted
+    held: 1 unmatched + 0 ambiguous
+    payable: 17.30
+    $ tmp/bestmatch tmp/books remove-rates hit > /dev/null
+    $ tmp/bestmatch tmp/books preview 2026-09-30
+    id,track,album,territory,format,date,amount,batch,kind,rate,percent,royalty,paid,payable
+    s1,Undertow,Tides,FR,stream,2026-05-01,10.00,1,adjusted,album,15,1.50,2.00,"-0.50"
+
+A sale gets its first line once it's priced. That's `new`, or `late` if its date was already closed.
+After that it gets an `adjusted` line whenever its payable isn't 0. Unmatched and ambiguous sales are
+*held*, with a royalty of 0, so what was paid for one is taken back until it's priced again.
+- **No statement can be reopened,** so preview it first. DATE has to be later than the previous
+  statement's, and for `close` no later than today in UTC.
+- **The first statement treats every sale through its date as unpaid.** If some were paid before there
+  were statements, first close through the last day that was paid, and don't pay that one again.
 
 ## Backups
 Copy the whole folder between commands, and **restore it whole, into an empty folder.**
@@ -69,7 +95,8 @@ is refused in the same way. There are limits:
   Let that version finish the change first. A copy of a data file under a later number is refused in
   those stores too, until it's moved away.
 - Don't go back to an earlier version once this one has changed a store. An old manifest may then
-  go unnoticed, and the later sales be lost.
+  go unnoticed, and the later sales be lost. A version without statements can't read a store at all
+  once this one has tried to change it.
 
 ## How it works
 - **The join** (src/plan.stet, decision.stet) groups rates by which fields they specify. It makes one
@@ -82,11 +109,17 @@ is refused in the same way. There are limits:
 - **Edits** (src/engine.stet, revision.stet). A batch is sorted by album and track, and cut into
   segments of 4,096 sales. An edit reads only the segments whose summaries allow a covered sale, and
   rewrites only those in which a decision changed.
+- **Statements** (src/statements.stet, closing.stet) keep their own copy of each line, in one file for
+  each segment. A close skips the segments that the last one settled and no edit has rewritten since.
 
 With 10,000 rates, adding a million sales took 3 to 4 s and 410 MB, since a batch is held in memory.
 Editing one album's rate then took 0.02 s, and adding a rate that covers every sale took 1.2 s.
 Rates that differ only in their periods are searched one by one, so thousands of those are slow:
 changing 9,000 daily rates at once took 55 s.
+
+Closing a quarter of three million sales took 1 to 3 s and under 20 MB, and printing it about 3 s. Its
+statement takes 260 MB of disk. After a backdated edit, closing 6.4 million adjusted lines took 5.5 s.
+A close also reads the sales dated after it, at about 0.2 s a million.
 
 ## What's proved and what's tested
 Proved, for all rates and sales in memory:
@@ -107,7 +140,7 @@ rates, and each segment's totals, ids and summary fit that segment's sales. Prov
 any size:
 - A new store is sound, and no command commits an unsound one in place of a sound one, or loses or
   alters a stored sale. These are claims of the whole program, so a new command has to meet them too.
-- If `add-sales`, `set-rates` or `remove-rates` succeeds, the store that it made was saved.
+- If `add-sales`, `set-rates`, `remove-rates` or `close` succeeds, the store that it made was saved.
 - A batch holds each sale that it was given exactly once. It's refused as a repeat only if one of its
   ids is already stored.
 - Setting rates adds the given ones and drops just those with the same ids. Removing rates drops just
@@ -121,10 +154,24 @@ any size:
 - A command asks for the store's lock at most once, with a limit of 60 seconds.
 - Each kind of file decodes to what was encoded.
 
-The proofs about a store can't see the disk. They suppose that the store was sound when it was opened,
-that reading a file gives what was written under its number, and that nobody else changes it meanwhile.
-They say what's committed if a change succeeds, and not that it will succeed. They know a data file by
-its number, and turning that into its name is only tested.
+A store is *reconciled* (src/accounts.stet) if each statement's lines are for stored sales whose dates
+are closed, and nothing is owed for the segments that a close would skip. Proved, about statements:
+- No command drops or alters a closed statement, or overwrites or removes its files. A new store is
+  reconciled, and every command keeps it so. These too are claims of the whole program.
+- Just after a close, each sale through its date has been given exactly its current royalty, over all
+  statements together, and later sales nothing.
+- A close saves just the lines that are due, in the order that the sales are stored, each with the
+  right sale, kind, rate, percent, royalty and paid.
+- Its payable is the exact sum of those lines, and its counts of lines and of held sales are right.
+- Its date is refused exactly if it isn't after the previous statement's, or is after today. Finding
+  today's date is only tested.
+- Totals by a field add up to the count and the payable of the lines that are put in. That every line
+  is put in, and under its own value, is only tested.
+
+The proofs about a store can't see the disk. They suppose that the store was sound and reconciled when
+it was opened, that reading a file gives what was written under its number, and that nobody else
+changes it meanwhile. They say what's committed if a change succeeds, and not that it will succeed.
+They know a data file by its number, and turning that into its name is only tested.
 
 Only tested:
 - The definitions of when a rate applies and of which fields it names. They're compared with an
@@ -132,7 +179,10 @@ Only tested:
   test/large.py compares the built program with a plain join on 100,000 sales.
 - Reading CSV and the command line, and all that's printed.
 - Finding the sales for `report`, `explain` and `conflicts`, the report's order, and `verify`.
-- That an edit doesn't read the segments that their summaries rule out.
+- Reading a statement's lines back, their batch numbers, and that a preview has the same lines. They're
+  compared with a model over random histories. test/quarter.sh closes three million sales.
+- That a store from before there were statements opens.
+- That an edit doesn't read the segments that their summaries rule out, nor a close the settled ones.
 - That a valid change is accepted, and is saved whole or not at all under kills, power cuts and disk
   failures. That commands run at once act as if they took turns.
 - That a command which needs a damaged file reports it, and changes nothing.

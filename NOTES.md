@@ -1,5 +1,12 @@
 # Notes
 
+## Open question
+**Should a batch that has been paid be removable?** The ticket for `remove-batch` says that any batch may
+be named, and doesn't mention statements. But if a paid sale just vanished, its payment would stand and
+its corrected row would be paid again, against rule 11. So that removal is refused, and such a batch
+still has to be offset. The other way is for the next statement to take the payments back, but that puts
+removed sales in its counts and totals, which the ticket rules out.
+
 ## Rules that must always hold
 1. Every sale is priced once, unmatched or ambiguous, and those counts add up to the sales put in.
 2. A general rate never beats an applicable rate of higher precedence.
@@ -7,12 +14,13 @@
 4. After a rate edit, every sale has the price and the explanation that it would get if it were added
    afresh.
 5. A rate edit revisits only the sales that the old or the new rate covers.
-6. A batch, an edit or a statement is saved whole or not at all, whatever fails and whoever else is
-   working. One that gives up waiting has changed nothing.
+6. A batch, an edit, a removal or a statement is saved whole or not at all, whatever fails and whoever
+   else is working. One that gives up waiting has changed nothing.
 7. A damaged store is reported, and is never read as other figures.
 8. A command never calls a change saved before it is.
-9. No command deletes sales that were once reported as saved.
-10. A closed statement never changes and is never lost, whatever is added or edited later.
+9. Sales that were once reported as saved are deleted only by `remove-batch`, and only from the batch
+   that it names. It leaves the rates, and every other sale with its price and explanation, as they were.
+10. A closed statement never changes and is never lost, whatever is added, edited or removed later.
 11. Nothing is paid twice or missed. Just after a close, each sale dated through its date has been
     given exactly its current royalty, over all statements together, and later sales nothing.
 12. A statement's lines, and its totals by any field, add up exactly to its payable.
@@ -25,7 +33,13 @@
 - Equally ranked rates that pay the same don't conflict. The sale is priced once, by the rate whose id
   sorts first, and its explanation names the others.
 - Names and ids are compared exactly, once the spaces around them are dropped. `FR` isn't `fr`.
-- No command removes a batch. A mistake is offset by a sale with a new id and the opposite amount.
+- A removed batch is left as if its file had held no sales. It keeps its number and source, and its ids
+  are free again. Removing a batch with no sales succeeds.
+- A removal is refused, with exit 1, if the statements have given any one of the batch's sales something
+  other than 0 in all. Such a mistake is offset by a sale with a new id and the opposite amount.
+- A removed sale's lines, which come to 0, stay on their statements. A sale that's added later with its
+  id is another sale, and is on no earlier statement.
+- An unknown batch is refused, even 0 or -1. One that isn't a 64-bit whole number is a wrong command line.
 - A rate is a percentage of the sale's amount, and a store has one currency. A currency column is
   ignored like any other extra one.
 - A file needn't end with a line break.
@@ -71,6 +85,7 @@
   before it are printed, but totals by a field aren't.
 - `verify` checks that each statement is intact, that its figures fit its lines, and that each line's
   paid fits the earlier statements. A held sale may have no line, so `held` only has to be large enough.
+  A removed sale's lines have to come to 0.
 - Commands take turns on a store, though those that only read can share one. A command that has waited
   60 seconds for its turn exits with 3, and says that the store is busy. Its own work has no limit.
 - After a crash or a disk error, a change may have been saved. Running it again never applies it twice.

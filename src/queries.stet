@@ -23,10 +23,13 @@ pub fn each_entry<E>(store: Store, filter: Filter, visit: fn(Int, Entry) fails E
 }
 
 pub fn Filter.check(self, store: Store) {
-  if @batch_number is some(number)
-      and not store.manifest.batches.any(batch => batch.number == number) {
-    fail UnknownBatch { number }
-  }
+  if @batch_number is some(number) { _ = find_batch(store, number) }
+}
+
+// Returns the batch's index in the manifest.
+pub fn find_batch(store: Store, number: Int) -> Int {
+  store.manifest.batches.find_where(batch => batch.number == number)
+    else fail UnknownBatch { number }
 }
 
 pub data UnknownSale { id: Text }

@@ -21,17 +21,23 @@ pub spec fn all_segments(manifest: Manifest) -> [Segment] {
   manifest.batches.flat_map(batch => batch.segments)
 }
 
+pub spec fn all_slots(manifest: Manifest) -> [Segment?] {
+  manifest.batches.flat_map(batch => batch.all_slots())
+}
+
 // Whether the part's lines are for sales of the segment that it names, and none is after `through`.
-pub spec fn is_filed(disk: Contents, part: Part, segments: [Segment], through: Day) -> Bool {
-  0 <= part.position < segments.size and every line in disk.lines(part) {
-    disk.sales(segments[part.position]).has(line.sale) and line.sale.facts.day <= through
-  }
+pub spec fn is_filed(disk: Contents, part: Part, slots: [Segment?], through: Day) -> Bool {
+  0 <= part.position < slots.size
+    and slots[part.position] is some(segment)
+    and every line in disk.lines(part) {
+      disk.sales(segment).has(line.sale) and line.sale.facts.day <= through
+    }
 }
 
 // What every change has to keep true, since a close relies on it.
 pub spec fn is_reconciled(disk: Contents, manifest: Manifest) -> Bool {
   last = manifest.statements.last() else return true
-  (every part in all_parts(manifest) { is_filed(disk, part, all_segments(manifest), last.through) })
+  (every part in all_parts(manifest) { is_filed(disk, part, all_slots(manifest), last.through) })
     and every segment: Segment {
       if disk.is_settled(last, segment) {
         every entry in disk.entries(segment) {
@@ -52,7 +58,7 @@ pub spec fn is_next(disk: Contents, manifest: Manifest, statement: Statement) ->
   are_due(lines, entries, all_lines(disk, manifest), next_period(manifest, through))
     and statement.figures.is_of(lines)
     and statement.held.is_of(entries, through)
-    and (every part in statement.parts { is_filed(disk, part, all_segments(manifest), through) })
+    and (every part in statement.parts { is_filed(disk, part, all_slots(manifest), through) })
     and every segment: Segment {
       if disk.is_settled(statement, segment) {
         are_considered(disk.entries(segment), entries, through)

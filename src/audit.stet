@@ -1,7 +1,7 @@
 // Checks a whole store against its own sales, rates and statements.
 import ./decision { decide }
 import ./engine { stored_rates }
-import ./layout { Batch, IdFile, Statement, SummaryFile }
+import ./layout { Batch, IdFile, Segment, Statement, SummaryFile }
 import ./plan { Plan }
 import ./rates { are_in_order }
 import ./sales { Tally }
@@ -55,12 +55,11 @@ data Recount { figures: Figures = Figures {}, unpriced_count: Int = 0 }
 
 // Takes one segment at a time through all the statements, so that only its payments are in memory.
 fn verify_statements(store: Store) {
-  (closed, segments) = (store.manifest.statements, store.manifest.segments())
+  (closed, slots) = (store.manifest.statements, store.manifest.slots())
   var recounts = Map.of(closed, statement => (statement.number, Recount {}))
   parts = closed.flat_map(statement => statement.parts.map(part => (statement.number, part)))
   for position, history in parts.group_by(((_, part)) => part.position) {
-    entries = store.read(segments[position].file).entries
-    stored = Set.of(entries.map(entry => entry.sale.id))
+    stored = slots[position].map(segment => stored_ids(store, segment))
     var earlier = Payments {}
     for (number, part) in history {
       lines = store.read(part.file).lines
@@ -73,6 +72,11 @@ fn verify_statements(store: Store) {
       recount.figures.add(lines)
       recount.unpriced_count += lines.count(line => line.offer is none)
     }
+
+    if stored is none and earlier.any_paid() is some(id) {
+      number = history[history.size - 1].0
+      fail WrongStatement { number, problem: "sale \"{id}\" was removed, but is still paid" }
+    }
   }
 
   for statement in closed {
@@ -81,9 +85,14 @@ fn verify_statements(store: Store) {
   }
 }
 
-fn verify_line(number: Int, line: Line, stored: Set<Text>, earlier: Payments) {
+fn stored_ids(store: Store, segment: Segment) -> Set<Text> {
+  Set.of(store.read(segment.file).entries.map(entry => entry.sale.id))
+}
+
+// `stored` is none if the line's segment has been removed.
+fn verify_line(number: Int, line: Line, stored: Set<Text>?, earlier: Payments) {
   id = line.sale.id
-  if not stored.has(id) {
+  if stored is some(ids) and not ids.has(id) {
     fail WrongStatement { number, problem: "sale \"{id}\" isn't stored where it says" }
   }
 

@@ -3,6 +3,7 @@ import ./closing { close }
 import ./engine { add_batch, remove_rates, set_rates }
 import ./layout { RateFile }
 import ./rates { Rate }
+import ./removal { remove_batch }
 import ./sales { Sale }
 import ./scope { Facts, Names, Scope }
 import ./store { change, create, open_to_read }
@@ -98,4 +99,11 @@ test "verify finds a line whose paid or kind doesn't fit the earlier statements"
 test "verify finds a line for a sale that isn't stored" {
   expect verdict_after_line_edit((edit line) => { line.sale.id = "t" })
     == `2: sale "t" isn't stored where it says`
+}
+
+test "verify finds a removed sale that's still paid" {
+  expect statement_verdict_after((edit store) => {
+    _ = remove_batch(edit store, 1)
+    _ = store.manifest.statements.pop()
+  }) == `1: sale "s" was removed, but is still paid`
 }

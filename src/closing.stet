@@ -2,7 +2,7 @@
 part proofs/closing
 
 import ./accounts {
-  all_lines, all_parts, all_segments, are_considered, is_filed, is_next, is_paid_through,
+  all_lines, all_parts, all_slots, are_considered, is_filed, is_next, is_paid_through,
   is_reconciled, next_period, next_statement_reconciles, own_parts_suffice,
 }
 import ./layout { LineFile, Manifest, Part, Segment, SettledFile, Statement }
@@ -49,7 +49,7 @@ pub fn close(edit store: Store, through: Day, today: Day) -> Statement {
   if through > today { fail BadDate.after_today(today) }
   closing = Closing(store, through)
   var progress = Progress {}
-  for position in 0..closing.segments.size {
+  for position in 0..closing.slots.size {
     invariant store.manifest.only_wrote_since(had)
     invariant progress.is_below(store.manifest.next_file_number)
     invariant every disk: Contents {
@@ -62,7 +62,7 @@ pub fn close(edit store: Store, through: Day, today: Day) -> Statement {
     prove every disk: Contents {
       if is_trusted(disk, had) {
         settlement.is_of(
-          disk.entries(closing.segments[position]),
+          disk.entries_at(closing.slots[position]),
           all_lines(disk, had),
           closing.period,
         )
@@ -116,13 +116,13 @@ spec fn Progress.is_of(
   earlier: [Line],
   count: Int,
 ) -> Bool {
-  if not 0 <= count <= closing.segments.size { return false }
-  (lines, done) = (disk.lines_in(@parts), disk.entries_in(closing.segments[..count]))
+  if not 0 <= count <= closing.slots.size { return false }
+  (lines, done) = (disk.lines_in(@parts), disk.entries_in_slots(closing.slots[..count]))
   through = closing.period.through
   are_due(lines, done, earlier, closing.period)
     and @figures.is_of(lines)
     and @held.is_of(done, through)
-    and (every part in @parts { is_filed(disk, part, closing.segments, through) })
+    and (every part in @parts { is_filed(disk, part, closing.slots, through) })
     and every segment: Segment {
       if @settled.entry_files.has(segment.file.number) {
         are_considered(disk.entries(segment), done, through)
@@ -148,7 +148,7 @@ fn Progress.add(
         and files_hold(disk)
         and (old self).is_of(disk, closing, earlier, position)
         and (old settlement).is_of(
-          disk.entries(closing.segments[position]),
+          disk.entries_at(closing.slots[position]),
           earlier,
           closing.period,
         ) {
@@ -168,8 +168,10 @@ fn Progress.add(
 
   @figures.add(settlement.lines)
   @held.add(settlement.held)
-  segment = closing.segments[position]
-  if not settlement.has_later_sales { @settled.entry_files.add(segment.file.number) }
+  if closing.slots[position] is some(segment) and not settlement.has_later_sales {
+    @settled.entry_files.add(segment.file.number)
+  }
+
   if not settlement.lines.is_empty() {
     file = store.write(LineFile { lines: settlement.lines })
     @parts.push(Part { position, batch_number: closing.batch_numbers[position], file })
@@ -179,7 +181,7 @@ fn Progress.add(
 // What's needed to work out the next statement.
 pub type Closing {
   period: Period,
-  segments: List<Segment>,
+  slots: List<Segment?>,
   batch_numbers: List<Int>,
   earlier_parts: Map<Int, List<Part>>,
   settled: SettledFile,
@@ -188,7 +190,7 @@ pub type Closing {
 spec fn Closing.is_for(self, disk: Contents, manifest: Manifest) -> Bool {
   @period == next_period(manifest, @period.through)
     and not manifest.is_closed(@period.through)
-    and @segments == all_segments(manifest)
+    and @slots == all_slots(manifest)
     and (every position: Int {
       (@earlier_parts.get(position) else [])
         == all_parts(manifest).filter(part => part.position == position)
@@ -214,8 +216,8 @@ pub fn Closing.new(store: Store, through: Day) -> Closing {
 
   Closing {
     period: Period { previous: previous?.through, through },
-    segments: store.manifest.segments(),
-    batch_numbers: store.manifest.batches.flat_map(batch => batch.segments.map(_ => batch.number)),
+    slots: store.manifest.slots(),
+    batch_numbers: store.manifest.batches.flat_map(batch => batch.slots().map(_ => batch.number)),
     earlier_parts: store.manifest.parts_by_position(),
     settled: if previous is some(last) { store.read(last.settled) } else { SettledFile {} },
   }
@@ -231,11 +233,12 @@ pub fn Closing.each_line<E>(self, store: Store, visit: fn(Int, Line) fails E) {
 fn Closing.settle(self, store: Store, position: Int) -> Settlement {
   claim every disk: Contents {
     if succeeds and is_trusted(disk, store.manifest) and @is_for(disk, store.manifest) {
-      result.is_of(disk.entries(@segments[position]), all_lines(disk, store.manifest), @period)
+      result.is_of(disk.entries_at(@slots[position]), all_lines(disk, store.manifest), @period)
     }
   }
 
-  segment = @segments[position]
+  segment = @slots[position]
+    else return Settlement { lines: [], held: Held {}, has_later_sales: false }
   if @settled.entry_files.has(segment.file.number) {
     tally = segment.tally
     held = Held { unmatched: tally.unmatched.count, ambiguous: tally.ambiguous.count }
@@ -274,7 +277,7 @@ fn Closing.settle(self, store: Store, position: Int) -> Settlement {
   settlement
 }
 
-fn read_payments(store: Store, parts: [Part]) -> Payments {
+pub fn read_payments(store: Store, parts: [Part]) -> Payments {
   claim every disk: Contents {
     if succeeds and files_hold(disk) { result.is_of(disk.lines_in(parts)) }
   }

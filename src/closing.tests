@@ -3,6 +3,7 @@ import ./audit { verify }
 import ./engine { add_batch, remove_rates, set_rates }
 import ./model { January, ModelRate, ModelSale, Tenths }
 import ./queries { each_line, find_statement }
+import ./removal { AlreadyPaid, remove_batch }
 import ./sales { Sale }
 import ./statements { Kind, Line }
 import ./store { change, create, open_to_read }
@@ -47,7 +48,7 @@ fn Books.next_statement(self, through: Int) -> ModelStatement {
     }
 
     sale = model.to_sale(one.position, one.sale)
-    own = earlier.filter(row => row.sale.id == sale.id)
+    own = earlier.filter(row => row.sale.id == sale.id and row.batch_number == one.batch_number)
     paid = own.sum(row => Int(row.payable))
     royalty = if is_priced { one.sale.amount * best[0].tenths * 100_000 } else { 0 }
     has_line = if own.is_empty() { is_priced } else { royalty != paid }
@@ -100,12 +101,41 @@ fn expect_statement(store: Store, number: Int, expected: ModelStatement) {
 }
 
 fn Books.sell(edit self, batch: [ModelSale]) {
-  added = List.filled_by(batch.size, at => model.to_sale(@sold.size + at, batch[at]))
+  // The ids of removed sales are used again.
+  var free = List.filled_by(@sold.size + batch.size, at => Int(at))
+  free.retain(position => not @sold.any(one => one.position == position))
+  added = List.filled_by(batch.size, at => model.to_sale(free[at], batch[at]))
   _ = change("books", (edit store) => add_batch(edit store, "test", added, segment_size: 2))
   @batch_count += 1
-  for sale in batch {
-    @sold.push(Sold { batch_number: @batch_count, position: @sold.size, sale })
+  for at, sale in batch {
+    @sold.push(Sold { batch_number: @batch_count, position: free[at], sale })
   }
+}
+
+// What all the statements have given an id, whichever batch it was in.
+fn Books.given(self, id: Str) -> Int {
+  @closed
+    .flat_map(closed => closed.rows)
+    .filter(row => row.sale.id == id)
+    .sum(row => Int(row.payable))
+}
+
+// Returns whether the batch could be removed.
+fn Books.remove(edit self, number: Int) -> Bool {
+  ids = @sold.filter(one => one.batch_number == number).map(one => "s{one.position}")
+  paid = ids.filter(id => @given(id) != 0)
+  if not paid.is_empty() {
+    expect remove_from_store(number) fails AlreadyPaid(e) and paid.has(e.sale_id)
+    return false
+  }
+
+  remove_from_store(number)
+  @sold.retain(one => one.batch_number != number)
+  true
+}
+
+fn remove_from_store(number: Int) {
+  _ = change("books", (edit store) => remove_batch(edit store, number))
 }
 
 fn Books.replace_rates(edit self, given: [ModelRate]) {
@@ -138,9 +168,9 @@ type FewSales = List<ModelSale> where it.size <= 5
 type FewRates = List<ModelRate> where it.size <= 2
 type Gap = Int where 1 <= it <= 2
 
-// Each round may add a batch and replace the rates, and then closes. Most sales would be unmatched
-// without the general rates, which tie if there are two.
-data Round { batch: FewSales?, rates: (FewRates, Tenths?, Tenths?)?, gap: Gap }
+// Each round may remove a batch, add one and replace the rates, and then closes. Most sales would
+// be unmatched without the general rates, which tie if there are two.
+data Round { removed: u8?, batch: FewSales?, rates: (FewRates, Tenths?, Tenths?)?, gap: Gap }
 type Rounds = List<Round> where 2 <= it.size <= 6
 
 fn general(tenths: Tenths) -> ModelRate {
@@ -151,6 +181,10 @@ test "after any history, every statement is the model's and has never changed" (
   create("books")
   var books = Books {}
   for round in rounds {
+    if round.removed is some(pick) and books.batch_count > 0 {
+      _ = books.remove(Int(pick) % books.batch_count + 1)
+    }
+
     if round.batch is some(batch) { books.sell(batch) }
     if round.rates is some((narrow, first, second)) {
       books.replace_rates(narrow + [first, second].filter_map(tenths => tenths.map(general)))
@@ -162,8 +196,21 @@ test "after any history, every statement is the model's and has never changed" (
 
     store = open_to_read("books")
     expect verify(store) == books.sold.size
+    expect_paid_through(store, books, through)
     expect store.manifest.statements.size == books.closed.size
     for at, expected in books.closed { expect_statement(store, at + 1, expected) }
+  }
+}
+
+// Goes by id alone, so a removed sale's payments would count against the one that replaced it.
+fn expect_paid_through(store: Store, books: Books, through: Int) {
+  var owed = Map<Text, Int>()
+  queries.each_entry(store, queries.Filter {}, (_, entry) => {
+    if entry.sale.facts.day < through { owed[entry.sale.id] = entry.royalty()?.units else 0 }
+  })
+
+  for id in owed.keys() + books.closed.flat_map(closed => closed.rows.map(row => row.sale.id)) {
+    expect books.given(id) == (owed.get(id) else 0)
   }
 }
 
@@ -184,6 +231,54 @@ test "a sale that's paid, taken back and paid again is adjusted each time" {
     == ["new 500000", "adjusted -500000", "adjusted 1000000", "adjusted -1000000"]
 }
 
+fn Books.expect_close(edit self, through: Int) -> List<Text> {
+  @close(through)
+  store = open_to_read("books")
+  expect verify(store) == @sold.size
+  for at, expected in @closed { expect_statement(store, at + 1, expected) }
+  @closed[@closed.size - 1].rows.map(row => "{row.sale.id} {row.kind.name} {row.payable}")
+}
+
+test "a later batch's payments are still found once an earlier batch is removed" {
+  create("books")
+  var books = Books {}
+  books.replace_rates([general(1)])
+  books.sell([sale_on(4), sale_on(4), sale_on(4)])
+  books.sell([sale_on(1)])
+  expect books.expect_close(1) == ["s3 new 500000"]
+
+  expect books.remove(1) and books.remove(1) and not books.remove(2)
+  books.sell([sale_on(1)])
+  books.replace_rates([general(2)])
+  expect books.expect_close(4) == ["s3 adjusted 500000", "s0 late 1000000"]
+}
+
+test "a batch whose payments were taken back can be removed, and its ids paid afresh" {
+  create("books")
+  var books = Books {}
+  books.replace_rates([general(1)])
+  books.sell([sale_on(1)])
+  books.close(1)
+  books.replace_rates([])
+  expect not books.remove(1)
+  books.close(2)
+  expect books.remove(1)
+
+  books.replace_rates([general(each(0, 2))])
+  books.sell([sale_on(1)])
+  expect books.expect_close(3) == ["s0 late {500_000 * books.rates[0].tenths}"]
+}
+
+test "a batch isn't removed if its sales' payments only cancel each other, or are refunds" {
+  create("books")
+  var books = Books {}
+  books.replace_rates([general(1)])
+  refund = ModelSale { ..sale_on(1), amount: -5 }
+  books.sell([sale_on(4), sale_on(4), refund, sale_on(each(1, 4))])
+  books.close(1)
+  expect not books.remove(1)
+}
+
 test "a close reads neither the sales nor the earlier lines of a settled segment" {
   create("books")
   var books = Books {}
@@ -192,7 +287,10 @@ test "a close reads neither the sales nor the earlier lines of a settled segment
   books.close(1)
 
   manifest = copy open_to_read("books").manifest
-  for number in [manifest.segments()[0].file.number, manifest.statements[0].parts[0].file.number] {
+  for number in [
+    manifest.batches[0].segments[0].file.number,
+    manifest.statements[0].parts[0].file.number,
+  ] {
     Fs.files["books/{number.zero_pad(8)}.dat"].clear()
   }
 

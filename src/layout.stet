@@ -25,6 +25,7 @@ pub data Batch {
   segments: List<Segment>,
   ids: FileOf<IdFile>,
   summaries: FileOf<SummaryFile>,
+  removed_segment_count: Size = 0,
 }
 
 pub data Segment { file: FileOf<EntryFile>, tally: Tally }
@@ -38,8 +39,8 @@ pub data Statement {
   settled: FileOf<SettledFile>,
 }
 
-// A statement's lines for the sales of one segment. `position` is that segment's place in
-// `Manifest.segments`, which never changes.
+// A statement's lines for the sales of one segment. `position` is that segment's index in
+// `Manifest.slots`, which never changes.
 pub data Part { position: Int, batch_number: Int, file: FileOf<LineFile> }
 
 // Its claim is also tested whenever the file is read.
@@ -167,7 +168,18 @@ pub fn Manifest.file_numbers(self) -> Set<Int> {
   numbers
 }
 
-pub fn Manifest.segments(self) -> List<Segment> { @batches.flat_map(batch => batch.segments) }
+// Every segment, in order. A removed one leaves an empty slot, so that the others don't move.
+pub fn Manifest.slots(self) -> List<Segment?> { @batches.flat_map(batch => batch.slots()) }
+
+pub spec fn Batch.all_slots(self) -> [Segment?] {
+  range_list(0, @removed_segment_count).map(_ => none) + @segments.map(segment => some(segment))
+}
+
+pub fn Batch.slots(self) -> List<Segment?> {
+  claim result == @all_slots()
+
+  List.filled(@removed_segment_count, none) + @segments.map(segment => some(segment))
+}
 
 // The parts that have each segment's lines, oldest first.
 pub fn Manifest.parts_by_position(self) -> Map<Int, List<Part>> {

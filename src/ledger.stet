@@ -143,6 +143,14 @@ pub spec fn Contents.entries_in(self, segments: [Segment]) -> [Entry] {
   segments.flat_map(segment => @entries(segment))
 }
 
+pub spec fn Contents.entries_at(self, slot: Segment?) -> [Entry] {
+  if slot is some(segment) { @entries(segment) } else { [] }
+}
+
+pub spec fn Contents.entries_in_slots(self, slots: [Segment?]) -> [Entry] {
+  slots.flat_map(slot => @entries_at(slot))
+}
+
 pub spec fn Contents.all_entries(self, batches: [Batch]) -> [Entry] {
   batches.flat_map(batch => @entries_in(batch.segments))
 }

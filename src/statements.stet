@@ -79,6 +79,15 @@ pub fn Payments.add(edit self, line: Line) {
   @by_sale.get_or_insert(line.sale.id, 0) += line.payable()
 }
 
+// The id of a sale whose lines don't come to 0.
+pub fn Payments.any_paid(self) -> Text? {
+  for id, paid in @by_sale {
+    if paid != 0 { return id }
+  }
+
+  none
+}
+
 // `paid` is none if the sale is on no earlier statement, which isn't the same as being paid 0.
 fn line_for(entry: Entry, paid: Total?, period: Period) -> Line? {
   claim every earlier: History {

@@ -15,6 +15,7 @@ import ./ledger { Contents, files_hold }
 import ./plan { Plan }
 import ./queries { Filter }
 import ./rates { Rate }
+import ./removal
 import ./sales { Sale }
 import ./statements { Line }
 import ./store { Store, StoreError }
@@ -31,6 +32,7 @@ type Command =
   | set_rates(file: cli.FileOrDash)     // add or replace rates from CSV
   | remove_rates(ids: Ids)              // remove rates
   | add_sales(file: cli.FileOrDash)     // price a CSV of sales, and commit it as a batch
+  | remove_batch(number: Int)           // take all of a batch's sales out of the store
   | status                              // print the totals, and those of each batch
   | report(ReportOptions)               // print each sale, with its price and explanation, as CSV
   | explain(sale: Text)                 // show how one sale was decided
@@ -156,6 +158,7 @@ fn run(folder: Path, command: Command) {
     :set_rates(file) => set_rates(folder, input.read_rates(read_input(file.path())))
     :remove_rates(ids) => remove_rates(folder, ids.map(id => Text(unicode.trim(id))))
     :add_sales(file) => add_sales(folder, file.text(), input.read_sales(read_input(file.path())))
+    :remove_batch(number) => remove_batch(folder, number)
     :status => print(views.status(store.open_to_read(folder).manifest))
     :report(options) => print_report(store.open_to_read(folder), options)
     :explain(sale_id) => print(explain(store.open_to_read(folder), unicode.trim(sale_id)))
@@ -202,6 +205,15 @@ fn add_sales(folder: Path, source: Str, given: [Sale]) {
 
   added = store.change(folder, (edit opened) => engine.add_batch(edit opened, source, given))
   confirm(views.batch_added(added))
+}
+
+fn remove_batch(folder: Path, number: Int) {
+  claim if succeeds {
+    any removal.remove_batch(opened, passed) returned _ { passed == number and is_saved(opened) }
+  }
+
+  removed = store.change(folder, (edit opened) => removal.remove_batch(edit opened, number))
+  confirm(views.batch_removed(removed))
 }
 
 fn close(folder: Path, date: time.Date) {
@@ -315,6 +327,10 @@ fn main() -> u8 {
       rates.UnknownRate(e) => stop(refused, "there is no rate \"{e.id}\"")
       engine.AlreadyStored(e) =>
         stop(refused, "sale \"{e.sale_id}\" is already in batch {e.batch_number}")
+      removal.AlreadyPaid(e) => stop(
+        refused,
+        "batch {e.batch_number} can't be removed: sale \"{e.sale_id}\" was paid on a closed statement",
+      )
       closing.BadDate(e) => stop(refused, date_problem(e))
       queries.UnknownBatch(e) => stop(refused, "there is no batch {e.number}")
       queries.UnknownSale(e) => stop(refused, "there is no sale \"{e.id}\"")

@@ -11,6 +11,7 @@ import ./money { amount_text, percent_text, total_text }
 import ./plan { Plan }
 import ./queries { Conflict }
 import ./rates { Rate }
+import ./removal { BatchRemoved }
 import ./sales { Entry, Sale, Subtotal, Tally }
 import ./scope { Day, Names, Pattern }
 import ./statements { Line }
@@ -36,8 +37,19 @@ pub fn rates_edited(edited: RatesEdited) -> Text {
     rates: {edited.rate_count}
     segments read: {edited.segments_read} of {edited.segment_count}
     revisited: {edited.visits.revisited} of {sales_text(edited.after.sales().count)}, {edited.visits.changed} changed
-    sales: {outcome_counts(edited.after)}
-    royalties: {total_text(edited.after.royalties)} (were {total_text(edited.before.royalties)})
+    {totals_changed(edited.before, edited.after)}
+    """
+}
+
+pub fn batch_removed(removed: BatchRemoved) -> Text {
+  (had, left) = (removed.before.sales().count, removed.after.sales().count)
+  "removed: {had - left} of {sales_text(had)}\n{totals_changed(removed.before, removed.after)}"
+}
+
+fn totals_changed(before: Tally, after: Tally) -> Text {
+  """
+    sales: {outcome_counts(after)}
+    royalties: {total_text(after.royalties)} (were {total_text(before.royalties)})
 
     """
 }

@@ -660,6 +660,18 @@ test "every command refuses an old manifest, until the newest is back" with scen
   })
 }
 
+test "a manifest from before a removal doesn't bring its batch back" with scenarios {
+  with_sales(() => {
+    outdated = read_file_bytes("books/manifest") else panic("the store has that file")
+    _ = output("books remove-batch 1")
+    write_file("books/manifest", outdated)
+    expect run_command("books status") == failure(
+      3,
+      "the store is damaged: its manifest is older than 00000007.bestmatch-receipt, so put the newest manifest back",
+    )
+  })
+}
+
 test "init refuses a folder that holds something else" with scenarios {
   with_store(() => {
     expect run_command(". init") == failure(3, "a new store needs an empty folder")
@@ -788,6 +800,16 @@ test "a close takes its turn beside an earlier close or a preview" with scenario
   })
 }
 
+test "a removal takes its turn beside another command, even a close that pays its batch"
+    with scenarios {
+  set_time_limit(120s)
+  other = each(
+    Writer.all.map(writer => Text(writer.command))
+      + [reads[0], "books remove-batch 1", "books add-sales may.csv"]
+  )
+  with_sales(() => check_concurrent("books remove-batch 1", other, reads: reads))
+}
+
 // Starts a command that keeps the store, stuck on its first segment, until `release_segment`.
 fn start_stuck(command: Str) -> scenarios.HostProcess {
   expect scenarios.main_host().edit_disk(disk => disk.stall("books/00000002.dat"))
@@ -870,8 +892,17 @@ test "whatever fails, a statement has the lines of all its segments or isn't the
   })
 }
 
+test "whatever fails, a batch is removed whole or not at all" with scenarios {
+  set_time_limit(120s)
+  with_statement(() => {
+    _ = output("books add-sales june.csv")
+    check_all_or_nothing("books remove-batch 2", reads: reads + ["books preview 2026-07-31"])
+  })
+}
+
 test "whichever disk operation fails, a change is only called saved if it is" with scenarios {
-  command = each(Writer.all.map(writer => Text(writer.command)) + ["books remove-rates miss"])
+  others: List<Text> = ["books remove-batch 1", "books remove-rates miss"]
+  command = each(Writer.all.map(writer => Text(writer.command)) + others)
   passing_count = each(0..45)
   with_sales(() => {
     before = output("books report") + output("books statements")

@@ -1,0 +1,1 @@
+3ûaeBs5Bs2Bs3Bs4Bs1

@@ -1,0 +1,1 @@
+Å3˚°ï>)lÜm@PÑá8≠>¡Ï–aBUS`aBcdaHUndertow@P

@@ -2,11 +2,11 @@
 part proofs/closing
 
 import ./accounts {
-  all_lines, all_parts, all_slots, are_considered, is_filed, is_next, is_paid_through,
+  kept_lines, all_parts, all_slots, are_considered, is_filed, is_next, is_paid_through,
   is_reconciled, next_period, next_statement_reconciles, own_parts_suffice,
 }
 import ./layout { LineFile, Manifest, Part, Segment, SettledFile, Statement }
-import ./ledger { Contents, batches_flatten, files_hold }
+import ./ledger { Contents, files_hold }
 import ./scope { Day }
 import ./statements {
   Figures, Held, History, Line, Payments, Period, Settlement, are_due,
@@ -54,7 +54,7 @@ pub fn close(edit store: Store, through: Day, today: Day) -> Statement {
     invariant progress.is_below(store.manifest.next_file_number)
     invariant every disk: Contents {
       if is_trusted(disk, had) {
-        progress.is_of(disk, closing, all_lines(disk, had), position)
+        progress.is_of(disk, closing, kept_lines(disk, had), position)
       }
     }
 
@@ -63,7 +63,7 @@ pub fn close(edit store: Store, through: Day, today: Day) -> Statement {
       if is_trusted(disk, had) {
         settlement.is_of(
           disk.entries_at(closing.slots[position]),
-          all_lines(disk, had),
+          kept_lines(disk, had),
           closing.period,
         )
       }
@@ -89,7 +89,8 @@ pub fn close(edit store: Store, through: Day, today: Day) -> Statement {
         and is_paid_through(disk, store.manifest, through)
     }
   } by {
-    batches_flatten(disk, had.batches)
+    accounts.slots_flatten(disk, had.batches)
+    accounts.slots_hold_the_segments(had.batches)
     next_statement_reconciles(disk, had, store.manifest, statement)
   }
 
@@ -126,6 +127,7 @@ spec fn Progress.is_of(
     and every segment: Segment {
       if @settled.entry_files.has(segment.file.number) {
         are_considered(disk.entries(segment), done, through)
+          and any slot in closing.slots { slot?.file.number == segment.file.number }
       }
     }
 }
@@ -143,7 +145,7 @@ fn Progress.add(
   }
 
   claim every disk: Contents {
-    earlier = all_lines(disk, old store.manifest)
+    earlier = kept_lines(disk, old store.manifest)
     if succeeds
         and files_hold(disk)
         and (old self).is_of(disk, closing, earlier, position)
@@ -158,7 +160,7 @@ fn Progress.add(
     progress_advances(
       disk,
       closing,
-      all_lines(disk, old store.manifest),
+      kept_lines(disk, old store.manifest),
       position,
       old settlement,
       old self,
@@ -233,7 +235,7 @@ pub fn Closing.each_line<E>(self, store: Store, visit: fn(Int, Line) fails E) {
 fn Closing.settle(self, store: Store, position: Int) -> Settlement {
   claim every disk: Contents {
     if succeeds and is_trusted(disk, store.manifest) and @is_for(disk, store.manifest) {
-      result.is_of(disk.entries_at(@slots[position]), all_lines(disk, store.manifest), @period)
+      result.is_of(disk.entries_at(@slots[position]), kept_lines(disk, store.manifest), @period)
     }
   }
 
@@ -245,10 +247,10 @@ fn Closing.settle(self, store: Store, position: Int) -> Settlement {
     nothing_due = Settlement { lines: [], held, has_later_sales: false }
     prove every disk: Contents {
       if is_trusted(disk, store.manifest) and @is_for(disk, store.manifest) {
-        nothing_due.is_of(disk.entries(segment), all_lines(disk, store.manifest), @period)
+        nothing_due.is_of(disk.entries(segment), kept_lines(disk, store.manifest), @period)
       }
     } by {
-      accounts.settled_segment_is_owed_nothing(disk, store.manifest, segment, @period)
+      accounts.settled_segment_is_owed_nothing(disk, store.manifest, position, segment, @period)
     }
 
     return nothing_due
@@ -259,17 +261,17 @@ fn Closing.settle(self, store: Store, position: Int) -> Settlement {
   settlement = settle(entries, earlier, @period)
   prove every disk: Contents {
     if is_trusted(disk, store.manifest) and @is_for(disk, store.manifest) {
-      settlement.is_of(disk.entries(segment), all_lines(disk, store.manifest), @period)
+      settlement.is_of(disk.entries(segment), kept_lines(disk, store.manifest), @period)
     }
   } by {
     prove identical(entries, disk.entries(segment))
     prove every entry in entries {
-      earlier.agrees(all_lines(disk, store.manifest), entry.sale.id)
+      earlier.agrees(kept_lines(disk, store.manifest), entry.sale.id)
     } by {
       own_parts_suffice(disk, store.manifest, position, entry)
     }
 
-    history = History { lines: all_lines(disk, store.manifest) }
+    history = History { lines: kept_lines(disk, store.manifest) }
     prove entries.all(entry => earlier.agrees(history.lines, entry.sale.id))
     prove settlement.is_of(entries, history.lines, @period)
   }

@@ -1,5 +1,5 @@
 // The operations on a store.
-import ./accounts { is_reconciled, kept_sales_stay_reconciled }
+import ./accounts { added_batch_stays_reconciled, is_reconciled, kept_sales_stay_reconciled }
 import ./layout { Batch, EntryFile, IdFile, RateFile, Segment, SummaryFile }
 import ./ledger { Contents, files_hold, listed_ids_are_stored }
 import ./matcher { Matcher }
@@ -60,7 +60,7 @@ pub fn add_batch(
   claim every disk: Contents {
     if succeeds and is_reconciled(disk, old store.manifest) { is_reconciled(disk, store.manifest) }
   } by {
-    kept_sales_stay_reconciled(disk, old store.manifest, store.manifest)
+    added_batch_stays_reconciled(disk, old store.manifest, store.manifest, result.batch)
   }
 
   refuse_stored_ids(store, added)
@@ -82,7 +82,10 @@ pub fn add_batch(
     invariant done + _rest.remaining().flat_map(part => part) == order
     invariant every at in done { 0 <= at < added.size }
     invariant store.manifest.only_wrote_since(old store.manifest)
-    invariant every segment in segments { segment.file.number < store.manifest.next_file_number }
+    invariant every segment in segments {
+      old store.manifest.next_file_number <= segment.file.number < store.manifest.next_file_number
+    }
+
     invariant every disk: Contents {
       if files_hold(disk) {
         matcher.plan.rates == disk.rates(store.manifest)
@@ -159,7 +162,9 @@ fn refuse_stored_ids(store: Store, added: [Sale]) {
 fn write_segment(edit store: Store, take entries: List<Entry>) -> Segment {
   claim store.manifest.only_wrote_since(old store.manifest)
   claim if succeeds {
-    result.tally.is_of(old entries) and result.file.number < store.manifest.next_file_number
+    result.tally.is_of(old entries)
+      and old store.manifest.next_file_number <= result.file.number
+      and result.file.number < store.manifest.next_file_number
   }
 
   claim every disk: Contents {
@@ -238,6 +243,12 @@ fn edit_rates(edit store: Store, old_rates: [Rate], new_rates: [Rate]) -> RatesE
     store.manifest.next_file_number > old store.manifest.next_file_number
   }
 
+  claim if succeeds {
+    every at, batch in store.manifest.batches {
+      batch.is_renewed((old store.manifest).batches[at], old store.manifest.next_file_number)
+    }
+  }
+
   claim every disk: Contents {
     if succeeds
         and files_hold(disk)
@@ -265,6 +276,10 @@ fn edit_rates(edit store: Store, old_rates: [Rate], new_rates: [Rate]) -> RatesE
     invariant revision.before == old_rates and revision.after.plan.rates == new_rates
     invariant batches.size == had.size
       and every later in at..had.size { batches[later] == had[later] }
+    invariant every done in 0..at {
+      batches[done].is_renewed(had[done], old store.manifest.next_file_number)
+    }
+
     invariant every disk: Contents {
       if files_hold(disk)
           and disk.is_sound(old store.manifest)
@@ -294,6 +309,7 @@ data Work { visits: Visits = Visits {}, segments_read: Int = 0 }
 
 fn revise_batch(edit store: Store, edit batch: Batch, edit revision: Revision, edit work: Work) {
   claim store.manifest.only_wrote_since(old store.manifest) and revision.is_same_edit(old revision)
+  claim batch.is_renewed(old batch, old store.manifest.next_file_number)
   claim if (old batch).is_below(old store.manifest.next_file_number) {
     batch.is_below(store.manifest.next_file_number)
   }
@@ -311,6 +327,7 @@ fn revise_batch(edit store: Store, edit batch: Batch, edit revision: Revision, e
   for at, summary in summaries {
     invariant store.manifest.only_wrote_since(old store.manifest)
       and revision.is_same_edit(old revision)
+      and batch.is_renewed(old batch, old store.manifest.next_file_number)
 
     invariant every disk: Contents {
       if files_hold(disk) and disk.is_sound_batch(old batch, revision.before) {
@@ -344,7 +361,8 @@ fn revise_batch(edit store: Store, edit batch: Batch, edit revision: Revision, e
 
 fn revise_segment(edit store: Store, edit segment: Segment, edit revision: Revision) -> Visits {
   claim store.manifest.only_wrote_since(old store.manifest) and revision.is_same_edit(old revision)
-  claim segment == old segment or segment.file.number < store.manifest.next_file_number
+  claim segment == old segment
+    or old store.manifest.next_file_number <= segment.file.number < store.manifest.next_file_number
   claim every disk: Contents {
     if succeeds and files_hold(disk) and disk.is_priced(old segment, revision.before) {
       disk.sales(segment) == disk.sales(old segment)

@@ -127,6 +127,13 @@ pub spec fn Batch.is_below(self, limit: Int) -> Bool {
     and every segment in @segments { segment.file.number < limit }
 }
 
+// Whether each segment is as it was, or is in a file that was written from `first_new` on.
+pub spec fn Batch.is_renewed(self, before: Batch, first_new: Int) -> Bool {
+  @segments.size == before.segments.size and every at, segment in @segments {
+    segment == before.segments[at] or segment.file.number >= first_new
+  }
+}
+
 pub spec fn Manifest.is_closed(self, day: Day) -> Bool {
   @statements.last() is some(last) and day <= last.through
 }
@@ -169,7 +176,11 @@ pub fn Manifest.file_numbers(self) -> Set<Int> {
 }
 
 // Every segment, in order. A removed one leaves an empty slot, so that the others don't move.
-pub fn Manifest.slots(self) -> List<Segment?> { @batches.flat_map(batch => batch.slots()) }
+pub fn Manifest.slots(self) -> List<Segment?> {
+  claim result == @batches.flat_map(batch => batch.all_slots())
+
+  @batches.flat_map(batch => batch.slots())
+}
 
 pub spec fn Batch.all_slots(self) -> [Segment?] {
   range_list(0, @removed_segment_count).map(_ => none) + @segments.map(segment => some(segment))

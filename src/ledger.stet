@@ -179,6 +179,18 @@ pub spec fn Contents.is_repriced(self, before: Manifest, after: Manifest) -> Boo
     }
 }
 
+// What a removal has to leave: that batch with no sales, and all else as it was.
+pub spec fn is_removed(number: Int, before: Manifest, after: Manifest) -> Bool {
+  at = before.batches.find_where(batch => batch.number == number) else return false
+  after.rates == before.rates
+    and after.statements == before.statements
+    and after.batches.size == before.batches.size
+    and (every other, batch in before.batches { other == at or after.batches[other] == batch })
+    and after.batches[at].number == number
+    and after.batches[at].source == before.batches[at].source
+    and after.batches[at].segments.is_empty()
+}
+
 // How many stored sales are covered by the old or the new version of an edited rate.
 pub spec fn Contents.affected_count(self, before: Manifest, after: Manifest) -> Int {
   count_affected(@all_sales(before.batches), @rates(before), @rates(after))

@@ -11,7 +11,7 @@ import ./closing
 import ./decision { Outcome }
 import ./engine
 import ./input
-import ./ledger { Contents, files_hold }
+import ./ledger { Contents, files_hold, is_removed }
 import ./plan { Plan }
 import ./queries { Filter }
 import ./rates { Rate }
@@ -69,11 +69,15 @@ claim before store.save_manifest(_, saved) {
   }
 }
 
-// Nor does one lose or alter a stored sale.
+// Nor does one lose or alter a stored sale, other than by removing its batch.
 claim before store.save_manifest(_, saved) {
   every disk: Contents {
     if files_hold(disk) and last store.read_manifest returned found and disk.is_sound(found) {
-      disk.all_sales(found.batches).is_prefix_of(disk.all_sales(saved.batches))
+      if last removal.remove_batch(_, number) returned _ {
+        is_removed(number, found, saved)
+      } else {
+        disk.all_sales(found.batches).is_prefix_of(disk.all_sales(saved.batches))
+      }
     }
   }
 }
@@ -153,6 +157,9 @@ const file_failed: u8 = 3
 const saved_unconfirmed: u8 = 4
 
 fn run(folder: Path, command: Command) {
+  // Only the command that names a batch removes it.
+  claim before removal.remove_batch(_, number) { command == :remove_batch(number) }
+
   match command {
     :init => store.create(folder)
     :set_rates(file) => set_rates(folder, input.read_rates(read_input(file.path())))

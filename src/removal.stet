@@ -1,8 +1,13 @@
 // Takes a batch's sales out of a store.
+import ./accounts {
+  all_parts, emptied_batch_stays_reconciled, first_slot, is_reconciled, is_unpaid, lines_at,
+}
 import ./closing { read_payments }
 import ./layout { Batch, IdFile, SummaryFile }
-import ./queries { find_batch }
+import ./ledger { Contents, emptied_batch_stays_sound, files_hold, is_removed }
+import ./queries { UnknownBatch, find_batch }
 import ./sales { Tally }
+import ./statements { come_to_nothing, given }
 import ./store { Store }
 
 pub data AlreadyPaid { sale_id: Text, batch_number: Int }
@@ -10,22 +15,81 @@ pub data BatchRemoved { before: Tally, after: Tally }
 
 // Leaves the batch as if its file had held no sales.
 pub fn remove_batch(edit store: Store, number: Int) -> BatchRemoved {
+  claim if succeeds {
+    is_removed(number, old store.manifest, store.manifest)
+      and store.manifest.next_file_number > old store.manifest.next_file_number
+  }
+
+  claim if succeeds and (old store.manifest).is_numbered() { store.manifest.is_numbered() }
+  claim (fails UnknownBatch(_))
+    == not (old store.manifest).batches.any(batch => batch.number == number)
+
+  claim every disk: Contents {
+    if succeeds and files_hold(disk) and disk.is_sound(old store.manifest) {
+      disk.is_sound(store.manifest)
+    }
+  }
+
+  claim every disk: Contents {
+    if succeeds and files_hold(disk) and is_reconciled(disk, old store.manifest) {
+      is_reconciled(disk, store.manifest)
+    }
+  }
+
+  spec had = old store.manifest
   at = find_batch(store, number)
   refuse_paid_sales(store, at)
   before = store.manifest.tally()
   (ids, summaries) = (store.write(IdFile {}), store.write(SummaryFile {}))
   edit batch = store.manifest.batches[at]
   batch = Batch { ..batch, segments: [], ids, summaries, removed_segment_count: batch.slots().size }
+  prove every disk: Contents {
+    if files_hold(disk) and disk.is_sound(had) { disk.is_sound(store.manifest) }
+  } by {
+    emptied_batch_stays_sound(disk, had, store.manifest, at)
+  }
+
+  prove every disk: Contents {
+    if files_hold(disk) and is_reconciled(disk, had) { is_reconciled(disk, store.manifest) }
+  } by {
+    emptied_batch_stays_reconciled(disk, had, store.manifest, at)
+  }
+
   BatchRemoved { before, after: store.manifest.tally() }
 }
 
 // No statement could take back a removed sale's payment, and its corrected row would be paid again.
 fn refuse_paid_sales(store: Store, at: Int) {
+  claim every disk: Contents {
+    if succeeds and files_hold(disk) { is_unpaid(disk, store.manifest, at) }
+  }
+
+  claim every disk: Contents {
+    if fails AlreadyPaid(_) and files_hold(disk) { not is_unpaid(disk, store.manifest, at) }
+  }
+
   batch = store.manifest.batches[at]
   first = store.manifest.batches[..at].sum(earlier => earlier.slots().size)
+  prove first == first_slot(store.manifest.batches, at)
   parts = store.manifest.parts_by_position()
   for position in first..first + batch.slots().size {
-    if read_payments(store, parts.get(position) else []).any_paid() is some(sale_id) {
+    invariant every disk: Contents {
+      if files_hold(disk) {
+        every done in first..position {
+          come_to_nothing(lines_at(disk, all_parts(store.manifest), done))
+        }
+      }
+    }
+
+    own = parts.get(position) else []
+    prove own == all_parts(store.manifest).filter(part => part.position == position)
+    if read_payments(store, own).any_paid() is some(sale_id) {
+      prove every disk: Contents {
+        if files_hold(disk) {
+          given(lines_at(disk, all_parts(store.manifest), position), sale_id) != 0
+        }
+      }
+
       fail AlreadyPaid { sale_id, batch_number: batch.number }
     }
   }

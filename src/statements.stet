@@ -28,6 +28,10 @@ pub spec fn is_listed(lines: [Line], id: Text) -> Bool {
   any line in lines { line.sale.id == id }
 }
 
+pub spec fn come_to_nothing(lines: [Line]) -> Bool {
+  every id: Text { given(lines, id) == 0 }
+}
+
 pub spec fn is_paid_up(entry: Entry, lines: [Line]) -> Bool {
   if is_listed(lines, entry.sale.id) {
     given(lines, entry.sale.id) == entry.earned()
@@ -81,6 +85,12 @@ pub fn Payments.add(edit self, line: Line) {
 
 // The id of a sale whose lines don't come to 0.
 pub fn Payments.any_paid(self) -> Text? {
+  claim every added: [Line] {
+    if @is_of(added) {
+      if result is some(id) { given(added, id) != 0 } else { come_to_nothing(added) }
+    }
+  }
+
   for id, paid in @by_sale {
     if paid != 0 { return id }
   }

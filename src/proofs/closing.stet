@@ -17,7 +17,10 @@ proof fn progress_advances(
   require after.held.ambiguous == before.held.ambiguous + settlement.held.ambiguous
   require disk.lines_in(after.parts) == disk.lines_in(before.parts) + settlement.lines
   require every part in after.parts {
-    before.parts.has(part) or (part.position == position and disk.lines(part) == settlement.lines)
+    before.parts.has(part)
+      or (part.position == position
+        and disk.lines(part) == settlement.lines
+        and not settlement.lines.is_empty())
   }
 
   require every number in after.settled.entry_files {

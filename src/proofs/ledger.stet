@@ -53,3 +53,20 @@ proof fn ids_list_the_sales(disk: Contents, batch: Batch, id: Text) {
   claim disk.ids(batch).any(ids => ids.has(id))
     == disk.sales_in(batch.segments).any(sale => sale.id == id)
 }
+
+pub proof fn emptied_batch_stays_sound(disk: Contents, before: Manifest, after: Manifest, at: Int) {
+  require disk.is_sound(before), after.rates == before.rates
+  require 0 <= at < before.batches.size, after.batches.size == before.batches.size
+  require every other, batch in before.batches { other == at or after.batches[other] == batch }
+  require after.batches[at].segments.is_empty()
+  require disk.is_sound_batch(after.batches[at], disk.rates(after))
+
+  claim disk.is_sound(after)
+
+  (front, back) = (before.batches[..at], before.batches[at + 1..])
+  prove before.batches == front + [before.batches[at]] + back
+  prove after.batches == front + [after.batches[at]] + back
+  prove disk.all_sales(before.batches)
+    == disk.all_sales(front) + disk.sales_in(before.batches[at].segments) + disk.all_sales(back)
+  prove disk.all_sales(after.batches) == disk.all_sales(front) + disk.all_sales(back)
+}

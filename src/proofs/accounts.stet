@@ -19,7 +19,6 @@ pub proof fn next_statement_reconciles(
   (parts, through) = (all_parts(after), statement.through)
   prove parts == all_parts(before) + statement.parts and all_slots(after) == slots
   added_parts_are_filed(disk, before, statement.parts, through)
-  prove kept_lines(disk, after) == earlier + lines
   entries_are_distinct(disk, before)
   slots_flatten(disk, before.batches)
   prove every entry in entries {
@@ -79,13 +78,6 @@ proof fn removed_lines_give_nothing(
   require are_filed(disk, parts, slots, through)
 
   claim given(disk.lines_in(parts), id) == given(filled_lines(disk, parts, slots), id)
-
-  prove every position, slot in slots {
-    if slot is none { given(lines_at(disk, parts, position), id) == 0 }
-  } by {
-    own = parts.filter(part => part.position == position)
-    if own.size > 0 { prove parts.has(own[0]) and own[0].position == position }
-  }
 
   emptied_below_give_nothing(disk, parts, slots, slots.size, id)
   lines_split_by_slot(disk, parts, slots, id)
@@ -156,7 +148,6 @@ proof fn batch_slots_flatten(disk: Contents, batch: Batch) {
 
   count = batch.removed_segment_count
   (emptied, filled) = (batch.all_slots()[..count], batch.all_slots()[count..])
-  prove batch.all_slots() == emptied + filled
   prove disk.entries_in_slots(emptied).size == 0
   filled_slots_flatten(disk, filled, batch.segments)
 }
@@ -292,9 +283,6 @@ proof fn slots_share_no_id(disk: Contents, slots: [Segment?], first: Int, second
   claim every a in disk.entries_at(slots[first]) {
     every b in disk.entries_at(slots[second]) { a.sale.id != b.sale.id }
   }
-
-  (front, back) = (disk.entries_in_slots(slots[..second]), disk.entries_in_slots(slots[second..]))
-  prove disk.entries_in_slots(slots) == front + back
 }
 
 proof fn other_parts_add_nothing(
@@ -386,8 +374,6 @@ pub proof fn added_batch_stays_reconciled(
   require every segment in batch.segments { segment.file.number >= before.next_file_number }
 
   claim is_reconciled(disk, after)
-
-  prove all_slots(after) == all_slots(before) + batch.all_slots()
 }
 
 // Nor when one is removed.
@@ -409,12 +395,7 @@ pub proof fn emptied_batch_stays_reconciled(
   slots_around(after.batches, at)
   prove after.batches[..at] == before.batches[..at]
   prove after.batches[at + 1..] == before.batches[at + 1..]
-  first = first_slot(before.batches, at)
-  end = first + before.batches[at].all_slots().size
   prove all_slots(after).size == all_slots(before).size
-  prove every position, slot in all_slots(after) {
-    if first <= position < end { slot is none } else { slot == all_slots(before)[position] }
-  }
 }
 
 proof fn slots_around(batches: [Batch], at: Int) {
@@ -424,6 +405,4 @@ proof fn slots_around(batches: [Batch], at: Int) {
   spec back = batches[at + 1..].flat_map(batch => batch.all_slots())
   claim batches.flat_map(batch => batch.all_slots()) == front + batches[at].all_slots() + back
   claim front.size == first_slot(batches, at)
-
-  prove batches == batches[..at] + [batches[at]] + batches[at + 1..]
 }

@@ -64,9 +64,5 @@ pub proof fn emptied_batch_stays_sound(disk: Contents, before: Manifest, after: 
   claim disk.is_sound(after)
 
   (front, back) = (before.batches[..at], before.batches[at + 1..])
-  prove before.batches == front + [before.batches[at]] + back
   prove after.batches == front + [after.batches[at]] + back
-  prove disk.all_sales(before.batches)
-    == disk.all_sales(front) + disk.sales_in(before.batches[at].segments) + disk.all_sales(back)
-  prove disk.all_sales(after.batches) == disk.all_sales(front) + disk.all_sales(back)
 }

@@ -34,6 +34,7 @@ Build it with `stet build -o tmp/bestmatch`. The first argument is the store's f
 | `set-rates FILE` | Adds rates, or replaces those with the same ids, and reprices what they cover |
 | `remove-rates ID...` | Removes rates, and reprices what they covered |
 | `add-sales FILE` | Prices the sales and commits them as one batch |
+| `remove-batch N` | Takes all of a batch's sales out of the store, unless one has been paid |
 | `status` | Prints the counts and totals |
 | `report [--only OUTCOME] [--batch N]` | Prints each sale with its price and explanation, as CSV |
 | `explain SALE` | Shows how one sale was decided, and which rates it passed over |
@@ -49,8 +50,8 @@ Files are UTF-8 CSV with the columns of those in [examples/](examples), and `-` 
 A blank or `*` leaves a rate's field open. `from` and `to` are both included in the period.
 [NOTES.md](NOTES.md) has the finer rules. Three need care:
 - **Convert amounts to one currency first.** A currency column is ignored, and the amounts are added up.
-- **A file that was cut short can be accepted,** even with `12` for `125.50` in its last cell. A stored
-  sale can't be removed, so check that a file is whole.
+- **A file that was cut short can be accepted,** even with `12` for `125.50` in its last cell. A paid
+  sale can't be removed, so check that a file is whole before you close.
 - **Each sale stores all of its tied rates.** A file of 2,000 rates that name no field by mistake makes
   100,000 sales take 2.2 GB.
 
@@ -82,6 +83,19 @@ After that it gets an `adjusted` line whenever its payable isn't 0. Unmatched an
 - **The first statement treats every sale through its date as unpaid.** If some were paid before there
   were statements, first close through the last day that was paid, and don't pay that one again.
 
+## Removing a batch
+If the wrong file was added, `remove-batch N` leaves its batch as if the file had held no sales. The
+batch keeps its number and source, and its ids are free, so the corrected file can be the next batch.
+For a batch of three sales that were in yen, it might print:
+
+    removed: 3 of 5 sales
+    sales: 2 priced + 0 unmatched + 0 ambiguous
+    royalties: 5.00 (were 455.00)
+
+**A batch can't be removed while one of its sales stands paid,** since the corrected sale would be paid
+again. Offset each of its rows with a new id and the opposite amount instead. Sales that were only held,
+or whose lines come to 0, don't stand in the way. Closed statements stay as they were.
+
 ## Backups
 Copy the whole folder between commands, and **restore it whole, into an empty folder.**
 
@@ -95,8 +109,8 @@ is refused in the same way. There are limits:
   Let that version finish the change first. A copy of a data file under a later number is refused in
   those stores too, until it's moved away.
 - Don't go back to an earlier version once this one has changed a store. An old manifest may then
-  go unnoticed, and the later sales be lost. A version without statements can't read a store at all
-  once this one has tried to change it.
+  go unnoticed, and the later sales be lost. A version without `remove-batch` can't read a store with
+  batches once this one has tried to change it.
 
 ## How it works
 - **The join** (src/plan.stet, decision.stet) groups rates by which fields they specify. It makes one
@@ -121,6 +135,9 @@ Closing a quarter of three million sales took 1 to 3 s and under 20 MB, and prin
 statement takes 260 MB of disk. After a backdated edit, closing 6.4 million adjusted lines took 5.5 s.
 A close also reads the sales dated after it, at about 0.2 s a million.
 
+Removing a batch of three million sales took 0.1 s. A removal reads any lines that the batch has on
+statements, so with six million of those it took 2.6 s.
+
 ## What's proved and what's tested
 Proved, for all rates and sales in memory:
 - Pricing gives each sale exactly one decision, whether that's made afresh or reused.
@@ -139,8 +156,13 @@ A store is *sound* (src/ledger.stet) if no sale id is in it twice, every decisio
 rates, and each segment's totals, ids and summary fit that segment's sales. Proved, for a store of
 any size:
 - A new store is sound, and no command commits an unsound one in place of a sound one, or loses or
-  alters a stored sale. These are claims of the whole program, so a new command has to meet them too.
-- If `add-sales`, `set-rates`, `remove-rates` or `close` succeeds, the store that it made was saved.
+  alters a stored sale other than by a removal. These are claims of the whole program, so a new command
+  has to meet them too.
+- Only `remove-batch` makes a removal. That empties the batch that it names, keeps its number and source,
+  and leaves the rates and every other batch as they were. It's refused as unknown exactly if no batch
+  has that number.
+- If `add-sales`, `set-rates`, `remove-rates`, `remove-batch` or `close` succeeds, the store that it made
+  was saved.
 - A batch holds each sale that it was given exactly once. It's refused as a repeat only if one of its
   ids is already stored.
 - Setting rates adds the given ones and drops just those with the same ids. Removing rates drops just
@@ -155,11 +177,14 @@ any size:
 - Each kind of file decodes to what was encoded.
 
 A store is *reconciled* (src/accounts.stet) if each statement's lines are for stored sales whose dates
-are closed, and nothing is owed for the segments that a close would skip. Proved, about statements:
+are closed or for removed sales whose lines come to 0, nothing is owed for the segments that a close
+would skip, and the next file numbers are unused. Proved, about statements:
 - No command drops or alters a closed statement, or overwrites or removes its files. A new store is
   reconciled, and every command keeps it so. These too are claims of the whole program.
 - Just after a close, each sale through its date has been given exactly its current royalty, over all
-  statements together, and later sales nothing.
+  statements together, and later sales nothing. That counts the lines of a removed sale with its id.
+- A batch is removed only if each of its sales has been given 0 in all, and is refused as paid only if
+  one hasn't.
 - A close saves just the lines that are due, in the order that the sales are stored, each with the
   right sale, kind, rate, percent, royalty and paid.
 - Its payable is the exact sum of those lines, and its counts of lines and of held sales are right.
@@ -181,7 +206,9 @@ Only tested:
 - Finding the sales for `report`, `explain` and `conflicts`, the report's order, and `verify`.
 - Reading a statement's lines back, their batch numbers, and that a preview has the same lines. They're
   compared with a model over random histories. test/quarter.sh closes three million sales.
-- That a store from before there were statements opens.
+- That a store is as it would be if a removed batch's file had held no sales, over random histories.
+  test/removal.sh removes a million sales.
+- That a store from before there were statements or removals opens.
 - That an edit doesn't read the segments that their summaries rule out, nor a close the settled ones.
 - That a valid change is accepted, and is saved whole or not at all under kills, power cuts and disk
   failures. That commands run at once act as if they took turns.

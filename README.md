@@ -161,30 +161,31 @@ any size:
 - Only `remove-batch` makes a removal. That empties the batch that it names, keeps its number and source,
   and leaves the rates and every other batch as they were. It's refused as unknown exactly if no batch
   has that number.
-- If `add-sales`, `set-rates`, `remove-rates`, `remove-batch` or `close` succeeds, the store that it made
-  was saved.
+- `add-sales`, `set-rates`, `remove-rates`, `remove-batch` and `close` succeed only after saving their
+  result gave no error.
 - A batch holds each sale that it was given exactly once. It's refused as a repeat only if one of its
   ids is already stored.
 - Setting rates adds the given ones and drops just those with the same ids. Removing rates drops just
   the named ones, and is refused if one is unknown.
-- After an edit, every sale has the decision that it would get afresh, even in a skipped segment. The
-  sales revisited are just those that an old or new version of an edited rate covers.
+- An edit leaves every sale with the decision that it would get afresh, even in a skipped segment. It
+  counts as revisited just the sales that an old or new version of an edited rate covers, and changes
+  no others.
 - A batch's and the store's counts, amounts and royalties are those of their sales, and the three
   outcomes add up to all of the sales.
 - No command overwrites or removes a data file that the manifest needs.
-- A changed manifest has a higher next file number than the one that it replaces.
+- Every change raises the store's next file number, which is how an old manifest can be noticed.
 - A command asks for the store's lock at most once, with a limit of 60 seconds.
 - Each kind of file decodes to what was encoded.
 
-A store is *reconciled* (src/accounts.stet) if each statement's lines are for stored sales whose dates
-are closed or for removed sales whose lines come to 0, nothing is owed for the segments that a close
-would skip, and the next file numbers are unused. Proved, about statements:
+A store is *reconciled* (src/accounts.stet) if its statements fit its sales. Each line has to be for a
+stored sale in a closed period, or for a removed sale whose lines come to 0. Nothing may be owed for the
+segments that a close would skip, and the next file numbers have to be unused. Proved, about statements:
 - No command drops or alters a closed statement, or overwrites or removes its files. A new store is
   reconciled, and every command keeps it so. These too are claims of the whole program.
 - Just after a close, each sale through its date has been given exactly its current royalty, over all
-  statements together, and later sales nothing. That counts the lines of a removed sale with its id.
-- A batch is removed only if each of its sales has been given 0 in all, and is refused as paid only if
-  one hasn't.
+  statements together, and later sales nothing. That holds even if a removed sale had the same id.
+- A batch is removed only if each of its sales has been given 0 in all. That every such batch can be
+  removed is only tested.
 - A close saves just the lines that are due, in the order that the sales are stored, each with the
   right sale, kind, rate, percent, royalty and paid.
 - Its payable is the exact sum of those lines, and its counts of lines and of held sales are right.
@@ -193,12 +194,19 @@ would skip, and the next file numbers are unused. Proved, about statements:
 - Totals by a field add up to the count and the payable of the lines that are put in. That every line
   is put in, and under its own value, is only tested.
 
-The proofs about a store can't see the disk. They suppose that the store was sound and reconciled when
-it was opened, that reading a file gives what was written under its number, and that nobody else
-changes it meanwhile. They say what's committed if a change succeeds, and not that it will succeed.
-They know a data file by its number, and turning that into its name is only tested.
+The proofs about a store say what's committed if a change succeeds, and not that it will succeed. They
+can't see the disk, so they suppose that:
+- The store was sound and reconciled when it was opened, and each file holds what was written to it.
+- The manifest is the store's own. **With another store's manifest in the folder, even a refused change
+  can delete saved sales.**
+- Nobody else changes the folder during a command. **If it's replaced, or a link to it is pointed
+  elsewhere, a change can overwrite the store that's now there, and still say that it succeeded.**
+
+[REVIEWS.md](REVIEWS.md) has an example of each of those two losses.
 
 Only tested:
+- Naming, writing and reading the store's files, so that what was saved is what the next command finds.
+- That batches are numbered in order, and no number is used again.
 - The definitions of when a rate applies and of which fields it names. They're compared with an
   independent model, as is the whole engine over random histories of batches and edits.
   test/large.py compares the built program with a plain join on 100,000 sales.

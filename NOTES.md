@@ -1,12 +1,5 @@
 # Notes
 
-## Open question
-**Should a batch that has been paid be removable?** The ticket for `remove-batch` says that any batch may
-be named, and doesn't mention statements. But if a paid sale just vanished, its payment would stand and
-its corrected row would be paid again, against rule 11. So that removal is refused, and such a batch
-still has to be offset. The other way is for the next statement to take the payments back, but that puts
-removed sales in its counts and totals, which the ticket rules out.
-
 ## Rules that must always hold
 1. Every sale is priced once, unmatched or ambiguous, and those counts add up to the sales put in.
 2. A general rate never beats an applicable rate of higher precedence.

@@ -190,6 +190,45 @@ test "a name can't run as a formula when a report or a statement is opened" with
   })
 }
 
+test "a report that's added back is priced as its sales were" with scenarios {
+  scenarios.run(main, autostart: false, () => {
+    expect output("books init") == ""
+    given_rates = rate_header + """
+      all,,,,,,,10
+      equals,,=,,,,,50
+      plus,,+,,,,,30
+      live,Live;@Home,,,,,,20
+      """
+    expect output("books set-rates -", given_rates).starts_with("rates: 4\n")
+    sold = sale_header + """
+      s1,,=,US,cd,2026-01-10,100.00
+      @s2,,+,US,cd,2026-01-11,40.00
+      s3,Live;@Home,,FR,stream,2026-01-12,-10.00
+      s4,'Til Dawn,'=,US,cd,2026-01-13,20.00
+      """
+    expect output("books add-sales -", sold).ends_with("royalties: 62.00\n")
+    reported = output("books report --batch 1")
+    expect reported == report_header + """
+      s3,"Live;'@Home","","FR","stream","2026-01-12","-10.00","1","priced","live","20","-2.00","live (20%) wins by track"
+      s4,"'Til Dawn","''=","US","cd","2026-01-13","20.00","1","priced","all","10","2.00","all (10%) wins by default"
+      "'@s2","","'+","US","cd","2026-01-11","40.00","1","priced","plus","30","12.00","plus (30%) wins by album"
+      s1,,"'=","US","cd","2026-01-10","100.00","1","priced","equals","50","50.00","equals (50%) wins by album"
+
+      """
+
+    _ = output("books remove-batch 1")
+    expect output("books add-sales -", reported) == """
+      batch 2: 4 sales = 4 priced + 0 unmatched + 0 ambiguous
+      decisions: 4 probed, 0 reused
+      royalties: 62.00
+
+      """
+    expect output("books report --batch 2") == reported.replace(`"1"`, `"2"`)
+    expect run_command("books add-sales -", input: sale_header + "@s2,,+,US,cd,2026-01-11,40.00\n")
+      == failure(1, `sale "@s2" is already in batch 2`)
+  })
+}
+
 test "explain shows the probes, and the rates that lost" with scenarios {
   with_sales(() => {
     expect output("books explain s1") == """

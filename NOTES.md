@@ -17,6 +17,7 @@
 11. Nothing is paid twice or missed. Just after a close, each sale dated through its date has been
     given exactly its current royalty, over all statements together, and later sales nothing.
 12. A statement's lines, and its totals by any field, add up exactly to its payable.
+13. A report that's added back gives exactly the sales that were reported.
 
 ## Other rules
 - Precedence goes by track, album, territory, format and period. The first of those that only one of
@@ -59,7 +60,8 @@
 - A manifest that's older than a change saved in its folder is damage. Every command, even `status`
   or `init`, then exits with 3, prints no figures, and alters nothing. A crash isn't damage.
 - The report is in order of batch, album and track, and then as in the input. A cell that a
-  spreadsheet would run as a formula gets a `'` before it.
+  spreadsheet would run as a formula gets a `'` before it. So does such a part of a cell, as in
+  `Live;'@Home`, and one that already looks marked, as in `''=`.
 - A statement considers every stored sale dated on or before its date. A sale's royalty there is the
   current one, or 0 if it's unmatched or ambiguous. Its payable is that less what earlier statements
   gave it, and may be negative.

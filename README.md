@@ -96,6 +96,11 @@ For a batch of three sales that were in yen, it might print:
 again. Offset each of its rows with a new id and the opposite amount instead. Sales that were only held,
 or whose lines come to 0, don't stand in the way. Closed statements stay as they were.
 
+To correct a batch from its report, save `report --batch N`, remove the batch, and add the edited report.
+A file whose header has all thirteen of the report's columns, in any order or case, is read without the `'`
+marks that `report` puts in ids and names such as `'=`. Its sales are priced afresh. **Keep all thirteen
+columns.** In any other file, even a statement or a report that lacks one, a `'` is part of the name.
+
 ## Backups
 Copy the whole folder between commands, and **restore it whole, into an empty folder.**
 

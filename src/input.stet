@@ -11,16 +11,18 @@ pub const rate_columns: List<Text> = [
   "id", "track", "album", "territory", "format", "from", "to", "percent",
 ]
 
-pub const sale_columns: List<Text> = [
-  "id", "track", "album", "territory", "format", "date", "amount",
-]
+const text_columns: List<Text> = ["id", "track", "album", "territory", "format"]
+pub const sale_columns: List<Text> = text_columns + ["date", "amount"]
+
+pub const report_columns: List<Text> =
+  sale_columns + ["batch", "outcome", "rate", "percent", "royalty", "explanation"]
 
 const wildcard = "*"
 
 pub data BadInput { line: Int, problem: Text }
 
 // How many cells a row has, and where to find the columns that we read.
-data Header { width: Int, positions: Map<Text, Int> }
+data Header { width: Int, positions: Map<Text, Int>, is_report: Bool }
 
 data Row { header: read Header, cells: [Text], line: Int }
 
@@ -74,7 +76,12 @@ fn read_rows<T: Owned>(
     }
 
     if reader.row.all(value => value.is_blank()) { continue }
-    row = read_row(Row { header, cells: reader.row, line: reader.line })
+    row = if header.is_report {
+      read_row(Row { header, cells: without_marks(header, reader.row), line: reader.line })
+    } else {
+      read_row(Row { header, cells: reader.row, line: reader.line })
+    }
+
     if line_of_id.put(id_of(row), reader.line) is some(first_line) {
       fail bad(reader.line, "the id \"{id_of(row)}\" is also on line {first_line}")
     }
@@ -101,7 +108,19 @@ fn read_header(edit reader: csv.Reader, columns: [Text], allows_other_columns: B
     fail bad(reader.line, "the column \"{other}\" isn't known")
   }
 
-  Header { width: names.size, positions }
+  is_report = report_columns.all(column => names.has(column))
+  Header { width: names.size, positions, is_report }
+}
+
+// Takes out the ' marks that keep a report's ids and names from running as formulas.
+fn without_marks(header: Header, cells: [Text]) -> List<Text> {
+  var unmarked = copy cells
+  for column in text_columns {
+    at = header.positions[column]
+    unmarked[at] = csv.unescape_formula(unicode.trim(cells[at]))
+  }
+
+  unmarked
 }
 
 fn read_rate(row: Row) -> Rate {

@@ -1,3 +1,6 @@
+import ./sales { Entry }
+import ./views { Report }
+
 const rate_header = "id,track,album,territory,format,from,to,percent\n"
 const sale_header = "id,track,album,territory,format,date,amount\n"
 
@@ -52,6 +55,74 @@ test "extra columns make no difference to the sales, whatever and wherever they 
   }
 
   expect read_sales(header.join(",") + "\n" + row.join(",")) == plain
+}
+
+fn expect_read_back(text: Str, amount: Money = 1) {
+  // No stored name is blank or a wildcard, or has spaces around it.
+  name = unicode.trim(text)
+  if name.is_empty() or name == wildcard { return }
+  names = Names { track: name, album: name, territory: name, format: name }
+  sale = Sale { id: name, facts: Facts { names, day: 0 }, amount }
+  var report = Report()
+  report.add(1, Entry { sale, decision: :unmatched })
+  expect read_sales(report.take_text()) == [sale]
+}
+
+const awkward: List<Text> = [
+  "",
+  "'",
+  "=",
+  "+",
+  "-",
+  "@",
+  ",",
+  ";",
+  "\t",
+  "\r",
+  "\n",
+  "\"",
+  " ",
+  "*",
+  "1",
+  "a",
+  "＝",
+  "\u{feff}",
+]
+
+test "a report reads back as its sales, for every name of up to four awkward characters" {
+  first = each(awkward)
+  for second in awkward {
+    for third in awkward {
+      for fourth in awkward { expect_read_back(first + second + third + fourth) }
+    }
+  }
+}
+
+test "a report reads back as its sales, whatever their names and amounts" (
+  picks: List<u8>,
+  text: Text,
+  amount: Money,
+) {
+  name = picks.map(pick => awkward[Int(pick) % awkward.size]).join("")
+  expect_read_back(name + text, amount)
+}
+
+fn albums_under(header: [Text]) -> List<Text> {
+  row = header.map(name => match name.trim().lower_ascii() {
+    "date" => "2026-01-01"
+    "amount" => "1"
+    else => " '= "
+  })
+
+  read_sales(header.join(",") + "\n" + row.join(",")).filter_map(sale => sale.facts.names.album)
+}
+
+test "a file is a report just if it has all of a report's columns" {
+  expect albums_under(report_columns.reversed().map(name => " {name.upper_ascii()}")) == ["="]
+  expect albums_under(report_columns + ["note", "rate"]) == ["="]
+
+  absent = each("batch", "outcome", "rate", "percent", "royalty", "explanation")
+  expect albums_under(report_columns.filter(name => name != absent) + ["note"]) == ["'="]
 }
 
 test "a column that's read can't be there twice" {

@@ -189,12 +189,7 @@ pub fn explanation(batch_number: Int, entry: Entry, plan: Plan) -> Text {
 // A CSV of sales with their prices, which is taken a piece at a time.
 pub type Report { out: csv.Writer }
 
-pub fn Report.new() -> Report {
-  out = spreadsheet(
-    input.sale_columns + ["batch", "outcome", "rate", "percent", "royalty", "explanation"]
-  )
-  Report { out }
-}
+pub fn Report.new() -> Report { Report { out: spreadsheet(input.report_columns) } }
 
 pub fn Report.add(edit self, batch_number: Int, entry: Entry) {
   write_sale(edit @out, entry.sale)

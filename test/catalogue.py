@@ -1,0 +1,58 @@
+#!/usr/bin/env python3
+"""Checks that $PROGRAM takes about as long to set rates that cover no sale in a store of a thousand
+segments as in a store of one. It runs in an empty folder."""
+import os
+import resource
+import subprocess
+from datetime import date, timedelta
+
+RATE_COUNT = 200_000
+
+
+def run(*args, rows=()):
+    """Returns what the command printed, and its CPU time, which other work disturbs little."""
+    def used():
+        usage = resource.getrusage(resource.RUSAGE_CHILDREN)
+        return usage.ru_utime + usage.ru_stime
+
+    before = used()
+    printed = subprocess.check_output([os.environ["PROGRAM"], *args], input="\n".join(rows), text=True)
+    return printed, used() - before
+
+
+def add_sales(store, rows):
+    run(store, "add-sales", "-", rows=["id,track,album,territory,format,date,amount", *rows])
+
+
+def day(number):
+    return date(2025, 1, 1) + timedelta(number)
+
+
+def time_rates(store, scope_of):
+    subprocess.run(f"rm -rf trial && cp -Rl {store} trial", shell=True, check=True)
+    rows = (f"r{n},{scope_of(n)},12" for n in range(RATE_COUNT))
+    printed, seconds = run(
+        "trial", "set-rates", "-", rows=["id,track,album,territory,format,from,to,percent", *rows]
+    )
+    assert "segments read: 0 of" in printed and "revisited: 0 of" in printed, printed
+    return seconds
+
+
+for store in ["small", "large"]:
+    run(store, "init")
+add_sales("small", [f"s,Undertow,Tides,FR,cd,{day(0)},1"])
+for batch in range(400):
+    add_sales("large", (f"d{batch}-{n},t{n},Tides,land{n},cd,{day(batch)},1" for n in range(100)))
+add_sales("large", (f"s{n},Undertow,Tides,FR,cd,2025-06-01,1" for n in range(2_500_000)))
+
+SCOPES = {
+    "new tracks": lambda n: f"New {n},,,,,",
+}
+
+slow = []
+for kind, scope_of in SCOPES.items():
+    small, large = (min(time_rates(store, scope_of) for _ in range(2)) for store in ["small", "large"])
+    print(f"{kind}: {small:.2f} s with one segment, {large:.2f} s with a thousand")
+    if large > 2 * small:
+        slow.append(kind)
+assert not slow, slow

@@ -38,6 +38,17 @@ def time_rates(store, scope_of):
     return seconds
 
 
+def one_new_name(n):
+    names = ["Undertow", "Tides", "FR", "cd"]
+    names[n % 4] = f"New {n}"
+    return ",".join(names) + ",,"
+
+
+def other_years(n):
+    first = 1000 + n // 10_000 if n % 2 else -1000 - n // 10_000
+    return f"t{n % 100},,land{n // 100 % 100},,{day(first)},{day(first + 30)}"
+
+
 for store in ["small", "large"]:
     run(store, "init")
 add_sales("small", [f"s,Undertow,Tides,FR,cd,{day(0)},1"])
@@ -47,6 +58,12 @@ add_sales("large", (f"s{n},Undertow,Tides,FR,cd,2025-06-01,1" for n in range(2_5
 
 SCOPES = {
     "new tracks": lambda n: f"New {n},,,,,",
+    "new albums in known places": lambda n: f",New {n},land{n % 100},cd,,",
+    "new territories for a known track": lambda n: f"Undertow,,New {n},,,",
+    "a new format for known tracks": lambda n: f"t{n % 100},,land{n // 100 % 100},tape,,",
+    "new tracks on days that have sales": lambda n: f"New {n},,,,{day(n % 400)},{day(n % 400)}",
+    "a new name in any one field": one_new_name,
+    "known names in earlier and later years": other_years,
 }
 
 slow = []

@@ -126,8 +126,9 @@ is refused in the same way. There are limits:
   change makes a *draft*, writes new files, and commits by renaming the draft over the manifest. It
   then leaves an empty *receipt*. Those two tell the files of a crash from those of a saved change.
 - **Edits** (src/engine.stet, revision.stet). A batch is sorted by album and track, and cut into
-  segments of 4,096 sales. An edit reads only the segments whose summaries allow a covered sale, and
-  rewrites only those in which a decision changed.
+  segments of 4,096 sales. An edit reads the segments whose summaries allow a covered sale, and
+  rewrites only those in which a decision changed. A rate that misses a segment waits for one that has
+  what it lacked (src/sieve.stet). If thousands keep missing narrowly, the segments are read instead.
 - **Statements** (src/statements.stet, closing.stet) keep their own copy of each line, in one file for
   each segment. A close skips the segments that the last one settled and no edit has rewritten since.
 

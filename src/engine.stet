@@ -341,7 +341,7 @@ fn revise_batch(edit store: Store, edit batch: Batch, edit revision: Revision, e
       }
     }
 
-    if not revision.edited.rates.any(rate => summary.may_overlap(rate.scope)) {
+    if not revision.may_touch(summary) {
       prove every disk: Contents {
         if files_hold(disk) and disk.is_sound_batch(old batch, revision.before) {
           disk.is_priced(had[at], revision.after.plan.rates)

@@ -5,12 +5,14 @@ import ./plan { Plan }
 import ./rates { Rate, are_in_order, differences, is_best }
 import ./sales { Entry, Sale, are_right }
 import ./scope { Facts }
+import ./sieve { Sieve }
 import ./summary { Summary }
 
 pub type Revision {
   pub readonly before: List<Rate>,
   pub readonly after: Matcher,
   pub readonly edited: Plan,  // It's probed too, so that a sale isn't tried against every rate.
+  sieve: Sieve,
 }
   claim every rate: Rate {
     @edited.rates.has(rate) == (@before.has(rate) != @after.plan.rates.has(rate))
@@ -27,7 +29,8 @@ pub fn Revision.new(take before: List<Rate>, take after: List<Rate>) -> Revision
   proved require are_in_order(after)
   claim result.before == old before and result.after.plan.rates == old after
 
-  Revision { edited: Plan(differences(before, after)), before, after: Matcher(after) }
+  edited = Plan(differences(before, after))
+  Revision { sieve: Sieve(edited.rates), edited, before, after: Matcher(after) }
 }
 
 pub spec fn is_covered(facts: Facts, rates: [Rate]) -> Bool {
@@ -54,6 +57,14 @@ pub spec fn Revision.is_same_edit(self, other: Revision) -> Bool {
   @before == other.before
     and @after.plan.rates == other.after.plan.rates
     and @edited.rates == other.edited.rates
+}
+
+// Whether the segment has to be read.
+pub fn Revision.may_touch(edit self, summary: Summary) -> Bool {
+  claim result == @edited.rates.any(rate => summary.may_overlap(rate.scope))
+  claim @is_same_edit(old self)
+
+  @sieve.may_overlap(@edited.rates, summary)
 }
 
 pub fn Revision.apply(edit self, edit entries: List<Entry>) -> Visits {

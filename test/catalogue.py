@@ -34,7 +34,8 @@ def time_rates(store, scope_of):
     printed, seconds = run(
         "trial", "set-rates", "-", rows=["id,track,album,territory,format,from,to,percent", *rows]
     )
-    assert "segments read: 0 of" in printed and "revisited: 0 of" in printed, printed
+    assert "revisited: 0 of" in printed, printed
+    assert "segments read: 0 of" in printed or scope_of is never_together, printed
     return seconds
 
 
@@ -49,11 +50,17 @@ def other_years(n):
     return f"t{n % 100},,land{n // 100 % 100},,{day(first)},{day(first + 30)}"
 
 
+def never_together(n):
+    """These are tried again and again, until it's cheaper to read the segments."""
+    return f"t{n % 100},Tides,land{n // 100 % 100},stream,,"
+
+
 for store in ["small", "large"]:
     run(store, "init")
 add_sales("small", [f"s,Undertow,Tides,FR,cd,{day(0)},1"])
 for batch in range(400):
-    add_sales("large", (f"d{batch}-{n},t{n},Tides,land{n},cd,{day(batch)},1" for n in range(100)))
+    album, form = [("Tides", "cd"), ("Dunes", "stream")][batch % 2]
+    add_sales("large", (f"d{batch}-{n},t{n},{album},land{n},{form},{day(batch)},1" for n in range(100)))
 add_sales("large", (f"s{n},Undertow,Tides,FR,cd,2025-06-01,1" for n in range(2_500_000)))
 
 SCOPES = {
@@ -64,6 +71,7 @@ SCOPES = {
     "new tracks on days that have sales": lambda n: f"New {n},,,,{day(n % 400)},{day(n % 400)}",
     "a new name in any one field": one_new_name,
     "known names in earlier and later years": other_years,
+    "known names that no segment has together": never_together,
 }
 
 slow = []

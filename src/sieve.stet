@@ -1,0 +1,119 @@
+// Finds whether any of an edit's rates may cover a segment, without trying each rate on each one.
+//
+// A rate that misses a segment is put aside under something that it needs and the segment lacks,
+// and isn't tried again until a segment has that.
+import ./rates { Rate }
+import ./scope { Day, Scope }
+import ./summary { Summary }
+
+type Need =
+  | track(Text)
+  | album(Text)
+  | territory(Text)
+  | format(Text)
+  | day_from(Int)
+  | day_through(Int)
+
+const need_count = 6
+
+// Which of a scope's needs is meant.
+type Turn = Int where 0 <= it < need_count
+
+fn need_of(scope: Scope, turn: Turn) -> Need? {
+  match turn {
+    0 => :track(try scope.names.track)
+    1 => :album(try scope.names.album)
+    2 => :territory(try scope.names.territory)
+    3 => :format(try scope.names.format)
+    4 => :day_from(try scope.first_day)
+    5 => :day_through(try scope.last_day)
+  }
+}
+
+fn Need.is_met(self, summary: Summary) -> Bool {
+  match self {
+    :track(name) => summary.vocabulary.tracks.has(name)
+    :album(name) => summary.vocabulary.albums.has(name)
+    :territory(name) => summary.vocabulary.territories.has(name)
+    :format(name) => summary.vocabulary.formats.has(name)
+    :day_from(day) => summary.last_day >= day
+    :day_through(day) => summary.first_day <= day
+  }
+}
+
+// The needs take turns, so a rate soon comes to rest under one that no segment meets, if it has
+// one.
+fn unmet_need(scope: Scope, summary: Summary, start: Turn) -> (Turn, Need)? {
+  claim (result is none) == summary.may_overlap(scope)
+  claim if result is some((turn, need)) {
+    need_of(scope, turn) == need and not need.is_met(summary)
+  }
+
+  for step in 0..need_count {
+    turn = (start + step) % need_count
+    if need_of(scope, turn) is some(need) and not need.is_met(summary) { return (turn, need) }
+  }
+
+  none
+}
+
+// Rates whose needs are all met, but never by one segment, don't come to rest. So tries are
+// rationed: there's one for each need of each rate, and for each segment about as many as reading
+// it would cost.
+const tries_per_segment = 4096
+
+// It knows the rates by their positions.
+pub type Sieve {
+  to_try: List<Int>,
+  aside: Map<Need, List<Int>> = Map(),
+  turns: List<Turn>,
+  tries_left: Size,
+  // The previous segment's days. No rate is aside for a day that they meet.
+  first_day: Day = 0,
+  last_day: Day = 0,
+}
+
+pub fn Sieve.new(rates: [Rate]) -> Sieve {
+  Sieve {
+    to_try: List.filled_by(rates.size, at => Int(at)),
+    turns: List.filled(rates.size, 0),
+    tries_left: need_count * rates.size,
+  }
+}
+
+// If it runs out of tries, it says that they may.
+pub fn Sieve.may_overlap(edit self, rates: [Rate], summary: Summary) -> Bool {
+  for need in @needs_to_check(summary) {
+    if need.is_met(summary) and @aside.swap_remove(need) is some(woken) { @to_try.extend(woken) }
+  }
+
+  @first_day = summary.first_day
+  @last_day = summary.last_day
+  @tries_left += tries_per_segment
+  while @to_try.last() is some(at) {
+    if @tries_left == 0 { return true }
+    @tries_left -= 1
+    (turn, need) = unmet_need(rates[at].scope, summary, @turns[at]) else return true
+    @turns[at] = turn
+    @aside.get_or_insert(need, []).push(at)
+    _ = @to_try.pop()
+  }
+
+  false
+}
+
+// The needs that rates wait for, or else those that this segment may newly meet, if they're fewer.
+fn Sieve.needs_to_check(self, summary: Summary) -> List<Need> {
+  names = summary.vocabulary
+  later = max(summary.last_day - @last_day, 0)
+  earlier = max(@first_day - summary.first_day, 0)
+  name_count = names.tracks.size + names.albums.size + names.territories.size + names.formats.size
+  if @aside.size <= name_count + later + earlier { return @aside.keys() }
+
+  names.tracks.map(name => Need.track(name))
+    + names.albums.map(name => Need.album(name))
+    + names.territories.map(name => Need.territory(name))
+    + names.formats.map(name => Need.format(name))
+    + List.filled_by(later, back => Need.day_from(summary.last_day - back))
+    + List.filled_by(earlier, on => Need.day_through(summary.first_day + on))
+}

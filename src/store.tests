@@ -319,3 +319,19 @@ test "a store from before there were marks opens, but not with an old manifest" 
   io.save("earlier/manifest", files["manifest"])
   expect_works("earlier", open_to_read("books").manifest)
 }
+
+test "a change stays in its folder when a link to it is pointed elsewhere" {
+  create("books")
+  create("other")
+  file_details.make_symlink("books", "current")
+  before = files_in("other")
+  change("current", (edit store) => {
+    _ = store.write(one_rate("a"))
+    io.remove("current")
+    file_details.make_symlink("other", "current")
+    store.manifest.rates = store.write(one_rate("b"))
+  })
+
+  expect files_in("other") == before
+  expect saved_rates() == one_rate("b")
+}

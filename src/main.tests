@@ -1,8 +1,10 @@
 // These tests run the real main on a simulated machine.
+import file_details
 import server/scenarios {
   CommandResult, check_all_or_nothing, check_concurrent, read_file, read_file_bytes, run_command,
   start_command, write_file,
 }
+import sim
 
 const rate_header = "id,track,album,territory,format,from,to,percent\n"
 
@@ -865,6 +867,78 @@ test "a removal takes its turn beside another command, even a close that pays it
       + [reads[0], "books remove-batch 1", "books add-sales may.csv"]
   )
   with_sales(() => check_concurrent("books remove-batch 1", other, reads: reads))
+}
+
+fn files_in(folder: Path) -> Map<Text, List<u8>> {
+  Map.of(io.list_names(folder), name => (name, io.read("{folder}/{name}")))
+}
+
+fn copy_files(from: Path, to: Str) {
+  for name, contents in files_in(from) { write_file("{to}/{name}", contents) }
+}
+
+// How the path `current` comes to mean the folder `other`, and where that leaves the two stores.
+table Switch | own: Str | other: Str {
+  relink     | "books"  | "other"
+  rename     | "moved"  | "books"
+}
+
+fn Switch.make(self) {
+  match self {
+    :relink => {
+      io.remove("current")
+      file_details.make_symlink("other", "current")
+    }
+    :rename => {
+      io.rename("books", "moved")
+      io.rename("other", "books")
+    }
+  }
+}
+
+test "whenever its path comes to mean another store, a change is saved in one and spares the other"
+    with scenarios {
+  command = each(Writer.all.map(writer => Text(writer.command)) + ["books remove-batch 1"])
+  (switch, operation) = (each(Switch.all), 2 + 7 * each(0..=40))
+  with_sales(() => {
+    copy_files("books", "other")
+    copy_files("books", "trial")
+    summary = output(command.replace("books", "trial"))
+    file_details.make_symlink("books", "current")
+    before = files_in("books")
+    (outcome, switched) = sim.pause_at_file_operation(
+      operation,
+      1m,
+      () => run_command(command.replace("books", "current")),
+      _ => switch.make(),
+    )
+
+    expect outcome == CommandResult { stdout: summary }
+    if switched is none { return }
+    expect operation < 282  // So the last operations are reached too.
+
+    expect files_in("./{switch.other}") == before
+    for read in reads {
+      expect output(read.replace("books", switch.own)) == output(read.replace("books", "trial"))
+    }
+  })
+}
+
+test "a change that's still reading its input has already chosen its store" with scenarios {
+  switch = each(Switch.all)
+  with_sales(() => {
+    copy_files("books", "other")
+    file_details.make_symlink("books", "current")
+    before = files_in("other")
+    process = start_command("current add-sales -")
+    expect process.wait_for_exit(1s) is none
+    switch.make()
+    process.type_text(sale_header + "s6,T,,FR,cd,2026-01-01,1\n")
+    process.close_input()
+    expect process.wait_for_exit(1m) == 0
+    expect files_in("./{switch.other}") == before
+    expect output("{switch.own} verify") == "verified 6 sales\n"
+  })
 }
 
 // Starts a command that keeps the store, stuck on its first segment, until `release_segment`.

@@ -10,7 +10,7 @@
 6. A batch, an edit, a removal or a statement is saved whole or not at all, whatever fails and whoever
    else is working. One that gives up waiting has changed nothing.
 7. A damaged store is reported, and is never read as other figures.
-8. A command never calls a change saved before it is.
+8. A change alters only the store where it began, and is never called saved unless it is.
 9. Sales that were once reported as saved are deleted only by `remove-batch`, and only from the batch
    that it names. It leaves the rates, and every other sale with its price and explanation, as they were.
 10. A closed statement never changes and is never lost, whatever is added, edited or removed later.

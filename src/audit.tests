@@ -6,7 +6,7 @@ import ./rates { Rate }
 import ./removal { remove_batch }
 import ./sales { Sale }
 import ./scope { Facts, Names, Scope }
-import ./store { change, create, open_to_read }
+import ./store { Site, change, create, open_to_read }
 
 with Fs, Disk, FileInfo, FileControl = FakeDisk.new()
 
@@ -14,10 +14,10 @@ with Fs, Disk, FileInfo, FileControl = FakeDisk.new()
 fn verdict_after<E>(mistake: fn(edit Store) fails E) -> Text {
   create("books")
   sale = Sale { id: "s", facts: Facts { names: Names {}, day: 0 }, amount: 1 }
-  _ = change("books", (edit store) => add_batch(edit store, "test", [sale]))
+  _ = change(Site("books"), (edit store) => add_batch(edit store, "test", [sale]))
   expect verify(open_to_read("books")) == 1
 
-  change("books", mistake)
+  change(Site("books"), mistake)
   _ = verify(open_to_read("books")) catch Inconsistent(e) { return e.problem }
   "passed"
 }
@@ -48,7 +48,7 @@ test "verify finds a wrong index" {
 fn statement_verdict_after<E>(mistake: fn(edit Store) fails E) -> Text {
   create("books")
   sale = Sale { id: "s", facts: Facts { names: Names {}, day: 0 }, amount: 1 }
-  change("books", (edit store) => {
+  change(Site("books"), (edit store) => {
     _ = set_rates(edit store, [Rate { id: "r", scope: Scope {}, percent: 10 }])
     _ = add_batch(edit store, "test", [sale])
     _ = close(edit store, 0, today: 1)
@@ -58,7 +58,7 @@ fn statement_verdict_after<E>(mistake: fn(edit Store) fails E) -> Text {
 
   expect verify(open_to_read("books")) == 1
 
-  change("books", mistake)
+  change(Site("books"), mistake)
   _ = verify(open_to_read("books")) catch WrongStatement(e) { return "{e.number}: {e.problem}" }
   "passed"
 }

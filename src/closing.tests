@@ -6,7 +6,7 @@ import ./queries { each_line, find_statement }
 import ./removal { AlreadyPaid, remove_batch }
 import ./sales { Sale }
 import ./statements { Kind, Line }
-import ./store { change, create, open_to_read }
+import ./store { Site, change, create, open_to_read }
 import ./money { Total }
 
 with Fs, Disk, FileInfo, FileControl = FakeDisk.new()
@@ -105,7 +105,7 @@ fn Books.sell(edit self, batch: [ModelSale]) {
   var free = List.filled_by(@sold.size + batch.size, at => Int(at))
   free.retain(position => not @sold.any(one => one.position == position))
   added = List.filled_by(batch.size, at => model.to_sale(free[at], batch[at]))
-  _ = change("books", (edit store) => add_batch(edit store, "test", added, segment_size: 2))
+  _ = change(Site("books"), (edit store) => add_batch(edit store, "test", added, segment_size: 2))
   @batch_count += 1
   for at, sale in batch {
     @sold.push(Sold { batch_number: @batch_count, position: free[at], sale })
@@ -135,13 +135,13 @@ fn Books.remove(edit self, number: Int) -> Bool {
 }
 
 fn remove_from_store(number: Int) {
-  _ = change("books", (edit store) => remove_batch(edit store, number))
+  _ = change(Site("books"), (edit store) => remove_batch(edit store, number))
 }
 
 fn Books.replace_rates(edit self, given: [ModelRate]) {
   ids = model.to_rates(@rates).map(rate => rate.id)
-  _ = change("books", (edit store) => remove_rates(edit store, ids))
-  _ = change("books", (edit store) => set_rates(edit store, model.to_rates(given)))
+  _ = change(Site("books"), (edit store) => remove_rates(edit store, ids))
+  _ = change(Site("books"), (edit store) => set_rates(edit store, model.to_rates(given)))
   @rates = given
 }
 
@@ -154,7 +154,7 @@ fn Books.close(edit self, through: Int) {
 }
 
 fn close_store(through: Int) {
-  _ = change("books", (edit store) => close(edit store, through - 1, today: 30))
+  _ = change(Site("books"), (edit store) => close(edit store, through - 1, today: 30))
 }
 
 fn previewed(through: Int) -> List<Row> {

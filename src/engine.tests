@@ -1,21 +1,21 @@
 import system { FakeDisk }
 import ./model { ModelRate, ModelSale }
 import ./scope { Day, Facts, Names, Scope }
-import ./store { change, create, open_to_read }
+import ./store { Site, change, create, open_to_read }
 
 with Fs, Disk, FileInfo, FileControl = FakeDisk.new()
 
 // Segments are tiny here, so that a few sales fill several.
 fn add(added: [Sale]) {
-  _ = change("books", (edit store) => add_batch(edit store, "test", added, segment_size: 2))
+  _ = change(Site("books"), (edit store) => add_batch(edit store, "test", added, segment_size: 2))
 }
 
 fn set(given: [Rate]) -> RatesEdited {
-  change("books", (edit store) => set_rates(edit store, given))
+  change(Site("books"), (edit store) => set_rates(edit store, given))
 }
 
 fn remove(ids: [Text]) -> RatesEdited {
-  change("books", (edit store) => remove_rates(edit store, ids))
+  change(Site("books"), (edit store) => remove_rates(edit store, ids))
 }
 
 fn sale(track: Str, day: Day) -> Sale {

@@ -18,7 +18,7 @@ import ./rates { Rate }
 import ./removal
 import ./sales { Sale }
 import ./statements { Line }
-import ./store { Store, StoreError }
+import ./store { Site, Store, StoreError }
 import ./views
 
 // Stores sales and royalty rates, and prices each sale by the rate that takes precedence.
@@ -101,7 +101,7 @@ claim before store.save_manifest(_, saved) {
 // Nor does one get around those by saving over a manifest that it hasn't read.
 claim before store.save_manifest(_, _) {
   store.read_manifest returned _
-    or (last io.list_names returned names and not names.has("manifest"))
+    or (last io.Folder.list_names returned names and not names.has("manifest"))
 }
 
 // No command overwrites or removes a file that the saved manifest needs.
@@ -136,7 +136,7 @@ claim before store.save_manifest(_, saved, draft) {
 }
 
 // Every command waits 60 seconds for its turn, and no longer.
-claim before io.lock(_, wait) { wait == 60s and io.lock never called }
+claim before io.Folder.lock(_, wait) { wait == 60s and io.Folder.lock never called }
 
 // Nothing is written or removed in any other way.
 claim never uses files except [
@@ -147,8 +147,9 @@ claim never uses files except [
   Store.add_mark,
   Store.remove_mark,
   io.make_folders,
-  io.lock,
-  io.sync,
+  io.Folder.lock,
+  io.Folder.open_to_edit,
+  io.Folder.sync,
 ]
 
 // Exit codes. A wrong command line gives 2.
@@ -160,19 +161,21 @@ fn run(folder: Path, command: Command) {
   // Only the command that names a batch removes it.
   claim before removal.remove_batch(_, number) { command == :remove_batch(number) }
 
+  // A change finds its site first, since its input may be slow to read.
   match command {
     :init => store.create(folder)
-    :set_rates(file) => set_rates(folder, input.read_rates(read_input(file.path())))
-    :remove_rates(ids) => remove_rates(folder, ids.map(id => Text(unicode.trim(id))))
-    :add_sales(file) => add_sales(folder, file.text(), input.read_sales(read_input(file.path())))
-    :remove_batch(number) => remove_batch(folder, number)
+    :set_rates(file) => set_rates(Site(folder), input.read_rates(read_input(file.path())))
+    :remove_rates(ids) => remove_rates(Site(folder), ids.map(id => Text(unicode.trim(id))))
+    :add_sales(file) =>
+      add_sales(Site(folder), file.text(), input.read_sales(read_input(file.path())))
+    :remove_batch(number) => remove_batch(Site(folder), number)
     :status => print(views.status(store.open_to_read(folder).manifest))
     :report(options) => print_report(store.open_to_read(folder), options)
     :explain(sale_id) => print(explain(store.open_to_read(folder), unicode.trim(sale_id)))
     :conflicts => print(views.conflict_table(queries.conflicts(store.open_to_read(folder))))
     :rates => print(views.rates_csv(read_rates(folder)))
     :plan => print(views.probe_order(Plan(read_rates(folder))))
-    :close(date) => close(folder, date)
+    :close(date) => close(Site(folder), date)
     :preview(date, grouping) => print_preview(store.open_to_read(folder), date, grouping)
     :statement(number, grouping) => print_statement(store.open_to_read(folder), number, grouping)
     :statements => print(views.statements_csv(store.open_to_read(folder).manifest.statements))
@@ -185,52 +188,52 @@ spec fn is_saved(opened: Store) -> Bool {
   last store.save_manifest(_, saved) returned _ and saved == opened.manifest
 }
 
-fn set_rates(folder: Path, given: [Rate]) {
+fn set_rates(take site: Site, given: [Rate]) {
   proved require given.all_distinct(rate => rate.id)
   claim if succeeds {
     any engine.set_rates(opened, passed) returned _ { passed == given and is_saved(opened) }
   }
 
-  edited = store.change(folder, (edit opened) => engine.set_rates(edit opened, given))
+  edited = store.change(site, (edit opened) => engine.set_rates(edit opened, given))
   confirm(views.rates_edited(edited))
 }
 
-fn remove_rates(folder: Path, ids: [Text]) {
+fn remove_rates(take site: Site, ids: [Text]) {
   claim if succeeds {
     any engine.remove_rates(opened, passed) returned _ { passed == ids and is_saved(opened) }
   }
 
-  edited = store.change(folder, (edit opened) => engine.remove_rates(edit opened, ids))
+  edited = store.change(site, (edit opened) => engine.remove_rates(edit opened, ids))
   confirm(views.rates_edited(edited))
 }
 
-fn add_sales(folder: Path, source: Str, given: [Sale]) {
+fn add_sales(take site: Site, source: Str, given: [Sale]) {
   proved require given.all_distinct(sale => sale.id)
   claim if succeeds {
     any engine.add_batch(opened, _, passed) returned _ { passed == given and is_saved(opened) }
   }
 
-  added = store.change(folder, (edit opened) => engine.add_batch(edit opened, source, given))
+  added = store.change(site, (edit opened) => engine.add_batch(edit opened, source, given))
   confirm(views.batch_added(added))
 }
 
-fn remove_batch(folder: Path, number: Int) {
+fn remove_batch(take site: Site, number: Int) {
   claim if succeeds {
     any removal.remove_batch(opened, passed) returned _ { passed == number and is_saved(opened) }
   }
 
-  removed = store.change(folder, (edit opened) => removal.remove_batch(edit opened, number))
+  removed = store.change(site, (edit opened) => removal.remove_batch(edit opened, number))
   confirm(views.batch_removed(removed))
 }
 
-fn close(folder: Path, date: time.Date) {
+fn close(take site: Site, date: time.Date) {
   claim if succeeds {
     any closing.close(opened, passed, _) returned _ {
       passed == date.day_number() and is_saved(opened)
     }
   }
 
-  statement = store.change(folder, (edit opened) => {
+  statement = store.change(site, (edit opened) => {
     closing.close(edit opened, date.day_number(), today: time.date(Clock.now()).day_number())
   })
 

@@ -4,17 +4,17 @@ import ./engine { AlreadyStored, add_batch, set_rates }
 import ./model { ModelRate, ModelSale }
 import ./queries { Filter, UnknownBatch, each_entry }
 import ./sales { Entry, Sale }
-import ./store { change, create, open_to_read }
+import ./store { Site, change, create, open_to_read }
 import ./rates
 
 with Fs, Disk, FileInfo, FileControl = FakeDisk.new()
 
 fn add(folder: Path, source: Str, added: [Sale]) {
-  _ = change(folder, (edit store) => add_batch(edit store, source, added, segment_size: 2))
+  _ = change(Site(folder), (edit store) => add_batch(edit store, source, added, segment_size: 2))
 }
 
 fn remove(number: Int) -> BatchRemoved {
-  change("books", (edit store) => remove_batch(edit store, number))
+  change(Site("books"), (edit store) => remove_batch(edit store, number))
 }
 
 // All that a user can see of a store's rates and sales.
@@ -54,7 +54,7 @@ test "a store is as it would be if the removed batches' files had held no sales"
         files.push(file)
       }
       :set(given) =>
-        _ = change("books", (edit store) => set_rates(edit store, model.to_rates(given)))
+        _ = change(Site("books"), (edit store) => set_rates(edit store, model.to_rates(given)))
       :remove(number) => if 1 <= number <= files.size {
         removed = remove(number)
         expect removed.before.sales().count == files.sum(file => file.size)
@@ -68,7 +68,7 @@ test "a store is as it would be if the removed batches' files had held no sales"
 
   found = seen("books")
   create("afresh")
-  _ = change("afresh", (edit store) => set_rates(edit store, found.rates))
+  _ = change(Site("afresh"), (edit store) => set_rates(edit store, found.rates))
   for at, file in files { add("afresh", "file {at}", sales_of(file)) }
   expect found == seen("afresh")
 }

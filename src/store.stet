@@ -7,7 +7,6 @@
 // been put back. A change leaves marks in the folder that tell the two apart.
 import bytes { Anywhere, Bytes }
 import crc
-import file_details
 import file_trees
 import io
 import ./layout { FileOf, Manifest, data_headers, header_size }
@@ -36,14 +35,19 @@ pub type StoreError =
   | damaged(file: Text)
   | unreadable(file: Text)
 
-// An open store. It holds the folder's lock, which readers share and a writer has alone.
-pub type Store { folder: Path, _lock: io.Lock, first_new_number: Int, pub manifest: Manifest }
+// Where a change will be made. Its folder is opened once, since the path may come to mean another.
+pub type Site { path: Path, folder: io.Folder? }
+
+// An open store. It holds the folder's lock, which readers share and a writer has alone. It has no
+// path, so it can't reach any other folder.
+pub type Store { folder: io.Folder, _lock: io.Lock, first_new_number: Int, pub manifest: Manifest }
 
 // Makes an empty store. One that's already there is kept as it is.
-pub fn create(folder: Path) {
-  io.make_folders(folder)
+pub fn create(path: Path) {
+  io.make_folders(path)
+  folder = io.Folder.open_to_edit(path)
   _lock = take_turn(folder, shared: false)
-  names = io.list_names(folder)
+  names = folder.list_names()
   if names.has(manifest_name) {
     // It's saved again because an earlier run may have stopped before it was durable.
     save_manifest(folder, read_manifest(folder))
@@ -55,11 +59,17 @@ pub fn create(folder: Path) {
   save_manifest(folder, Manifest {})
 }
 
-pub fn open_to_read(folder: Path) -> Store { open(folder, shared: true) }
+pub fn open_to_read(path: Path) -> Store { open(open_folder(path, shared: true), shared: true) }
+
+// A folder that can't be opened yet is tried again, and reported, by `change`.
+pub fn Site.new(path: Path) -> Site {
+  Site { path, folder: (some(open_folder(path, shared: false))) catch _ { none } }
+}
 
 // Every change goes through here. Nothing is committed if `work` fails.
-pub fn change<R: Owned, E>(folder: Path, work: fn(edit Store) -> R fails E) -> R {
-  var store = open(folder, shared: false)
+pub fn change<R: Owned, E>(take site: Site, work: fn(edit Store) -> R fails E) -> R {
+  Site { path, folder } = take site
+  var store = open(folder else open_folder(path, shared: false), shared: false)
   store.clear_leftovers()
   outcome = work(edit store)
   if store.commit() is some(e) {
@@ -71,7 +81,7 @@ pub fn change<R: Owned, E>(folder: Path, work: fn(edit Store) -> R fails E) -> R
 
 pub fn Store.read<T: Bytes<Anywhere> + Owned>(self, file: FileOf<T>) -> T {
   name = data_name(file.number)
-  decode<T>(name, io.read("{@folder}/{name}"), file.checksum)
+  decode<T>(name, @folder.read(name), file.checksum)
 }
 
 // The file only becomes part of the store if it's put in the manifest.
@@ -84,28 +94,34 @@ pub fn Store.write<T: Bytes<Anywhere>>(edit self, value: T) -> FileOf<T> {
   if not @has_written() { @add_mark(:draft) }
 
   // Someone else's file may have the next name.
-  while io.exists("{@folder}/{data_name(@manifest.next_file_number)}") {
-    @manifest.next_file_number += 1
-  }
+  while @folder.exists(data_name(@manifest.next_file_number)) { @manifest.next_file_number += 1 }
 
   encoded = bytes.encode(value)
   number = @manifest.next_file_number
-  io.save("{@folder}/{data_name(number)}", encoded)
+  @folder.save(data_name(number), encoded)
   @manifest.next_file_number += 1
   FileOf { number, checksum: checksum(encoded) }
 }
 
-fn open(folder: Path, shared: Bool) -> Store {
-  if not io.exists("{folder}/{manifest_name}") { fail StoreError.no_store }
+fn open_folder(path: Path, shared: Bool) -> io.Folder {
+  (if shared {
+    io.Folder.open_to_read(path)
+  } else {
+    io.Folder.open_to_edit(path)
+  }) catch io.Error { reason: :missing | :not_folder, .. } {
+    fail StoreError.no_store
+  }
+}
+
+fn open(take folder: io.Folder, shared: Bool) -> Store {
+  if not folder.exists(manifest_name) { fail StoreError.no_store }
   lock = take_turn(folder, shared)
   manifest = read_manifest(folder)
   Store { folder, _lock: lock, first_new_number: manifest.next_file_number, manifest }
 }
 
-fn take_turn(folder: Path, shared: Bool) -> io.Lock {
-  io.lock("{folder}/", max_wait, shared) catch io.Error { reason: :busy, .. } {
-    fail StoreError.busy
-  }
+fn take_turn(folder: io.Folder, shared: Bool) -> io.Lock {
+  folder.lock(max_wait, shared) catch io.Error { reason: :busy, .. } { fail StoreError.busy }
 }
 
 fn Store.has_written(self) -> Bool { @manifest.next_file_number != @first_new_number }
@@ -113,7 +129,7 @@ fn Store.has_written(self) -> Bool { @manifest.next_file_number != @first_new_nu
 // Once the manifest is saved, a failure to remove the unused files is returned and not raised.
 fn Store.commit(self) -> io.Error? {
   // Until the new manifest is durable, a power cut could bring back one that needs the old files.
-  claim before io.remove(_, _) { save_manifest returned _ }
+  claim before io.Folder.remove(_, _) { save_manifest returned _ }
   claim if succeeds { Store.add_mark(_, :receipt) returned _ }
 
   draft: Text? = if @has_written() { Mark.draft.file_name(@first_new_number) } else { none }
@@ -125,7 +141,7 @@ fn Store.commit(self) -> io.Error? {
 
 // Tidies up in case the last change was interrupted.
 fn Store.clear_leftovers(self) {
-  (used, present) = (@manifest.file_numbers(), numbers_in(io.list_names(@folder), data_suffix))
+  (used, present) = (@manifest.file_numbers(), numbers_in(@folder.list_names(), data_suffix))
 
   // With a file missing, the manifest may be an old copy, and the "leftovers" the only good data.
   if used.difference(present).keys().first() is some(number) {
@@ -151,7 +167,7 @@ fn end_of_run(present: Set<Int>, start: Int) -> Int {
 }
 
 fn Store.remove_unused_files(self) {
-  names = io.list_names(@folder)
+  names = @folder.list_names()
   for number in numbers_in(names, data_suffix).difference(@manifest.file_numbers()) {
     if @manifest.has_issued(number) { @remove_file(number) }
   }
@@ -161,45 +177,43 @@ fn Store.remove_unused_files(self) {
     if number != @manifest.next_file_number { @remove_mark(:receipt, number) }
   }
 
-  io.sync(@folder)
+  @folder.sync()
 }
 
 fn Store.remove_file(self, number: Int) {
-  if is_data_file(@folder, number) { io.remove("{@folder}/{data_name(number)}", durable: false) }
+  if is_data_file(@folder, number) { @folder.remove(data_name(number), durable: false) }
 }
 
 fn Store.add_mark(self, mark: Mark) {
   // A draft will become the manifest, so it's given that file's permissions.
-  path: Path = "{@folder}/{mark.file_name(@manifest.next_file_number)}"
-  if not io.exists(path) {
-    _ = io.create_new(path, replacing: "{@folder}/{manifest_name}")
-  }
+  name = mark.file_name(@manifest.next_file_number)
+  if not @folder.exists(name) { _ = @folder.create_new(name, replacing: manifest_name) }
 
-  io.sync(@folder)
+  @folder.sync()
 }
 
 fn Store.remove_mark(self, mark: Mark, number: Int) {
-  io.remove("{@folder}/{mark.file_name(number)}", durable: false)
+  @folder.remove(mark.file_name(number), durable: false)
 }
 
-fn save_manifest(folder: Path, manifest: Manifest, draft: Text? = none) {
+fn save_manifest(folder: io.Folder, manifest: Manifest, draft: Text? = none) {
   encoded = bytes.encode(manifest)
-  path: Path = "{folder}/{draft else manifest_name}"
-  io.save(path, concat([checksum(encoded).le_bytes(), encoded]))
-  if draft is not none { io.rename(path, "{folder}/{manifest_name}") }
+  name = draft else manifest_name
+  folder.save(name, concat([checksum(encoded).le_bytes(), encoded]))
+  if draft is not none { folder.rename(name, manifest_name) }
 }
 
 // Fails if the manifest is damaged, or older than a change that was saved in the folder.
-fn read_manifest(folder: Path) -> Manifest {
-  saved = io.read("{folder}/{manifest_name}")
+fn read_manifest(folder: io.Folder) -> Manifest {
+  saved = folder.read(manifest_name)
   expected = saved.le64(0) else fail StoreError.damaged(manifest_name)
   manifest = decode<Manifest>(manifest_name, saved[checksum_size..], expected)
   refuse_later_files(folder, manifest.next_file_number)
   manifest
 }
 
-fn refuse_later_files(folder: Path, next: Int) {
-  names = io.list_names(folder)
+fn refuse_later_files(folder: io.Folder, next: Int) {
+  names = folder.list_names()
   receipts = numbers_in(names, Mark.receipt.suffix)
   for number in receipts {
     if number > next { fail StoreError.outdated(Mark.receipt.file_name(number)) }
@@ -218,10 +232,10 @@ fn refuse_later_files(folder: Path, next: Int) {
 }
 
 // Tells a store's data file from someone else's that has the same kind of name.
-fn is_data_file(folder: Path, number: Int) -> Bool {
-  path: Path = "{folder}/{data_name(number)}"
-  if file_details.metadata(path, follow: false)?.kind != :file { return false }
-  file = io.open(path) catch io.Error { reason: :denied, .. } { return false }
+fn is_data_file(folder: io.Folder, number: Int) -> Bool {
+  name = data_name(number)
+  if folder.stat(name)?.kind != :file { return false }
+  file = folder.open(name) catch io.Error { reason: :denied, .. } { return false }
   header = file.read_exact(0, header_size) else return false
   data_headers.has(header)
 }

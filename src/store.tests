@@ -1,3 +1,4 @@
+import file_details
 import system { FakeDisk }
 import ./layout { Batch, IdFile, RateFile, SummaryFile }
 import ./rates { Rate }
@@ -8,7 +9,7 @@ with Fs, Disk, FileInfo, FileControl = FakeDisk.new()
 fn one_rate(id: Str) -> RateFile { RateFile([Rate { id, scope: Scope {}, percent: 10 }]) }
 
 fn save_rate(id: Str) {
-  change("books", (edit store) => { store.manifest.rates = store.write(one_rate(id)) })
+  change(Site("books"), (edit store) => { store.manifest.rates = store.write(one_rate(id)) })
 }
 
 fn saved_rates() -> RateFile? {
@@ -37,7 +38,7 @@ type NearNumber = Int where 1 <= it <= 16
 data Refused {}
 
 fn make(attempt: Attempt) {
-  change("books", (edit store) => {
+  change(Site("books"), (edit store) => {
     for _ in 0..attempt.file_count { store.manifest.rates = store.write(one_rate("a")) }
     if attempt.is_refused { fail Refused {} }
   }) catch Refused(_) {}
@@ -95,7 +96,7 @@ test "a copy of a data file that's named for its date isn't damage" {
 
 test "a change that fails commits nothing" {
   create("books")
-  expect change("books", (edit store) => {
+  expect change(Site("books"), (edit store) => {
     store.manifest.rates = store.write(one_rate("a"))
     _ = io.read("absent")
   }) fails io.Error { reason: :missing, .. }
@@ -135,7 +136,7 @@ test "a rate file is only read if its ids are in order, with none twice" {
   create("books")
   second_id = each("a", "b", "c")
   loose = LooseRateFile { rates: one_rate("b").rates + one_rate(second_id).rates }
-  change("books", (edit store) => {
+  change(Site("books"), (edit store) => {
     file = store.write(loose)
     store.manifest.rates = FileOf { number: file.number, checksum: file.checksum }
   })
@@ -173,7 +174,7 @@ test "a change keeps the manifest's permissions" {
 
 test "the files of a failed change don't keep the disk full" {
   create("books")
-  expect change("books", (edit store) => {
+  expect change(Site("books"), (edit store) => {
     _ = store.write(one_rate("long".repeat(10_000)))
     Fs.free_bytes = 0
   }) fails io.Error { reason: :full, .. }
@@ -197,7 +198,7 @@ fn play(step: Step) -> Bool {
   if step.mishap is :power_cut(count, _) { Disk.power_loss_after = count }
 
   var is_reported = true
-  change("books", (edit store) => {
+  change(Site("books"), (edit store) => {
     match step.kind {
       :edit_rates => store.manifest.rates = store.write(one_rate("a"))
       :add_batch => {
@@ -230,14 +231,14 @@ fn copy_into(folder: Path, files: Files) {
 fn expect_refused(folder: Path) {
   before = files_in(folder)
   expect open_to_read(folder) fails StoreError.outdated(_)
-  expect change(folder, (edit _store) => {}) fails StoreError.outdated(_)
+  expect change(Site(folder), (edit _store) => {}) fails StoreError.outdated(_)
   expect create(folder) fails StoreError.outdated(_)
   expect files_in(folder) == before
 }
 
 fn expect_works(folder: Path, manifest: Manifest) {
   create(folder)
-  change(folder, (edit _store) => {})
+  change(Site(folder), (edit _store) => {})
   expect open_to_read(folder).manifest == manifest
 }
 
@@ -325,7 +326,7 @@ test "a change stays in its folder when a link to it is pointed elsewhere" {
   create("other")
   file_details.make_symlink("books", "current")
   before = files_in("other")
-  change("current", (edit store) => {
+  change(Site("current"), (edit store) => {
     _ = store.write(one_rate("a"))
     io.remove("current")
     file_details.make_symlink("other", "current")

@@ -1,6 +1,6 @@
 import file_details
 import system { FakeDisk }
-import ./layout { Batch, IdFile, RateFile, SummaryFile }
+import ./layout { Batch, EntryFile, IdFile, RateFile, SummaryFile }
 import ./rates { Rate }
 import ./scope { Scope }
 
@@ -184,7 +184,7 @@ test "the files of a failed change don't keep the disk full" {
 }
 
 type Kind = add_batch | edit_rates
-type OperationCount = Int where 0 <= it <= 50
+type OperationCount = Int where 0 <= it <= 60
 
 // What stops a change, and after how many disk operations.
 type Mishap = no_mishap | refusal | disk_error(OperationCount) | power_cut(OperationCount, seed: u8)
@@ -193,12 +193,13 @@ data Step { kind: Kind, mishap: Mishap = :no_mishap }
 type Steps = List<Step> where it.size <= 5
 
 // Returns whether the change was reported as saved.
-fn play(step: Step) -> Bool {
+fn play(step: Step, segment_count: Int = 0) -> Bool {
   if step.mishap is :disk_error(count) { Fs.failing_changes = [count] }
   if step.mishap is :power_cut(count, _) { Disk.power_loss_after = count }
 
   var is_reported = true
   change(Site("books"), (edit store) => {
+    for _ in 0..segment_count { _ = store.write(EntryFile { entries: [] }) }
     match step.kind {
       :edit_rates => store.manifest.rates = store.write(one_rate("a"))
       :add_batch => {
@@ -284,7 +285,7 @@ test "after any history, a manifest is refused just if a later change was saved"
 }
 
 test "wherever a change stops, a manifest is refused just if a later change was saved" {
-  count = each(0..=50)
+  count = each(0..=60)
   mishap: Mishap = each(:disk_error(count), :power_cut(count, 0), :power_cut(count, 1))
   retries = List.filled(each(0, 1), Step { kind: :add_batch })
   check_restores([Step { kind: :edit_rates }, Step { kind: each(Kind.all), mishap }] + retries)
@@ -294,8 +295,45 @@ test "those mishaps reach every disk operation of a change" {
   create("books")
   expect play(Step { kind: :edit_rates })
   before = Fs.changes_tried
-  expect play(Step { kind: each(Kind.all) })
+  expect play(Step { kind: each(Kind.all) }, segment_count: 2)
   expect OperationCount.of(Fs.changes_tried - before) is not none
+}
+
+// A change of any size, during which someone else's file may be in the folder.
+data Workday { step: Step, segment_count: FileCount, visitor: NearNumber? = none }
+
+type Workdays = List<Workday> where it.size <= 5
+
+// The store is copied to one folder every night, and nothing is ever removed from there.
+fn check_nightly_backups(days: [Workday]) {
+  create("books")
+  for at, day in days {
+    path: Path = "books/{data_name(day.visitor else 0)}"
+    is_visited = not io.exists(path)
+    if is_visited { io.save(path, "mine") }
+    expect play(day.step, day.segment_count) or day.step.mishap != :no_mishap
+    if is_visited { io.remove(path) }
+
+    copy_into("nightly", files_in("books"))
+    io.sync_tree("nightly")
+    copy_into("restored{at}", files_in("nightly"))
+    manifest = copy open_to_read("books").manifest
+    expect_works("restored{at}", manifest)
+    expect numbers_in(io.list_names("restored{at}"), data_suffix) == manifest.file_numbers()
+  }
+}
+
+test "after any history, a store and its nightly backup both work" (days: Workdays) {
+  check_nightly_backups(days)
+}
+
+test "wherever a large change stops, a store and its nightly backup both work" {
+  count = each(0..=60)
+  mishap: Mishap = each(:disk_error(count), :power_cut(count, 0))
+  visitor: NearNumber? = each(none, 2)
+  stopped = Workday { step: Step { kind: :add_batch, mishap }, segment_count: 2, visitor }
+  small = Workday { step: Step { kind: :edit_rates }, segment_count: 0 }
+  check_nightly_backups([stopped] + List.filled(4, small))
 }
 
 type Kinds = List<Kind> where it.size <= 12

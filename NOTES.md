@@ -54,9 +54,9 @@
 - Removing a rate that isn't there refuses the whole command.
 - A file with no sales makes an empty batch.
 - `init` needs a missing or empty folder, and leaves an existing store as it is.
-- The store's files are `manifest`, and numbers from `00000001` that end in `.dat`, `.bestmatch-draft`
-  or `.bestmatch-receipt`. Other files in its folder aren't damage, and are left alone. That includes
-  a `.dat` of any number that doesn't begin as a store's data files do.
+- The store's files are `manifest`, numbers from `00000001` that end in `.dat`, and numbered names that
+  end in `.bestmatch-draft` or `.bestmatch-receipt`. Other files in its folder aren't damage, and are
+  left alone. That includes a `.dat` of any number that doesn't begin as a store's data files do.
 - A manifest that's older than a change saved in its folder is damage. Every command, even `status`
   or `init`, then exits with 3, prints no figures, and alters nothing. A crash isn't damage.
 - The report is in order of batch, album and track, and then as in the input. A cell that a

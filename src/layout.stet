@@ -10,11 +10,15 @@ import ./summary { Summary }
 // A data file that holds a T. The checksum also tells it from another file put in its place.
 pub data FileOf<T> { number: Int, checksum: u64 }
 
+// A random number, so that no two stores or copies make the same change.
+pub type ChangeId = Int
+
 pub data Manifest {
   next_file_number: Int = 1,
   rates: FileOf<RateFile>? = none,
   batches: List<Batch> = [],
   statements: List<Statement> = [],
+  changes: List<ChangeId> = [],  // Those that led here. Earlier versions gave theirs no ids.
 }
 
 // The sales of one input file. A sale stays in the segment that it was first put in, so the ids and
@@ -71,18 +75,13 @@ pub SummaryFile is Bytes { is_saved = true }
 pub LineFile is Bytes { is_saved = true }
 pub SettledFile is Bytes { is_saved = true }
 
-// How data files begin: those of rates, of entries, of ids or summaries, of lines, and of what's
-// settled. A new field changes its record's header, and the old one then has to stay here for the
-// files that are already saved.
+// How earlier versions' data files begin. Those of entries and of lines are for one segment. Every
+// finished change also has one of rates, of ids or summaries, or of what's settled.
 pub const header_size = 3
+pub const segment_headers: List<List<u8>> = [[0x81, 0xab, 0xed], [0x81, 0xd8, 0xc7]]
 
-pub const data_headers: List<List<u8>> = [
-  [0x81, 0x52, 0x7e],
-  [0x81, 0xab, 0xed],
-  [0x81, 0x33, 0xfb],
-  [0x81, 0xd8, 0xc7],
-  [0x81, 0xd8, 0x4e],
-]
+pub const data_headers: List<List<u8>> =
+  segment_headers + [[0x81, 0x52, 0x7e], [0x81, 0x33, 0xfb], [0x81, 0xd8, 0x4e]]
 
 // Each kind of file reads back as it was written.
 claim every file: Manifest { bytes.try_decode<Manifest>(bytes.encode(file)) == file }

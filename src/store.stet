@@ -4,19 +4,21 @@
 // leaves the old state, so there's nothing to recover. The next change deletes what it wrote.
 //
 // Files that the manifest hasn't reached may also be a saved change's, if an old copy of it has
-// been put back. A change leaves marks in the folder that tell the two apart.
+// been put back. A change stamps its files, and leaves marks in the folder, to tell the two apart.
 import bytes { Anywhere, Bytes }
 import crc
 import file_trees
 import io
-import ./layout { FileOf, Manifest, data_headers, header_size }
+import ./layout { ChangeId, FileOf, Manifest, data_headers, header_size, segment_headers }
+import ./stamp { Stamp, stamp_size, without_stamp }
 
 const manifest_name = "manifest"
 const data_suffix = ".dat"
 const checksum_size = 8
 const max_wait = 60s
 
-// A file that's named for a manifest's next file number. Only its name is ever read.
+// A file that's named for a manifest's next file number and for a change. Only its name is ever
+// read.
 table Mark | suffix: Str {
   // A change from that manifest has begun to write. It's saved by renaming its draft over the
   // manifest, so no crash can leave a saved change looking unfinished.
@@ -25,6 +27,8 @@ table Mark | suffix: Str {
   // can't take away a later receipt.
   receipt  | ".bestmatch-receipt"
 }
+
+data Label { number: Int, change: ChangeId? = none }
 
 pub type StoreError =
   | no_store
@@ -40,7 +44,13 @@ pub type Site { path: Path, folder: io.Folder? }
 
 // An open store. It holds the folder's lock, which readers share and a writer has alone. It has no
 // path, so it can't reach any other folder.
-pub type Store { folder: io.Folder, _lock: io.Lock, first_new_number: Int, pub manifest: Manifest }
+pub type Store {
+  folder: io.Folder,
+  _lock: io.Lock,
+  first_new_number: Int,
+  change: ChangeId,
+  pub manifest: Manifest,
+}
 
 // Makes an empty store. One that's already there is kept as it is.
 pub fn create(path: Path) {
@@ -91,13 +101,17 @@ pub fn Store.write<T: Bytes<Anywhere>>(edit self, value: T) -> FileOf<T> {
     old @manifest.next_file_number <= result.number < @manifest.next_file_number
   }
 
-  if not @has_written() { @add_mark(:draft) }
+  if not @has_written() {
+    @manifest.changes.push(@change)
+    @add_mark(:draft, @draft())
+  }
 
   // Someone else's file may have the next name.
   while @folder.exists(data_name(@manifest.next_file_number)) { @manifest.next_file_number += 1 }
 
-  encoded = bytes.encode(value)
   number = @manifest.next_file_number
+  var encoded = @stamp(number).encode()
+  bytes.encode_to(value, edit encoded)
   @folder.save(data_name(number), encoded)
   @manifest.next_file_number += 1
   FileOf { number, checksum: checksum(encoded) }
@@ -117,7 +131,13 @@ fn open(take folder: io.Folder, shared: Bool) -> Store {
   if not folder.exists(manifest_name) { fail StoreError.no_store }
   lock = take_turn(folder, shared)
   manifest = read_manifest(folder)
-  Store { folder, _lock: lock, first_new_number: manifest.next_file_number, manifest }
+  Store {
+    folder,
+    _lock: lock,
+    first_new_number: manifest.next_file_number,
+    change: Random.below(Int.max_value()),
+    manifest,
+  }
 }
 
 fn take_turn(folder: io.Folder, shared: Bool) -> io.Lock {
@@ -125,23 +145,31 @@ fn take_turn(folder: io.Folder, shared: Bool) -> io.Lock {
 }
 
 fn Store.has_written(self) -> Bool { @manifest.next_file_number != @first_new_number }
+fn Store.draft(self) -> Label { Label { number: @first_new_number, change: @change } }
+
+fn Store.stamp(self, number: Int) -> Stamp {
+  Stamp { number, start: @first_new_number, change: @change }
+}
+
+fn receipt_of(manifest: Manifest) -> Label { Label { number: manifest.next_file_number } }
 
 // Once the manifest is saved, a failure to remove the unused files is returned and not raised.
 fn Store.commit(self) -> io.Error? {
   // Until the new manifest is durable, a power cut could bring back one that needs the old files.
   claim before io.Folder.remove(_, _) { save_manifest returned _ }
-  claim if succeeds { Store.add_mark(_, :receipt) returned _ }
+  claim if succeeds { Store.add_mark(_, :receipt, _) returned _ }
 
-  draft: Text? = if @has_written() { Mark.draft.file_name(@first_new_number) } else { none }
+  draft: Text? = if @has_written() { Mark.draft.file_name(@draft()) } else { none }
   save_manifest(@folder, @manifest, draft)
-  @add_mark(:receipt)
+  @add_mark(:receipt, receipt_of(@manifest))
   @remove_unused_files() catch e { return e }
   none
 }
 
 // Tidies up in case the last change was interrupted.
 fn Store.clear_leftovers(self) {
-  (used, present) = (@manifest.file_numbers(), numbers_in(@folder.list_names(), data_suffix))
+  names = @folder.list_names()
+  (used, present) = (@manifest.file_numbers(), data_numbers(names))
 
   // With a file missing, the manifest may be an old copy, and the "leftovers" the only good data.
   if used.difference(present).keys().first() is some(number) {
@@ -150,8 +178,15 @@ fn Store.clear_leftovers(self) {
 
   // An unfinished change's files can go before the manifest is durable, and may be what filled the
   // disk. They're removed from the end and before their draft, in case we're stopped too.
-  next = @manifest.next_file_number
+  (next, drafts) = (@manifest.next_file_number, Mark.draft.labels_in(names))
   for number in reverse next..end_of_run(present, next) { @remove_file(number) }
+  for number in present {
+    if number >= next
+        and origin(@folder, number) is :stamped(stamp)
+        and drafts.has(draft_of(stamp)) {
+      @remove_file(number)
+    }
+  }
 
   // The manifest may have been replaced without being made durable. It has to be durable before
   // older files go, and before a retry is refused because its sales are already stored. Any that
@@ -159,7 +194,7 @@ fn Store.clear_leftovers(self) {
   _ = @commit()
 }
 
-// A change takes an unbroken run of numbers, so it didn't write a file that's past a gap.
+// A change takes an unbroken run of numbers. Past a gap, only a stamp can show that a file is its.
 fn end_of_run(present: Set<Int>, start: Int) -> Int {
   var end = start
   while present.has(end) { end += 1 }
@@ -168,32 +203,32 @@ fn end_of_run(present: Set<Int>, start: Int) -> Int {
 
 fn Store.remove_unused_files(self) {
   names = @folder.list_names()
-  for number in numbers_in(names, data_suffix).difference(@manifest.file_numbers()) {
+  for number in data_numbers(names).difference(@manifest.file_numbers()) {
     if @manifest.has_issued(number) { @remove_file(number) }
   }
 
-  for number in numbers_in(names, Mark.draft.suffix) { @remove_mark(:draft, number) }
-  for number in numbers_in(names, Mark.receipt.suffix) {
-    if number != @manifest.next_file_number { @remove_mark(:receipt, number) }
+  for label in Mark.draft.labels_in(names) { @remove_mark(:draft, label) }
+  for label in Mark.receipt.labels_in(names) {
+    if label != receipt_of(@manifest) { @remove_mark(:receipt, label) }
   }
 
   @folder.sync()
 }
 
 fn Store.remove_file(self, number: Int) {
-  if is_data_file(@folder, number) { @folder.remove(data_name(number), durable: false) }
+  if origin(@folder, number) != :stranger { @folder.remove(data_name(number), durable: false) }
 }
 
-fn Store.add_mark(self, mark: Mark) {
+fn Store.add_mark(self, mark: Mark, label: Label) {
   // A draft will become the manifest, so it's given that file's permissions.
-  name = mark.file_name(@manifest.next_file_number)
+  name = mark.file_name(label)
   if not @folder.exists(name) { _ = @folder.create_new(name, replacing: manifest_name) }
 
   @folder.sync()
 }
 
-fn Store.remove_mark(self, mark: Mark, number: Int) {
-  @folder.remove(mark.file_name(number), durable: false)
+fn Store.remove_mark(self, mark: Mark, label: Label) {
+  @folder.remove(mark.file_name(label), durable: false)
 }
 
 fn save_manifest(folder: io.Folder, manifest: Manifest, draft: Text? = none) {
@@ -208,53 +243,89 @@ fn read_manifest(folder: io.Folder) -> Manifest {
   saved = folder.read(manifest_name)
   expected = saved.le64(0) else fail StoreError.damaged(manifest_name)
   manifest = decode<Manifest>(manifest_name, saved[checksum_size..], expected)
-  refuse_later_files(folder, manifest.next_file_number)
+  refuse_later_files(folder, manifest)
   manifest
 }
 
-fn refuse_later_files(folder: io.Folder, next: Int) {
-  names = folder.list_names()
-  receipts = numbers_in(names, Mark.receipt.suffix)
-  for number in receipts {
-    if number > next { fail StoreError.outdated(Mark.receipt.file_name(number)) }
+fn refuse_later_files(folder: io.Folder, manifest: Manifest) {
+  (names, next) = (folder.list_names(), manifest.next_file_number)
+  receipts = Mark.receipt.labels_in(names)
+  for label in receipts {
+    if label.number > next { fail StoreError.outdated(Mark.receipt.file_name(label)) }
   }
 
-  // Receipts miss only a change that stopped just after it was saved, and its files are the run.
-  // But earlier versions left no receipts, and their rate edits may have made gaps.
-  present = numbers_in(names, data_suffix)
-  end = end_of_run(present, next)
-  is_unfinished = names.has(Mark.draft.file_name(next))
+  // Receipts miss a change that stopped just after it was saved. One that began before this
+  // manifest can't have been saved after it, though a backup may still have its files.
+  (present, drafts) = (data_numbers(names), Mark.draft.labels_in(names))
+  var unstamped = List<Int>(), may_be_finished = false
   for number in present {
     if number < next { continue }
+    match origin(folder, number) {
+      :stamped(stamp) => if stamp.start >= next and not drafts.has(draft_of(stamp)) {
+        fail StoreError.outdated(data_name(number))
+      }
+      :earlier_version(is_segment) => {
+        unstamped.push(number)
+        if not is_segment { may_be_finished = true }
+      }
+      :stranger => {}
+    }
+  }
+
+  // An earlier version can only have gone on from its own manifest, and its files are then the run.
+  // But the earliest left no receipts, and their rate edits may have made gaps.
+  if not may_be_finished or not manifest.changes.is_empty() { return }
+  end = end_of_run(present, next)
+  is_unfinished = drafts.has(Label { number: next })
+  for number in unstamped {
     may_be_saved = if number < end { not is_unfinished } else { receipts.is_empty() }
-    if may_be_saved and is_data_file(folder, number) { fail StoreError.outdated(data_name(number)) }
+    if may_be_saved { fail StoreError.outdated(data_name(number)) }
   }
 }
 
+fn draft_of(stamp: Stamp) -> Label { Label { number: stamp.start, change: stamp.change } }
+
+type Origin = stamped(Stamp) | earlier_version(is_segment: Bool) | stranger
+
 // Tells a store's data file from someone else's that has the same kind of name.
-fn is_data_file(folder: io.Folder, number: Int) -> Bool {
+fn origin(folder: io.Folder, number: Int) -> Origin {
   name = data_name(number)
-  if folder.stat(name)?.kind != :file { return false }
-  file = folder.open(name) catch io.Error { reason: :denied, .. } { return false }
-  header = file.read_exact(0, header_size) else return false
-  data_headers.has(header)
+  if folder.stat(name)?.kind != :file { return :stranger }
+  file = folder.open(name) catch io.Error { reason: :denied, .. } { return :stranger }
+  header = file.read_exact(0, header_size) else return :stranger
+  if data_headers.has(header) { return :earlier_version(segment_headers.has(header)) }
+
+  start = file.read_exact(0, stamp_size) else return :stranger
+  if Stamp.read(start) is some(stamp) and stamp.number == number {
+    :stamped(stamp)
+  } else {
+    :stranger
+  }
 }
 
 fn decode<T: Bytes<Anywhere> + Owned>(name: Str, encoded: [u8], expected: u64) -> T {
   if encoded.is_empty() or checksum(encoded) != expected { fail StoreError.damaged(name) }
-  bytes.try_decode<T>(encoded) else fail StoreError.unreadable(name)
+  bytes.try_decode<T>(without_stamp(encoded)) else fail StoreError.unreadable(name)
 }
 
 fn checksum(encoded: [u8]) -> u64 { crc.crc64(0, encoded) }
-fn data_name(number: Int) -> Text { numbered_name(number, data_suffix) }
-fn Mark.file_name(self, number: Int) -> Text { numbered_name(number, @suffix) }
-fn numbered_name(number: Int, suffix: Str) -> Text { number.zero_pad(8) + suffix }
+fn data_name(number: Int) -> Text { number.zero_pad(8) + data_suffix }
 
-fn numbers_in(names: [Text], suffix: Str) -> Set<Int> {
-  Set.of(names.filter_map(name => number_in(name, suffix)))
+fn data_numbers(names: [Text]) -> Set<Int> {
+  Set.of(names.filter_map(name => {
+    number = try (try name.strip_suffix(data_suffix)).to_int()
+    if data_name(number) == name { some(number) } else { none }
+  }))
 }
 
-fn number_in(name: Str, suffix: Str) -> Int? {
-  number = try (try name.strip_suffix(suffix)).to_int()
-  if numbered_name(number, suffix) == name { number } else { none }
+fn Mark.file_name(self, label: Label) -> Text {
+  label.number.zero_pad(8) + (label.change.map(id => "-{id.hex(16)}") else "") + @suffix
+}
+
+fn Mark.labels_in(self, names: [Text]) -> List<Label> {
+  names.filter_map(name => {
+    (number, id) = (try name.strip_suffix(@suffix)).cut('-')
+    label = Label { number: try number.to_int(), change: id?.parse_digits(16) }
+    if @file_name(label) == name { some(label) } else { none }
+  })
 }

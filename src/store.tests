@@ -59,8 +59,7 @@ test "after any history, the folder has just the needed files and everyone else'
   make(Attempt { file_count: 0, is_refused: false })
 
   manifest = copy open_to_read("books").manifest
-  needed =
-    manifest.file_numbers().map(data_name) + [Mark.receipt.file_name(manifest.next_file_number)]
+  needed = manifest.file_numbers().map(data_name) + [Mark.receipt.file_name(receipt_of(manifest))]
   expect Set.of(io.list_names("books")) == Set.of(["manifest"] + needed + others)
   for name in others { expect io.read_text("books/{name}") == "mine" }
 }
@@ -319,7 +318,7 @@ fn check_nightly_backups(days: [Workday]) {
     copy_into("restored{at}", files_in("nightly"))
     manifest = copy open_to_read("books").manifest
     expect_works("restored{at}", manifest)
-    expect numbers_in(io.list_names("restored{at}"), data_suffix) == manifest.file_numbers()
+    expect data_numbers(io.list_names("restored{at}")) == manifest.file_numbers()
   }
 }
 
@@ -338,25 +337,90 @@ test "wherever a large change stops, a store and its nightly backup both work" {
 
 type Kinds = List<Kind> where it.size <= 12
 
-test "a store from before there were marks opens, but not with an old manifest" (kinds: Kinds) {
+fn write_unstamped<T: Bytes<Anywhere>>(
+  folder: Path,
+  edit manifest: Manifest,
+  value: T,
+) -> FileOf<T> {
+  (number, encoded) = (manifest.next_file_number, bytes.encode(value))
+  io.save("{folder}/{data_name(number)}", encoded)
+  manifest.next_file_number += 1
+  FileOf { number, checksum: checksum(encoded) }
+}
+
+// Leaves the folder as a change by an earlier version did.
+fn play_earlier(folder: Path, kind: Kind, has_marks: Bool = true) {
+  had = copy open_to_read(folder).manifest
+  var manifest = copy had
+  match kind {
+    :edit_rates => manifest.rates = write_unstamped(folder, edit manifest, one_rate("a"))
+    :add_batch => {
+      ids = write_unstamped(folder, edit manifest, IdFile {})
+      summaries = write_unstamped(folder, edit manifest, SummaryFile {})
+      manifest.batches.push(Batch { number: 1, source: "", segments: [], ids, summaries })
+    }
+  }
+
+  save_manifest(io.Folder.open_to_edit(folder), manifest)
+  if has_marks {
+    io.save("{folder}/{Mark.receipt.file_name(receipt_of(manifest))}", "")
+  }
+
+  io.remove("{folder}/{Mark.receipt.file_name(receipt_of(had))}")
+  for number in had.file_numbers().difference(manifest.file_numbers()) {
+    io.remove("{folder}/{data_name(number)}")
+  }
+}
+
+test "an earlier version's store opens, but not with an old manifest" (
+  kinds: Kinds,
+  has_marks: Bool,
+) {
   create("books")
   io.save("books/20260531.dat", "mine")
   var old_manifests = List<List<u8>>()
   for kind in kinds {
     old_manifests.push(io.read("books/manifest"))
-    expect play(Step { kind })
+    play_earlier("books", kind, has_marks)
   }
 
-  var files = files_in("books")
-  files.retain((name, _) => name == "manifest" or name.ends_with(".dat"))
-  copy_into("earlier", files)
+  (saved, newest) = (io.read("books/manifest"), copy open_to_read("books").manifest)
   for outdated in old_manifests {
-    io.save("earlier/manifest", outdated)
-    expect_refused("earlier")
+    io.save("books/manifest", outdated)
+    expect_refused("books")
   }
 
-  io.save("earlier/manifest", files["manifest"])
-  expect_works("earlier", open_to_read("books").manifest)
+  io.save("books/manifest", saved)
+  expect_works("books", newest)
+}
+
+test "the segments that an earlier version left when it was killed never become damage" (
+  earlier: Kinds,
+  later: Kinds,
+  gap: NearNumber,
+) {
+  create("books")
+  var unsaved = Manifest {}
+  for _ in 0..20 {
+    _ = write_unstamped("books", edit unsaved, EntryFile { entries: [] })
+  }
+
+  io.remove("books/{data_name(gap)}")
+  for kind in earlier { play_earlier("books", kind) }
+  for kind in later { expect play(Step { kind }) }
+  expect open_to_read("books").manifest.batches.size
+    == (earlier + later).count(kind => kind == :add_batch)
+}
+
+test "an old manifest is refused even if the later receipt is gone, and an old draft is back" {
+  create("books")
+  expect not play(Step { kind: :add_batch, mishap: :refusal })
+  var backup = files_in("books")
+  backup.retain((name, _) => not name.ends_with(data_suffix))
+  expect play(Step { kind: :add_batch })
+  io.remove("books/{Mark.receipt.file_name(receipt_of(open_to_read("books").manifest))}")
+  copy_into("books", backup)
+  expect_refused("books")
 }
 
 test "a change stays in its folder when a link to it is pointed elsewhere" {

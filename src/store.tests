@@ -438,3 +438,25 @@ test "a change stays in its folder when a link to it is pointed elsewhere" {
   expect files_in("other") == before
   expect saved_rates() == one_rate("b")
 }
+
+test "a change isn't saved if a backup is restored into its folder meanwhile" {
+  (is_stale, is_emptied) = each((true, true), (true, false), (false, true))
+  create("books")
+  expect play(Step { kind: :add_batch })
+  backup = files_in("books")
+  if is_stale { expect play(Step { kind: :add_batch }) }
+
+  var restored = if is_emptied { Files() } else { files_in("books") }
+  for name, contents in backup { restored[name] = contents }
+  expect change(Site("books"), (edit store) => {
+    _ = store.write(one_rate("a"))
+    if is_emptied {
+      for name in io.list_names("books") { io.remove("books/{name}") }
+    }
+
+    copy_into("books", backup)
+    store.manifest.rates = store.write(one_rate("b"))
+  }) fails StoreError(_)
+
+  expect files_in("books") == restored
+}

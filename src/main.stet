@@ -124,6 +124,11 @@ claim before Store.remove_file(_, number) {
   }
 }
 
+claim before Store.withdraw_file(_, number) {
+  last store.save_manifest(_, saved) returned _
+    and if saved.is_numbered() { not saved.needs(number) } else { true }
+}
+
 spec fn was_numbered() -> Bool {
   every store.read_manifest(_) returned found { found.is_numbered() }
 }
@@ -144,6 +149,7 @@ claim never uses files except [
   store.save_manifest,
   Store.write,
   Store.remove_file,
+  Store.withdraw_file,
   Store.add_mark,
   Store.remove_mark,
   io.make_folders,
@@ -309,6 +315,7 @@ fn store_problem(problem: StoreError) -> Text {
     :no_store => "that folder has no manifest, so it isn't a store (init makes one)"
     :folder_in_use => "a new store needs an empty folder"
     :busy => "the store is busy with another command, such as a report that's still being read"
+    :disturbed => "the store's files were changed during this command, so it saved nothing"
     :outdated(file) =>
       "the store is damaged: its manifest is older than {file}, so put the newest manifest back"
     :missing(file) => "the store is damaged: {file} is missing"

@@ -34,6 +34,7 @@ pub type StoreError =
   | no_store
   | folder_in_use
   | busy
+  | disturbed
   | outdated(later_file: Text)
   | missing(file: Text)
   | damaged(file: Text)
@@ -81,7 +82,9 @@ pub fn change<R: Owned, E>(take site: Site, work: fn(edit Store) -> R fails E) -
   Site { path, folder } = take site
   var store = open(folder else open_folder(path, shared: false), shared: false)
   store.clear_leftovers()
+  found = store.folder.read(manifest_name)
   outcome = work(edit store)
+  store.give_up_if_disturbed(found)
   if store.commit() is some(e) {
     Log.line("bestmatch: the change is saved, but unused files are left until the next one: {e}")
   }
@@ -153,6 +156,27 @@ fn Store.stamp(self, number: Int) -> Stamp {
 
 fn receipt_of(manifest: Manifest) -> Label { Label { number: manifest.next_file_number } }
 
+// A restore or a sync tool doesn't wait for the lock, and may have swapped the folder's files.
+fn Store.give_up_if_disturbed(self, found_manifest: [u8]) {
+  var written = Set<Int>()
+  for number in @first_new_number..@manifest.next_file_number {
+    if origin(@folder, number) == :stamped(@stamp(number)) { written.add(number) }
+  }
+
+  names = @folder.list_names()
+  present = data_numbers(names)
+  has_lost_draft = @has_written() and not names.has(Mark.draft.file_name(@draft()))
+  is_whole = @manifest.file_numbers().all(number => {
+    if number < @first_new_number { present.has(number) } else { written.has(number) }
+  })
+
+  if is_whole and not has_lost_draft and @folder.read(manifest_name) == found_manifest { return }
+  for number in written { @withdraw_file(number) }
+  @folder.sync()
+  @remove_mark(:draft, @draft())
+  fail StoreError.disturbed
+}
+
 // Once the manifest is saved, a failure to remove the unused files is returned and not raised.
 fn Store.commit(self) -> io.Error? {
   // Until the new manifest is durable, a power cut could bring back one that needs the old files.
@@ -218,6 +242,9 @@ fn Store.remove_unused_files(self) {
 fn Store.remove_file(self, number: Int) {
   if origin(@folder, number) != :stranger { @folder.remove(data_name(number), durable: false) }
 }
+
+// Removes a file that this change wrote, before it's saved.
+fn Store.withdraw_file(self, number: Int) { @folder.remove(data_name(number), durable: false) }
 
 fn Store.add_mark(self, mark: Mark, label: Label) {
   // A draft will become the manifest, so it's given that file's permissions.

@@ -719,6 +719,29 @@ test "every command refuses an old manifest, until the newest is back" with scen
   })
 }
 
+test "every command refuses another store's manifest, until its own is back" with scenarios {
+  with_sales(() => {
+    for command in ["init", "set-rates rates.csv", "add-sales may.csv", "remove-batch 1"] {
+      _ = output("other {command}")
+    }
+
+    _ = output("books close 2026-06-30")
+    (own, saved) = (io.read("books/manifest"), reads.map(read => output(read)))
+    write_file("books/manifest", io.read("other/manifest"))
+    before = all_files()
+    for command in Reader.all.map(reader => Text(reader.line)) + ["books remove-rates nope"] {
+      outcome = run_command(command)
+      expect outcome == CommandResult { exit_code: 3, stderr: outcome.stderr }
+      expect outcome.stderr.starts_with("bestmatch: the store is damaged: its manifest")
+      expect all_files() == before
+    }
+
+    write_file("books/manifest", own)
+    expect reads.map(read => output(read)) == saved
+    _ = output("books set-rates edit.csv")
+  })
+}
+
 test "a manifest from before a removal doesn't bring its batch back" with scenarios {
   with_sales(() => {
     outdated = read_file_bytes("books/manifest") else panic("the store has that file")

@@ -1,3 +1,4 @@
+import clock { FakeRandom }
 import file_details
 import system { FakeDisk }
 import ./layout { Batch, EntryFile, IdFile, RateFile, SummaryFile }
@@ -5,6 +6,9 @@ import ./rates { Rate }
 import ./scope { Scope }
 
 with Fs, Disk, FileInfo, FileControl = FakeDisk.new()
+
+// Generated numbers would often repeat, which 63 random bits don't.
+with Random = FakeRandom.new()
 
 fn one_rate(id: Str) -> RateFile { RateFile([Rate { id, scope: Scope {}, percent: 10 }]) }
 
@@ -192,12 +196,12 @@ data Step { kind: Kind, mishap: Mishap = :no_mishap }
 type Steps = List<Step> where it.size <= 5
 
 // Returns whether the change was reported as saved.
-fn play(step: Step, segment_count: Int = 0) -> Bool {
+fn play(step: Step, segment_count: Int = 0, folder: Path = "books") -> Bool {
   if step.mishap is :disk_error(count) { Fs.failing_changes = [count] }
   if step.mishap is :power_cut(count, _) { Disk.power_loss_after = count }
 
   var is_reported = true
-  change(Site("books"), (edit store) => {
+  change(Site(folder), (edit store) => {
     for _ in 0..segment_count { _ = store.write(EntryFile { entries: [] }) }
     match step.kind {
       :edit_rates => store.manifest.rates = store.write(one_rate("a"))
@@ -421,6 +425,80 @@ test "an old manifest is refused even if the later receipt is gone, and an old d
   io.remove("books/{Mark.receipt.file_name(receipt_of(open_to_read("books").manifest))}")
   copy_into("books", backup)
   expect_refused("books")
+}
+
+type FewKinds = List<Kind> where it.size <= 3
+type FewSteps = List<Step> where it.size <= 2
+
+// An earlier version's changes, and then this one's.
+data Branch { earlier: FewKinds = [], steps: FewSteps = [] }
+
+fn grow(folder: Path, branch: Branch) {
+  for kind in branch.earlier { play_earlier(folder, kind) }
+  for step in branch.steps { _ = play(step, folder: folder) }
+}
+
+fn expect_damaged(folder: Path) {
+  before = files_in(folder)
+  expect open_to_read(folder) fails StoreError(_)
+  expect change(Site(folder), (edit _store) => {}) fails StoreError(_)
+  expect create(folder) fails StoreError(_)
+  expect files_in(folder) == before
+}
+
+// Copies a store, changes the two separately, and gives one the other's manifest.
+fn check_other_manifest(common: Branch, own: Branch, other: Branch) {
+  create("books")
+  grow("books", common)
+  copy_into("other", files_in("books"))
+  io.sync_tree("other")
+  grow("books", own)
+  grow("other", other)
+
+  (saved, manifest) = (io.read("books/manifest"), copy open_to_read("books").manifest)
+  if open_to_read("other").manifest == manifest { return }
+  io.copy_file("other/manifest", "books/manifest")
+  expect_damaged("books")
+  io.save("books/manifest", saved)
+  expect_works("books", manifest)
+}
+
+test "after any histories, another store's manifest is refused" (
+  common: FewKinds,
+  own: Branch,
+  other: Branch,
+) {
+  check_other_manifest(Branch { earlier: common }, own, other)
+}
+
+test "after any histories, a changed copy's manifest is refused" (
+  common: Branch,
+  own: FewSteps,
+  other: FewSteps,
+) {
+  check_other_manifest(common, Branch { steps: own }, Branch { steps: other })
+}
+
+test "wherever a change stops, the manifest of a copy that made the same change is refused" {
+  count = each(0..=60)
+  stopped = Step { kind: :add_batch, mishap: each(:disk_error(count), :power_cut(count, 0)) }
+  whole = Branch { steps: [Step { kind: :add_batch }] }
+  check_other_manifest(whole, Branch { steps: [stopped] }, whole)
+}
+
+test "an earlier version's manifest is refused if it fits the files, but would drop a batch" {
+  own = Branch { earlier: [:add_batch, :edit_rates] }
+  check_other_manifest(Branch {}, own, Branch { earlier: [:edit_rates, :edit_rates, :edit_rates] })
+}
+
+test "a changed copy's manifest is refused even if its files come with it" {
+  create("books")
+  expect play(Step { kind: :edit_rates })
+  copy_into("other", files_in("books"))
+  expect play(Step { kind: :add_batch })
+  for _ in 0..each(1, 2, 3) { expect play(Step { kind: :edit_rates }, folder: "other") }
+  copy_into("books", files_in("other"))
+  expect_damaged("books")
 }
 
 test "a change stays in its folder when a link to it is pointed elsewhere" {

@@ -9,7 +9,7 @@
 5. A rate edit revisits only the sales that the old or the new rate covers.
 6. A batch, an edit, a removal or a statement is saved whole or not at all, whatever fails and whoever
    else is working. One that gives up waiting has changed nothing.
-7. A damaged store is reported, and is never read as other figures.
+7. A damaged store is reported and left alone, and is never read as other figures. A crash isn't damage.
 8. A change alters only the store where it began, and is never called saved unless it is.
 9. Sales that were once reported as saved are deleted only by `remove-batch`, and only from the batch
    that it names. It leaves the rates, and every other sale with its price and explanation, as they were.
@@ -57,8 +57,9 @@
 - The store's files are `manifest`, numbers from `00000001` that end in `.dat`, and numbered names that
   end in `.bestmatch-draft` or `.bestmatch-receipt`. Other files in its folder aren't damage, and are
   left alone. That includes a `.dat` of any number that doesn't begin as a store's data files do.
-- A manifest that's older than a change saved in its folder is damage. Every command, even `status`
-  or `init`, then exits with 3, prints no figures, and alters nothing. A crash isn't damage.
+- A manifest is damage if it's older than a change saved in its folder, or is from another store or
+  from a copy that was changed separately. Every command, even `status` or `init`, then exits with 3,
+  prints no figures, and alters nothing.
 - The report is in order of batch, album and track, and then as in the input. A cell that a
   spreadsheet would run as a formula gets a `'` before it. So does such a part of a cell, as in
   `Live;'@Home`, and one that already looks marked, as in `''=`.

@@ -174,6 +174,25 @@ pub fn Manifest.file_numbers(self) -> Set<Int> {
   numbers
 }
 
+// The number and checksum of each of those files, oldest first.
+pub fn Manifest.checksums(self) -> List<(Int, u64)> {
+  var files = List<(Int, u64)>()
+  if @rates is some(file) { files.push(file.untyped()) }
+  for batch in @batches {
+    files += [batch.ids.untyped(), batch.summaries.untyped()]
+    files += batch.segments.map(segment => segment.file.untyped())
+  }
+
+  for statement in @statements {
+    files.push(statement.settled.untyped())
+    files += statement.parts.map(part => part.file.untyped())
+  }
+
+  files.sorted()
+}
+
+fn FileOf.untyped(self) -> (Int, u64) { (@number, @checksum) }
+
 // Every segment, in order. A removed one leaves an empty slot, so that the others don't move.
 pub fn Manifest.slots(self) -> List<Segment?> {
   claim result == @batches.flat_map(batch => batch.all_slots())

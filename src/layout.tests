@@ -16,3 +16,7 @@ test "every data file begins with a known header" (
   ]
   for file in files { expect data_headers.has(file[..header_size]) }
 }
+
+test "every file that's needed has its checksum listed" (manifest: Manifest) {
+  expect Set.of(manifest.checksums().map(((number, _)) => number)) == manifest.file_numbers()
+}

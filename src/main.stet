@@ -318,6 +318,8 @@ fn store_problem(problem: StoreError) -> Text {
     :disturbed => "the store's files were changed during this command, so it saved nothing"
     :outdated(file) =>
       "the store is damaged: its manifest is older than {file}, so put the newest manifest back"
+    :foreign(file) =>
+      "the store is damaged: its manifest doesn't fit {file}, and may be from another store or copy"
     :missing(file) => "the store is damaged: {file} is missing"
     :damaged(file) => "the store is damaged: {file} doesn't match its checksum"
     :unreadable(file) => "{file} is in a form that this version can't read"

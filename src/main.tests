@@ -489,6 +489,15 @@ test "a backdated edit is carried into the next statement" with scenarios {
   })
 }
 
+fn older_than_receipt(number: Int) -> CommandResult {
+  receipt = io.list_names("books").first_where(name => name.ends_with(".bestmatch-receipt")) else ""
+  expect receipt.starts_with(number.zero_pad(8))
+  failure(
+    3,
+    "the store is damaged: its manifest is older than {receipt}, so put the newest manifest back",
+  )
+}
+
 // The last version without statements made this store from the files in examples/.
 const earlier_store = embed "golden/before-statements/"
 
@@ -502,10 +511,7 @@ test "a store from before there were statements opens with none, and can be clos
     expect output("books verify") == "verified 5 sales\n"
 
     write_file("books/manifest", outdated)
-    expect run_command("books statements") == failure(
-      3,
-      "the store is damaged: its manifest is older than 00000007.bestmatch-receipt, so put the newest manifest back",
-    )
+    expect run_command("books statements") == older_than_receipt(7)
   })
 }
 
@@ -747,10 +753,7 @@ test "a manifest from before a removal doesn't bring its batch back" with scenar
     outdated = read_file_bytes("books/manifest") else panic("the store has that file")
     _ = output("books remove-batch 1")
     write_file("books/manifest", outdated)
-    expect run_command("books status") == failure(
-      3,
-      "the store is damaged: its manifest is older than 00000007.bestmatch-receipt, so put the newest manifest back",
-    )
+    expect run_command("books status") == older_than_receipt(7)
   })
 }
 

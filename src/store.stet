@@ -17,14 +17,18 @@ const data_suffix = ".dat"
 const checksum_size = 8
 const max_wait = 60s
 
+// How many of the newest files every command compares with a manifest that has no receipt of its
+// own.
+const sampled_file_count = 32
+
 // A file that's named for a manifest's next file number and for a change. Only its name is ever
 // read.
 table Mark | suffix: Str {
   // A change from that manifest has begun to write. It's saved by renaming its draft over the
   // manifest, so no crash can leave a saved change looking unfinished.
   draft    | ".bestmatch-draft"
-  // That manifest was saved. A backup that's copied over the store may bring back an old draft, but
-  // can't take away a later receipt.
+  // That change saved that manifest in this folder. A backup that's copied over the store may bring
+  // back an old draft, but can't take away a later receipt.
   receipt  | ".bestmatch-receipt"
 }
 
@@ -36,6 +40,7 @@ pub type StoreError =
   | busy
   | disturbed
   | outdated(later_file: Text)
+  | foreign(unfit_file: Text)
   | missing(file: Text)
   | damaged(file: Text)
   | unreadable(file: Text)
@@ -154,7 +159,14 @@ fn Store.stamp(self, number: Int) -> Stamp {
   Stamp { number, start: @first_new_number, change: @change }
 }
 
-fn receipt_of(manifest: Manifest) -> Label { Label { number: manifest.next_file_number } }
+fn receipt_of(manifest: Manifest) -> Label {
+  Label { number: manifest.next_file_number, change: manifest.changes.last() }
+}
+
+// An earlier version's receipt has only a number, which any store may have reached.
+fn is_vouched_for(manifest: Manifest, names: [Text]) -> Bool {
+  not manifest.changes.is_empty() and names.has(Mark.receipt.file_name(receipt_of(manifest)))
+}
 
 // A restore or a sync tool doesn't wait for the lock, and may have swapped the folder's files.
 fn Store.give_up_if_disturbed(self, found_manifest: [u8]) {
@@ -200,6 +212,9 @@ fn Store.clear_leftovers(self) {
     fail StoreError.missing(data_name(number))
   }
 
+  // A sample isn't enough to delete files on.
+  if not is_vouched_for(@manifest, names) { refuse_unfit_files(@folder, @manifest.checksums()) }
+
   // An unfinished change's files can go before the manifest is durable, and may be what filled the
   // disk. They're removed from the end and before their draft, in case we're stopped too.
   (next, drafts) = (@manifest.next_file_number, Mark.draft.labels_in(names))
@@ -231,6 +246,8 @@ fn Store.remove_unused_files(self) {
     if @manifest.has_issued(number) { @remove_file(number) }
   }
 
+  // In an earlier version's store, only the previous receipt accounts for those files.
+  if @manifest.changes.is_empty() { @folder.sync() }
   for label in Mark.draft.labels_in(names) { @remove_mark(:draft, label) }
   for label in Mark.receipt.labels_in(names) {
     if label != receipt_of(@manifest) { @remove_mark(:receipt, label) }
@@ -265,17 +282,56 @@ fn save_manifest(folder: io.Folder, manifest: Manifest, draft: Text? = none) {
   if draft is not none { folder.rename(name, manifest_name) }
 }
 
-// Fails if the manifest is damaged, or older than a change that was saved in the folder.
+// Fails if the manifest is damaged, is another store's, or is older than a change that was saved in
+// the folder.
 fn read_manifest(folder: io.Folder) -> Manifest {
   saved = folder.read(manifest_name)
   expected = saved.le64(0) else fail StoreError.damaged(manifest_name)
   manifest = decode<Manifest>(manifest_name, saved[checksum_size..], expected)
-  refuse_later_files(folder, manifest)
+  names = folder.list_names()
+  refuse_later_files(folder, names, manifest)
+  refuse_foreign_manifest(folder, names, manifest)
   manifest
 }
 
-fn refuse_later_files(folder: io.Folder, manifest: Manifest) {
-  (names, next) = (folder.list_names(), manifest.next_file_number)
+fn refuse_foreign_manifest(folder: io.Folder, names: [Text], manifest: Manifest) {
+  receipts = Mark.receipt.labels_in(names)
+  for label in receipts {
+    if label.change is some(id) and not manifest.changes.has(id) {
+      fail StoreError.foreign(Mark.receipt.file_name(label))
+    }
+  }
+
+  if is_vouched_for(manifest, names) { return }
+
+  // It may be an earlier version's, or its change may have stopped just after it was saved.
+  (used, present) = (manifest.file_numbers(), data_numbers(names))
+  if used.difference(present).keys().first() is some(number) {
+    fail StoreError.foreign(data_name(number))
+  }
+
+  refuse_unfit_files(folder, manifest.checksums().last_items(sampled_file_count))
+
+  // Two stores can have the same unstamped files. But a change removes those that it doesn't need
+  // before the previous receipt, so any that are left without that are another manifest's.
+  is_tidied = receipts.all(label => label == receipt_of(manifest))
+  if not manifest.changes.is_empty() or not is_tidied { return }
+  for number in present.difference(used) {
+    if manifest.has_issued(number) and origin(folder, number) != :stranger {
+      fail StoreError.foreign(data_name(number))
+    }
+  }
+}
+
+fn refuse_unfit_files(folder: io.Folder, checksums: [(Int, u64)]) {
+  for (number, expected) in checksums {
+    name = data_name(number)
+    if checksum(folder.read(name)) != expected { fail StoreError.foreign(name) }
+  }
+}
+
+fn refuse_later_files(folder: io.Folder, names: [Text], manifest: Manifest) {
+  next = manifest.next_file_number
   receipts = Mark.receipt.labels_in(names)
   for label in receipts {
     if label.number > next { fail StoreError.outdated(Mark.receipt.file_name(label)) }

@@ -21,14 +21,17 @@ fn saved_rates() -> RateFile? {
   store.read(try store.manifest.rates)
 }
 
+fn receipt_name() -> Text {
+  Mark.receipt.file_name(receipt_of(open_to_read("books").manifest))
+}
+
 test "a commit removes the files that it replaces, and nobody else's" {
   create("books")
   io.save("books/2026.dat", "mine")
   save_rate("a")
   save_rate("b")
   expect saved_rates() == one_rate("b")
-  expect io.list_names("books")
-    == ["00000002.dat", "00000003.bestmatch-receipt", "2026.dat", "manifest"]
+  expect io.list_names("books") == ["00000002.dat", receipt_name(), "2026.dat", "manifest"]
 }
 
 type FileCount = Int where 0 <= it <= 3
@@ -156,8 +159,9 @@ test "an old manifest that's put back doesn't get the newer files deleted" {
   save_rate("a")
   outdated = io.read("books/manifest")
   save_rate("b")
+  receipt = receipt_name()
   io.save("books/manifest", outdated)
-  expect save_rate("c") fails StoreError.outdated("00000003.bestmatch-receipt")
+  expect save_rate("c") fails StoreError.outdated(named) and named == receipt
   expect io.exists("books/00000002.dat")
 }
 
@@ -422,7 +426,7 @@ test "an old manifest is refused even if the later receipt is gone, and an old d
   var backup = files_in("books")
   backup.retain((name, _) => not name.ends_with(data_suffix))
   expect play(Step { kind: :add_batch })
-  io.remove("books/{Mark.receipt.file_name(receipt_of(open_to_read("books").manifest))}")
+  io.remove("books/{receipt_name()}")
   copy_into("books", backup)
   expect_refused("books")
 }
@@ -489,6 +493,29 @@ test "wherever a change stops, the manifest of a copy that made the same change 
 test "an earlier version's manifest is refused if it fits the files, but would drop a batch" {
   own = Branch { earlier: [:add_batch, :edit_rates] }
   check_other_manifest(Branch {}, own, Branch { earlier: [:edit_rates, :edit_rates, :edit_rates] })
+}
+
+test "before an earlier version's store is changed, even its oldest file has to fit" {
+  create("books")
+  play_earlier("books", :edit_rates)
+  for _ in 0..sampled_file_count { play_earlier("books", :add_batch) }
+  io.save("books/00000001.dat", bytes.encode(one_rate("other")))
+  before = files_in("books")
+  expect save_rate("b") fails StoreError.foreign("00000001.dat")
+  expect files_in("books") == before
+}
+
+test "an earlier version's store that wasn't tidied opens, wherever tidying it stops" {
+  create("books")
+  play_earlier("books", :edit_rates)
+  var untidied = files_in("books")
+  untidied.swap_remove("manifest")
+  play_earlier("books", :edit_rates)
+  copy_into("books", untidied)
+  io.sync_tree("books")
+  _ = play(Step { kind: :add_batch, mishap: :power_cut(each(0..=60), u8(each(0..8))) })
+  manifest = copy open_to_read("books").manifest
+  expect_works("books", manifest)
 }
 
 test "a changed copy's manifest is refused even if its files come with it" {

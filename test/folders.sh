@@ -56,3 +56,22 @@ kill_batch
 rm A/00000006.dat
 "$PROGRAM" A remove-rates hit
 keeps_working A
+
+# The store's path comes to mean another folder while a batch is written.
+switch_during_batch() {
+  new_store A
+  new_store B
+  "$PROGRAM" B close 2026-06-30
+  rm -rf before
+  cp -R B before
+  ln -sfn A current
+  pause_batch current
+  eval "$1"
+  kill -CONT $!
+  wait $!
+  holds "$2" 1000005
+  diff -r before "$3" >&2
+}
+
+switch_during_batch 'ln -sfn B current' A B
+switch_during_batch 'mv A moved && mv B A' moved A

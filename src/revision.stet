@@ -17,6 +17,7 @@ pub type Revision {
   claim every rate: Rate {
     @edited.rates.has(rate) == (@before.has(rate) != @after.plan.rates.has(rate))
   }
+  claim @sieve.tracks(@edited.rates)
 
 pub data Visits { revisited: Int = 0, changed: Int = 0 }
 
@@ -61,7 +62,7 @@ pub spec fn Revision.is_same_edit(self, other: Revision) -> Bool {
 
 // Whether the segment has to be read.
 pub fn Revision.may_touch(edit self, summary: Summary) -> Bool {
-  claim result == @edited.rates.any(rate => summary.may_overlap(rate.scope))
+  claim if @edited.rates.any(rate => summary.may_overlap(rate.scope)) { result }
   claim @is_same_edit(old self)
 
   @sieve.may_overlap(@edited.rates, summary)

@@ -5,6 +5,7 @@
 import ./rates { Rate }
 import ./scope { Day, Scope }
 import ./summary { Summary }
+import ./vocabulary { Vocabulary }
 
 type Need =
   | track(Text)
@@ -73,7 +74,31 @@ pub type Sieve {
   last_day: Day = 0,
 }
 
+// Whether each rate is to be tried, or is aside under something that it needs.
+pub spec fn Sieve.tracks(self, rates: [Rate]) -> Bool {
+  @turns.size == rates.size and every at, rate in rates {
+    @to_try.has(at)
+      or (need_of(rate.scope, @turns[at]) is some(need)
+        and @is_aside(at, need)
+        and @may_wait_for(need))
+  }
+}
+
+spec fn Sieve.is_aside(self, at: Int, need: Need) -> Bool {
+  @aside.get(need) is some(waiting) and waiting.has(at)
+}
+
+spec fn Sieve.may_wait_for(self, need: Need) -> Bool {
+  match need {
+    :day_from(day) => day > @last_day
+    :day_through(day) => day < @first_day
+    else => true
+  }
+}
+
 pub fn Sieve.new(rates: [Rate]) -> Sieve {
+  claim result.tracks(rates)
+
   Sieve {
     to_try: List.filled_by(rates.size, at => Int(at)),
     turns: List.filled(rates.size, 0),
@@ -83,14 +108,21 @@ pub fn Sieve.new(rates: [Rate]) -> Sieve {
 
 // If it runs out of tries, it says that they may.
 pub fn Sieve.may_overlap(edit self, rates: [Rate], summary: Summary) -> Bool {
-  for need in @needs_to_check(summary) {
-    if need.is_met(summary) and @aside.swap_remove(need) is some(woken) { @to_try.extend(woken) }
-  }
+  proved require @tracks(rates)
+  claim @tracks(rates)
+  claim if rates.any(rate => summary.may_overlap(rate.scope)) { result }
+  claim if result and @tries_left > 0 { rates.any(rate => summary.may_overlap(rate.scope)) }
 
+  @wake(summary)
   @first_day = summary.first_day
   @last_day = summary.last_day
   @tries_left += tries_per_segment
   while @to_try.last() is some(at) {
+    invariant @tracks(rates)
+    invariant every other, rate in rates {
+      @to_try.has(other) or not summary.may_overlap(rate.scope)
+    }
+
     if @tries_left == 0 { return true }
     @tries_left -= 1
     (turn, need) = unmet_need(rates[at].scope, summary, @turns[at]) else return true
@@ -102,18 +134,66 @@ pub fn Sieve.may_overlap(edit self, rates: [Rate], summary: Summary) -> Bool {
   false
 }
 
+fn Sieve.wake(edit self, summary: Summary) {
+  claim @has_woken(old self, summary, [])
+  claim every need: Need {
+    if need.is_met(summary) and @may_wait_for(need) { not @aside.has(need) }
+  }
+
+  needs = @needs_to_check(summary)
+  for done, need in needs {
+    invariant @has_woken(old self, summary, needs[..done])
+
+    if need.is_met(summary) and @aside.swap_remove(need) is some(woken) { @to_try.extend(woken) }
+  }
+}
+
+// Whether no rate was lost since `before`, and none waits for one of `needs` that the segment
+// meets.
+spec fn Sieve.has_woken(self, before: Sieve, summary: Summary, needs: [Need]) -> Bool {
+  (every at in before.to_try { @to_try.has(at) })
+    and (every need in needs { not (need.is_met(summary) and @aside.has(need)) })
+    and every need: Need {
+      (before.aside.has(need) or not @aside.has(need)) and every at: Int {
+        if before.is_aside(at, need) { @is_aside(at, need) or @to_try.has(at) }
+      }
+    }
+}
+
 // The needs that rates wait for, or else those that this segment may newly meet, if they're fewer.
 fn Sieve.needs_to_check(self, summary: Summary) -> List<Need> {
+  claim every need: Need {
+    if @aside.has(need) and @may_wait_for(need) and need.is_met(summary) { result.has(need) }
+  }
+
   names = summary.vocabulary
   later = max(summary.last_day - @last_day, 0)
   earlier = max(@first_day - summary.first_day, 0)
   name_count = names.tracks.size + names.albums.size + names.territories.size + names.formats.size
   if @aside.size <= name_count + later + earlier { return @aside.keys() }
 
+  name_needs(names) + @day_needs(summary)
+}
+
+fn name_needs(names: Vocabulary) -> List<Need> {
+  claim every name in names.tracks { result.has(:track(name)) }
+  claim every name in names.albums { result.has(:album(name)) }
+  claim every name in names.territories { result.has(:territory(name)) }
+  claim every name in names.formats { result.has(:format(name)) }
+
   names.tracks.map(name => Need.track(name))
     + names.albums.map(name => Need.album(name))
     + names.territories.map(name => Need.territory(name))
     + names.formats.map(name => Need.format(name))
-    + List.filled_by(later, back => Need.day_from(summary.last_day - back))
-    + List.filled_by(earlier, on => Need.day_through(summary.first_day + on))
+}
+
+// For the days that this segment reaches, and the previous one didn't.
+fn Sieve.day_needs(self, summary: Summary) -> List<Need> {
+  claim every day in @last_day + 1..summary.last_day + 1 { result.has(:day_from(day)) }
+  claim every day in summary.first_day..@first_day { result.has(:day_through(day)) }
+
+  var needs = List<Need>()
+  for day in @last_day + 1..summary.last_day + 1 { needs.push(:day_from(day)) }
+  for day in summary.first_day..@first_day { needs.push(:day_through(day)) }
+  needs
 }

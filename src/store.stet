@@ -172,6 +172,8 @@ fn is_vouched_for(manifest: Manifest, names: [Text]) -> Bool {
 fn Store.give_up_if_disturbed(self, found_manifest: [u8]) {
   var written = Set<Int>()
   for number in @first_new_number..@manifest.next_file_number {
+    invariant every own in written { own >= @first_new_number }
+
     if origin(@folder, number) == :stamped(@stamp(number)) { written.add(number) }
   }
 

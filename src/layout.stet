@@ -75,13 +75,20 @@ pub SummaryFile is Bytes { is_saved = true }
 pub LineFile is Bytes { is_saved = true }
 pub SettledFile is Bytes { is_saved = true }
 
-// How earlier versions' data files begin. Those of entries and of lines are for one segment. Every
-// finished change also has one of rates, of ids or summaries, or of what's settled.
+// How earlier versions' data files begin. An index is of ids or of summaries.
 pub const header_size = 3
-pub const segment_headers: List<List<u8>> = [[0x81, 0xab, 0xed], [0x81, 0xd8, 0xc7]]
 
-pub const data_headers: List<List<u8>> =
-  segment_headers + [[0x81, 0x52, 0x7e], [0x81, 0x33, 0xfb], [0x81, 0xd8, 0x4e]]
+pub table FileKind | header: [u8; 3] {
+  rates            | [0x81, 0x52, 0x7e]
+  entries          | [0x81, 0xab, 0xed]
+  index            | [0x81, 0x33, 0xfb]
+  lines            | [0x81, 0xd8, 0xc7]
+  settled          | [0x81, 0xd8, 0x4e]
+}
+
+pub fn kind_of(header: [u8]) -> FileKind? {
+  FileKind.all.first_where(kind => kind.header == header)
+}
 
 // Each kind of file reads back as it was written.
 claim every file: Manifest { bytes.try_decode<Manifest>(bytes.encode(file)) == file }

@@ -14,7 +14,8 @@ test "every data file begins with a known header" (
     bytes.encode(lines),
     bytes.encode(settled),
   ]
-  for file in files { expect data_headers.has(file[..header_size]) }
+  expect files.filter_map(file => kind_of(file[..header_size]))
+    == [:rates, :entries, :index, :index, :lines, :settled]
 }
 
 test "every file that's needed has its checksum listed" (manifest: Manifest) {

@@ -1,4 +1,4 @@
-import ./layout { data_headers }
+import ./layout { FileKind }
 
 test "a stamp reads back, and leaves the rest of its file" (
   number: Size,
@@ -12,6 +12,6 @@ test "a stamp reads back, and leaves the rest of its file" (
 }
 
 test "an earlier version's file has no stamp" (rest: List<u8>) {
-  file = each(data_headers) + rest
+  file = concat([each(FileKind.all).header, rest])
   expect Stamp.read(file) is none and without_stamp(file) == file
 }

@@ -9,7 +9,7 @@ import bytes { Anywhere, Bytes }
 import crc
 import file_trees
 import io
-import ./layout { ChangeId, FileOf, Manifest, data_headers, header_size, segment_headers }
+import ./layout { ChangeId, FileKind, FileOf, Manifest, SummaryFile, header_size, kind_of }
 import ./stamp { Stamp, stamp_size, without_stamp }
 
 const manifest_name = "manifest"
@@ -342,35 +342,48 @@ fn refuse_later_files(folder: io.Folder, names: [Text], manifest: Manifest) {
   // Receipts miss a change that stopped just after it was saved. One that began before this
   // manifest can't have been saved after it, though a backup may still have its files.
   (present, drafts) = (data_numbers(names), Mark.draft.labels_in(names))
-  var unstamped = List<Int>(), may_be_finished = false
+  var unstamped = Map<Int, FileKind>()
   for number in present {
     if number < next { continue }
     match origin(folder, number) {
       :stamped(stamp) => if stamp.start >= next and not drafts.has(draft_of(stamp)) {
         fail StoreError.outdated(data_name(number))
       }
-      :earlier_version(is_segment) => {
-        unstamped.push(number)
-        if not is_segment { may_be_finished = true }
-      }
+      :unstamped(kind) => unstamped[number] = kind
       :stranger => {}
     }
   }
 
-  // An earlier version can only have gone on from its own manifest, and its files are then the run.
-  // But the earliest left no receipts, and their rate edits may have made gaps.
-  if not may_be_finished or not manifest.changes.is_empty() { return }
+  // An earlier version can only have gone on from its own manifest.
+  if not manifest.changes.is_empty() { return }
+  if not unstamped.any((number, kind) => may_be_whole_change(folder, number, kind, next)) { return }
+
+  // Its files are the run. But the earliest left no receipts, and their edits may have made gaps.
   end = end_of_run(present, next)
   is_unfinished = drafts.has(Label { number: next })
-  for number in unstamped {
+  for number, _ in unstamped {
     may_be_saved = if number < end { not is_unfinished } else { receipts.is_empty() }
     if may_be_saved { fail StoreError.outdated(data_name(number)) }
   }
 }
 
+// Whether an unstamped file may show a finished change that began at `next` or later. Each has a
+// file of rates, of what's settled, or of summaries, which comes after its batch's segments and
+// ids.
+fn may_be_whole_change(folder: io.Folder, number: Int, kind: FileKind, next: Int) -> Bool {
+  match kind {
+    :rates | :settled => true
+    :entries | :lines => false
+    :index => {
+      summaries = bytes.try_decode<SummaryFile>(folder.read(data_name(number))) else return false
+      number - 1 - summaries.by_segment.size >= next
+    }
+  }
+}
+
 fn draft_of(stamp: Stamp) -> Label { Label { number: stamp.start, change: stamp.change } }
 
-type Origin = stamped(Stamp) | earlier_version(is_segment: Bool) | stranger
+type Origin = stamped(Stamp) | unstamped(FileKind) | stranger
 
 // Tells a store's data file from someone else's that has the same kind of name.
 fn origin(folder: io.Folder, number: Int) -> Origin {
@@ -378,7 +391,7 @@ fn origin(folder: io.Folder, number: Int) -> Origin {
   if folder.stat(name)?.kind != :file { return :stranger }
   file = folder.open(name) catch io.Error { reason: :denied, .. } { return :stranger }
   header = file.read_exact(0, header_size) else return :stranger
-  if data_headers.has(header) { return :earlier_version(segment_headers.has(header)) }
+  if kind_of(header) is some(kind) { return :unstamped(kind) }
 
   start = file.read_exact(0, stamp_size) else return :stranger
   if Stamp.read(start) is some(stamp) and stamp.number == number {

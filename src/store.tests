@@ -4,6 +4,8 @@ import system { FakeDisk }
 import ./layout { Batch, EntryFile, IdFile, RateFile, SummaryFile }
 import ./rates { Rate }
 import ./scope { Scope }
+import ./summary { Summary }
+import ./vocabulary { Vocabulary }
 
 with Fs, Disk, FileInfo, FileControl = FakeDisk.new()
 
@@ -402,7 +404,8 @@ test "an earlier version's store opens, but not with an old manifest" (
   expect_works("books", newest)
 }
 
-test "the segments that an earlier version left when it was killed never become damage" (
+test "the files of a batch that an earlier version never saved don't become damage" (
+  has_indexes: Bool,
   earlier: Kinds,
   later: Kinds,
   gap: NearNumber,
@@ -413,7 +416,15 @@ test "the segments that an earlier version left when it was killed never become 
     _ = write_unstamped("books", edit unsaved, EntryFile { entries: [] })
   }
 
+  if has_indexes {
+    summary = Summary { vocabulary: Vocabulary {}, first_day: 0, last_day: 0 }
+    _ = write_unstamped("books", edit unsaved, IdFile { by_segment: List.filled(20, ["s"]) })
+    _ = write_unstamped("books", edit unsaved, SummaryFile { by_segment: List.filled(20, summary) })
+  }
+
+  io.save("books/00000001.bestmatch-draft", "")
   io.remove("books/{data_name(gap)}")
+  io.save("books/00000001.bestmatch-receipt", "")
   for kind in earlier { play_earlier("books", kind) }
   for kind in later { expect play(Step { kind }) }
   expect open_to_read("books").manifest.batches.size

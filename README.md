@@ -102,20 +102,35 @@ marks that `report` puts in ids and names such as `'=`. Its sales are priced afr
 columns.** In any other file, even a statement or a report that lacks one, a `'` is part of the name.
 
 ## Backups
-Copy the whole folder between commands, and **restore it whole, into an empty folder.**
+Copy the whole folder between commands, and **restore it whole, into an empty folder.** You can copy it
+to the same place each time. Files that a killed command left there do no harm.
 
-If a sync tool or a partial restore puts back an old `manifest`, every command says that the store is
-damaged, and leaves it alone until the newest one is back. A backup that's copied over a newer store
-is refused in the same way. There are limits:
+If a sync tool or a partial restore puts in an old `manifest`, or one from another store or a copy that
+was changed separately, every command says that the store is damaged. It's left alone until its own newest
+manifest is back. There are limits:
 - An old manifest is noticed by the files that later changes left. If those are gone too, the folder
   is just an earlier store, and opens as one.
-- Earlier versions of this program left no drafts or receipts (see below). Their stores open, and an
-  old manifest is noticed in them too, but one that they left in the middle of a change is refused.
-  Let that version finish the change first. A copy of a data file under a later number is refused in
-  those stores too, until it's moved away.
-- Don't go back to an earlier version once this one has changed a store. An old manifest may then
-  go unnoticed, and the later sales be lost. A version without `remove-batch` can't read a store with
-  batches once this one has tried to change it.
+- A whole backup that's copied over a newer store is refused too, as is a changed copy over its original.
+  So **once you've gone back to an older backup, start a new backup folder.**
+
+A change stays in the folder where it began, even if that's moved or a link to it is pointed elsewhere.
+If the files in that folder are swapped meanwhile, it exits with 3. But it checks only just before it
+commits, and by then may have overwritten one or left its own among them, so restore that folder again.
+
+### Stores from earlier versions
+They open, and the first change that's saved brings them up to date. Don't go back to an earlier version,
+which can't read a store once this one has tried to change it or run `init`. Until that first change, the
+store has no ids (see below), so its manifest is judged by its files alone:
+- Every command compares it with the 32 newest files that it names, and a change with all of them, which
+  took 0.6 s for 20 million sales. If one is missing or doesn't fit, the command is refused, even if it
+  doesn't need that file. So if another store's manifest differs only in older files, `status` prints its
+  figures, but nothing is changed.
+- Another store's manifest is accepted if the files fit it just as well. That's so of a copy that was closed
+  through another date with the same lines, or that wrote the same files as a command that was killed here.
+- An unused data file that no crash or backup accounts for is refused, until it's moved away.
+- A killed command's files are refused if they could be a saved change's. That's so if an earlier version
+  went on to change the store after a `close` was killed at its very end, or if the killed version left no
+  drafts. If you know that the manifest is the newest, move away the data files from the named one on.
 
 ## How it works
 - **The join** (src/plan.stet, decision.stet) groups rates by which fields they specify. It makes one
@@ -124,7 +139,9 @@ is refused in the same way. There are limits:
   names, and in days between which no period starts or ends.
 - **The store** (src/layout.stet, store.stet) is a folder of checksummed files that never change. A
   change makes a *draft*, writes new files, and commits by renaming the draft over the manifest. It
-  then leaves an empty *receipt*. Those two tell the files of a crash from those of a saved change.
+  then leaves an empty *receipt*. Each change has a random id, which is in those two names, in a *stamp*
+  on each of its files, and in every later manifest. That tells the files of a crash from those of a
+  saved change, and the folder's own manifest from any other.
 - **Edits** (src/engine.stet, revision.stet). A batch is sorted by album and track, and cut into
   segments of 4,096 sales. An edit reads the segments whose summaries allow a covered sale, and
   rewrites only those in which a decision changed. A rate that misses a segment waits for one that has
@@ -134,6 +151,7 @@ is refused in the same way. There are limits:
 
 With 10,000 rates, adding a million sales took 3 to 4 s and 410 MB, since a batch is held in memory.
 Editing one album's rate then took 0.02 s, and adding a rate that covers every sale took 1.2 s.
+Adding a million rates that cover none of 20 million sales took 3 s.
 Rates that differ only in their periods are searched one by one, so thousands of those are slow:
 changing 9,000 daily rates at once took 55 s.
 
@@ -203,12 +221,8 @@ segments that a close would skip, and the next file numbers have to be unused. P
 The proofs about a store say what's committed if a change succeeds, and not that it will succeed. They
 can't see the disk, so they suppose that:
 - The store was sound and reconciled when it was opened, and each file holds what was written to it.
-- The manifest is the store's own. **With another store's manifest in the folder, even a refused change
-  can delete saved sales.**
-- Nobody else changes the folder during a command. **If it's replaced, or a link to it is pointed
-  elsewhere, a change can overwrite the store that's now there, and still say that it succeeded.**
-
-[REVIEWS.md](REVIEWS.md) has an example of each of those two losses.
+- The manifest is the store's own, and nobody else changes the folder's files during a command. Noticing
+  when that isn't so is only tested.
 
 Only tested:
 - Naming, writing and reading the store's files, so that what was saved is what the next command finds.
@@ -216,7 +230,7 @@ Only tested:
 - The definitions of when a rate applies and of which fields it names. They're compared with an
   independent model, as is the whole engine over random histories of batches and edits.
   test/large.py compares the built program with a plain join on 100,000 sales.
-- Reading CSV and the command line, and all that's printed.
+- Reading CSV and the command line, and all that's printed. That a report reads back as its sales.
 - Finding the sales for `report`, `explain` and `conflicts`, the report's order, and `verify`.
 - Reading a statement's lines back, their batch numbers, and that a preview has the same lines. They're
   compared with a model over random histories. test/quarter.sh closes three million sales.
@@ -224,11 +238,14 @@ Only tested:
   test/removal.sh removes a million sales.
 - That a store from before there were statements or removals opens.
 - That an edit doesn't read the segments that their summaries rule out, nor a close the settled ones.
+  test/catalogue.py times rates that cover no sale.
 - That a valid change is accepted, and is saved whole or not at all under kills, power cuts and disk
   failures. That commands run at once act as if they took turns.
 - That a command which needs a damaged file reports it, and changes nothing.
-- That every command refuses an old manifest and leaves the later sales alone, and that neither a
-  crash nor someone else's file is taken for one.
+- That every command refuses an old or another store's manifest and alters nothing, and that neither a
+  crash nor someone else's file is taken for one, even in a backup.
+- That a change stays in its own folder, and gives up if that folder's files are swapped.
+  test/folders.sh kills the real program, and moves its folders.
 - That a command which has waited too long says so, changes nothing and disturbs nobody.
   slow/busy.sh tries that with a real pipe.
 - That a change removes the store's unused files, and nobody else's.

@@ -1,4 +1,6 @@
 # Reviews
+Bugs 1 to 4 have since been mended, as has the report that's added back. The owner has settled that a
+paid batch can't be removed, and that the other findings need no change.
 
 ## 2027-01-08, of commit 4e3447b
 Two bugs were found. Both lose saved data, and both need a slip with the store's folder to set them off.

@@ -1,6 +1,5 @@
 import system { FakeDisk }
-import ./closing { close }
-import ./engine { add_batch, remove_rates, set_rates }
+import ./changes
 import ./layout { RateFile }
 import ./rates { Rate }
 import ./removal { remove_batch }
@@ -10,11 +9,12 @@ import ./store { Site, change, create, open_to_read }
 
 with Fs, Disk, FileInfo, FileControl = FakeDisk.new()
 
+const only_sale = Sale { id: "s", facts: Facts { names: Names {}, day: 0 }, amount: 1 }
+
 // Commits a sound store, then a mistake that the engine might have made, and verifies the result.
 fn verdict_after<E>(mistake: fn(edit Store) fails E) -> Text {
   create("books")
-  sale = Sale { id: "s", facts: Facts { names: Names {}, day: 0 }, amount: 1 }
-  _ = change(Site("books"), (edit store) => add_batch(edit store, "test", [sale]))
+  changes.add_batch([only_sale])
   expect verify(open_to_read("books")) == 1
 
   change(Site("books"), mistake)
@@ -47,15 +47,11 @@ test "verify finds a wrong index" {
 // The same, for a store whose first statement pays a sale, and whose second takes that back.
 fn statement_verdict_after<E>(mistake: fn(edit Store) fails E) -> Text {
   create("books")
-  sale = Sale { id: "s", facts: Facts { names: Names {}, day: 0 }, amount: 1 }
-  change(Site("books"), (edit store) => {
-    _ = set_rates(edit store, [Rate { id: "r", scope: Scope {}, percent: 10 }])
-    _ = add_batch(edit store, "test", [sale])
-    _ = close(edit store, 0, today: 1)
-    _ = remove_rates(edit store, ["r"])
-    _ = close(edit store, 1, today: 1)
-  })
-
+  _ = changes.set_rates([Rate { id: "r", scope: Scope {}, percent: 10 }])
+  changes.add_batch([only_sale])
+  changes.close(0)
+  _ = changes.remove_rates(["r"])
+  changes.close(1)
   expect verify(open_to_read("books")) == 1
 
   change(Site("books"), mistake)

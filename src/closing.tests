@@ -1,12 +1,12 @@
 import system { FakeDisk }
 import ./audit { verify }
-import ./engine { add_batch, remove_rates, set_rates }
+import ./changes
 import ./model { January, ModelRate, ModelSale, Tenths }
 import ./queries { each_line, find_statement }
-import ./removal { AlreadyPaid, remove_batch }
+import ./removal { AlreadyPaid }
 import ./sales { Sale }
 import ./statements { Kind, Line }
-import ./store { Site, change, create, open_to_read }
+import ./store { create, open_to_read }
 import ./money { Total }
 
 with Fs, Disk, FileInfo, FileControl = FakeDisk.new()
@@ -105,7 +105,7 @@ fn Books.sell(edit self, batch: [ModelSale]) {
   var free = List.filled_by(@sold.size + batch.size, at => Int(at))
   free.retain(position => not @sold.any(one => one.position == position))
   added = List.filled_by(batch.size, at => model.to_sale(free[at], batch[at]))
-  _ = change(Site("books"), (edit store) => add_batch(edit store, "test", added, segment_size: 2))
+  changes.add_batch(added)
   @batch_count += 1
   for at, sale in batch {
     @sold.push(Sold { batch_number: @batch_count, position: free[at], sale })
@@ -125,36 +125,28 @@ fn Books.remove(edit self, number: Int) -> Bool {
   ids = @sold.filter(one => one.batch_number == number).map(one => "s{one.position}")
   paid = ids.filter(id => @given(id) != 0)
   if not paid.is_empty() {
-    expect remove_from_store(number) fails AlreadyPaid(e) and paid.has(e.sale_id)
+    expect changes.remove_batch(number) fails AlreadyPaid(e) and paid.has(e.sale_id)
     return false
   }
 
-  remove_from_store(number)
+  _ = changes.remove_batch(number)
   @sold.retain(one => one.batch_number != number)
   true
 }
 
-fn remove_from_store(number: Int) {
-  _ = change(Site("books"), (edit store) => remove_batch(edit store, number))
-}
-
 fn Books.replace_rates(edit self, given: [ModelRate]) {
   ids = model.to_rates(@rates).map(rate => rate.id)
-  _ = change(Site("books"), (edit store) => remove_rates(edit store, ids))
-  _ = change(Site("books"), (edit store) => set_rates(edit store, model.to_rates(given)))
+  _ = changes.remove_rates(ids)
+  _ = changes.set_rates(model.to_rates(given))
   @rates = given
 }
 
-// `through` is a day of January 1970, and today is the 31st.
+// `through` is a day of January 1970.
 fn Books.close(edit self, through: Int) {
   next = @next_statement(through)
   expect previewed(through) == next.rows
-  close_store(through)
+  changes.close(through - 1)
   @closed.push(next)
-}
-
-fn close_store(through: Int) {
-  _ = change(Site("books"), (edit store) => close(edit store, through - 1, today: 30))
 }
 
 fn previewed(through: Int) -> List<Row> {
@@ -192,7 +184,7 @@ test "after any history, every statement is the model's and has never changed" (
 
     through = (books.closed.last()?.through else 0) + round.gap
     books.close(through)
-    expect close_store(through) fails BadDate.already_closed(_, _)
+    expect changes.close(through - 1) fails BadDate.already_closed(_, _)
 
     store = open_to_read("books")
     expect verify(store) == books.sold.size

@@ -1,22 +1,10 @@
 import system { FakeDisk }
+import ./changes
 import ./model { ModelRate, ModelSale }
 import ./scope { Day, Facts, Names, Scope }
-import ./store { Site, change, create, open_to_read }
+import ./store { create, open_to_read }
 
 with Fs, Disk, FileInfo, FileControl = FakeDisk.new()
-
-// Segments are tiny here, so that a few sales fill several.
-fn add(added: [Sale]) {
-  _ = change(Site("books"), (edit store) => add_batch(edit store, "test", added, segment_size: 2))
-}
-
-fn set(given: [Rate]) -> RatesEdited {
-  change(Site("books"), (edit store) => set_rates(edit store, given))
-}
-
-fn remove(ids: [Text]) -> RatesEdited {
-  change(Site("books"), (edit store) => remove_rates(edit store, ids))
-}
 
 fn sale(track: Str, day: Day) -> Sale {
   Sale { id: "{track}{day}", facts: Facts { names: Names { track }, day }, amount: 1 }
@@ -29,14 +17,22 @@ fn segment_files() -> List<Int> {
 
 test "an edit reads and rewrites only the segments with sales of the old or the new rate" {
   create("books")
-  add([sale("a", 1), sale("b", 1), sale("c", 1), sale("a", 2), sale("b", 2), sale("c", 2)])
-  add([sale("a", 40), sale("c", 40)])
+  changes.add_batch([
+    sale("a", 1),
+    sale("b", 1),
+    sale("c", 1),
+    sale("a", 2),
+    sale("b", 2),
+    sale("c", 2),
+  ])
+  changes.add_batch([sale("a", 40), sale("c", 40)])
   for_a = Rate { id: "r", scope: Scope { names: Names { track: "a" }, last_day: 30 }, percent: 10 }
-  expect set([for_a]).segments_read == 1
-  expect set([for_a]).segments_read == 0
+  expect changes.set_rates([for_a]).segments_read == 1
+  expect changes.set_rates([for_a]).segments_read == 0
 
   before = segment_files()
-  moved = set([Rate { ..for_a, scope: Scope { names: Names { track: "c" }, last_day: 1 } }])
+  moved =
+    changes.set_rates([Rate { ..for_a, scope: Scope { names: Names { track: "c" }, last_day: 1 } }])
   expect moved.segments_read == 2 and moved.visits == Visits { revisited: 3, changed: 3 }
   expect segment_files().map(file => before.has(file)) == [false, true, false, true]
 }
@@ -111,12 +107,14 @@ test "after every batch and edit, the store agrees with the model" (steps: List<
   for step in steps {
     match step {
       :sell(batch) => {
-        add(List.filled_by(batch.size, at => model.to_sale(sold.size + at, batch[at])))
+        changes.add_batch(
+          List.filled_by(batch.size, at => model.to_sale(sold.size + at, batch[at]))
+        )
         sold += batch
       }
       :sell_again(pick, one) => if not sold.is_empty() {
         repeat = model.to_sale(Int(pick) % sold.size, one)
-        expect add([model.to_sale(sold.size, one), repeat]) fails AlreadyStored(e)
+        expect changes.add_batch([model.to_sale(sold.size, one), repeat]) fails AlreadyStored(e)
           and e.sale_id == repeat.id
       }
       :set_some(given) => set_in_both(edit held, given, sold)
@@ -134,19 +132,24 @@ test "after every batch and edit, the store agrees with the model" (steps: List<
 fn set_in_both(edit held: Held, given: Held, sold: [ModelSale]) {
   before = copy held
   for slot, rate in given { held[slot] = rate }
-  expect_visits(set(given.map((slot, rate) => model.to_rate(slot, rate))), before, held, sold)
+  expect_visits(
+    changes.set_rates(given.map((slot, rate) => model.to_rate(slot, rate))),
+    before,
+    held,
+    sold,
+  )
 }
 
 fn remove_from_both(edit held: Held, slots: [Slot], sold: [ModelSale]) {
   ids = slots.map(slot => model.rate_id(slot))
   if slots.first_where(slot => not held.has(slot)) is some(unknown) {
-    expect remove(ids) fails rates.UnknownRate(e) and e.id == model.rate_id(unknown)
+    expect changes.remove_rates(ids) fails rates.UnknownRate(e) and e.id == model.rate_id(unknown)
     return
   }
 
   before = copy held
   held.retain((slot, _) => not slots.has(slot))
-  expect_visits(remove(ids), before, held, sold)
+  expect_visits(changes.remove_rates(ids), before, held, sold)
 }
 
 fn expect_visits(edited: RatesEdited, before: Held, after: Held, sold: [ModelSale]) {

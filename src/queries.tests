@@ -1,7 +1,7 @@
 import system { FakeDisk }
-import ./engine { add_batch, set_rates }
+import ./changes
 import ./model { ModelRate, ModelSale }
-import ./store { Site, change, create, open_to_read }
+import ./store { create, open_to_read }
 
 with Fs, Disk, FileInfo, FileControl = FakeDisk.new()
 
@@ -22,10 +22,10 @@ fn fill(drawn: [Drawn], batches: Batches) -> List<Row> {
   }
 
   create("books")
-  _ = change(Site("books"), (edit store) => set_rates(edit store, model.to_rates(held)))
+  _ = changes.set_rates(model.to_rates(held))
   for at, batch in batches {
     added = List.filled_by(batch.size, i => model.to_sale(rows.size + i, batch[i]))
-    _ = change(Site("books"), (edit store) => add_batch(edit store, "test", added, segment_size: 2))
+    changes.add_batch(added)
     for i, sold in batch { rows.push(model_row(at + 1, added[i].id, sold, held)) }
   }
 

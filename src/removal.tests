@@ -1,21 +1,14 @@
 import system { FakeDisk }
 import ./audit { verify }
-import ./engine { AlreadyStored, add_batch, set_rates }
+import ./changes
+import ./engine { AlreadyStored }
 import ./model { ModelRate, ModelSale }
 import ./queries { Filter, UnknownBatch, each_entry }
 import ./sales { Entry, Sale }
-import ./store { Site, change, create, open_to_read }
+import ./store { create, open_to_read }
 import ./rates
 
 with Fs, Disk, FileInfo, FileControl = FakeDisk.new()
-
-fn add(folder: Path, source: Str, added: [Sale]) {
-  _ = change(Site(folder), (edit store) => add_batch(edit store, source, added, segment_size: 2))
-}
-
-fn remove(number: Int) -> BatchRemoved {
-  change(Site("books"), (edit store) => remove_batch(edit store, number))
-}
 
 // All that a user can see of a store's rates and sales.
 data Seen {
@@ -48,27 +41,29 @@ test "a store is as it would be if the removed batches' files had held no sales"
   for step in steps {
     match step {
       :sell(file) => if files.any(had => had.any((id, _) => file.has(id))) {
-        expect add("books", "repeat", sales_of(file)) fails AlreadyStored(_)
+        expect changes.add_batch(sales_of(file), "repeat") fails AlreadyStored(_)
       } else {
-        add("books", "file {files.size}", sales_of(file))
+        changes.add_batch(sales_of(file), "file {files.size}")
         files.push(file)
       }
-      :set(given) =>
-        _ = change(Site("books"), (edit store) => set_rates(edit store, model.to_rates(given)))
+      :set(given) => _ = changes.set_rates(model.to_rates(given))
       :remove(number) => if 1 <= number <= files.size {
-        removed = remove(number)
+        removed = changes.remove_batch(number)
         expect removed.before.sales().count == files.sum(file => file.size)
         files[number - 1] = Map()
         expect removed.after.sales().count == files.sum(file => file.size)
       } else {
-        expect remove(number) fails UnknownBatch(e) and e.number == number
+        expect changes.remove_batch(number) fails UnknownBatch(e) and e.number == number
       }
     }
   }
 
   found = seen("books")
   create("afresh")
-  _ = change(Site("afresh"), (edit store) => set_rates(edit store, found.rates))
-  for at, file in files { add("afresh", "file {at}", sales_of(file)) }
+  _ = changes.set_rates(found.rates, folder: "afresh")
+  for at, file in files {
+    changes.add_batch(sales_of(file), "file {at}", folder: "afresh")
+  }
+
   expect found == seen("afresh")
 }

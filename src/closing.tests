@@ -2,12 +2,12 @@ import system { FakeDisk }
 import ./audit { verify }
 import ./changes
 import ./model { January, ModelRate, ModelSale, Tenths }
+import ./money { Percentage, Total }
 import ./queries { each_line, find_statement }
 import ./removal { AlreadyPaid }
 import ./sales { Sale }
 import ./statements { Kind, Line }
 import ./store { create, open_to_read }
-import ./money { Total }
 
 with Fs, Disk, FileInfo, FileControl = FakeDisk.new()
 
@@ -16,7 +16,8 @@ data Row {
   sale: Sale,
   batch_number: Int,
   kind: Kind,
-  rate: Text,
+  rate_id: Text?,
+  percent: Percentage?,
   royalty: Total,
   paid: Total,
   payable: Total,
@@ -39,34 +40,26 @@ fn Books.next_statement(self, through: Int) -> ModelStatement {
   in_order =
     @sold.sorted_by(one => (one.batch_number, Int(one.sale.fields[1]), Int(one.sale.fields[0])))
   for one in in_order.filter(one => one.sale.day <= through) {
-    best = @rates.filter(rate => model.wins(rate, @rates, one.sale))
-    is_priced = Set.of(best.map(rate => rate.tenths)).size == 1
-    if best.is_empty() {
-      next.held.unmatched += 1
-    } else if not is_priced {
-      next.held.ambiguous += 1
-    }
+    finding = model.finding(one.sale, model.numbered(@rates))
+    is_priced = finding.outcome == :priced
+    if finding.outcome == :unmatched { next.held.unmatched += 1 }
+    if finding.outcome == :ambiguous { next.held.ambiguous += 1 }
 
     sale = model.to_sale(one.position, one.sale)
     own = earlier.filter(row => row.sale.id == sale.id and row.batch_number == one.batch_number)
     paid = own.sum(row => Int(row.payable))
-    royalty = if is_priced { one.sale.amount * best[0].tenths * 100_000 } else { 0 }
+    royalty = finding.royalty else 0
     has_line = if own.is_empty() { is_priced } else { royalty != paid }
     if not has_line { continue }
 
     is_late = @closed.any(statement => one.sale.day <= statement.through)
     kind: Kind = if not own.is_empty() { :adjusted } else if is_late { :late } else { :new }
-    rate: Text = if is_priced and @rates.find(best[0]) is some(at) {
-      "{model.rate_id(at)} {10 * best[0].tenths}"
-    } else {
-      ""
-    }
-
     next.rows.push(Row {
       sale,
       batch_number: one.batch_number,
       kind,
-      rate,
+      rate_id: if is_priced { finding.rate_ids[0] } else { none },
+      percent: finding.percent,
       royalty,
       paid,
       payable: royalty - paid,
@@ -81,7 +74,8 @@ fn row_of(batch_number: Int, line: Line) -> Row {
     sale: line.sale,
     batch_number,
     kind: line.kind,
-    rate: line.offer.map(offer => "{offer.rate_id} {money.percent_text(offer.percent)}") else "",
+    rate_id: line.offer?.rate_id,
+    percent: line.offer?.percent,
     royalty: line.royalty.units,
     paid: line.paid,
     payable: line.payable(),

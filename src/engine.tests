@@ -1,6 +1,6 @@
 import system { FakeDisk }
 import ./changes
-import ./model { ModelRate, ModelSale }
+import ./model { Finding, ModelRate, ModelSale, NumberedRates }
 import ./scope { Day, Facts, Names, Scope }
 import ./store { create, open_to_read }
 
@@ -37,33 +37,17 @@ test "an edit reads and rewrites only the segments with sales of the old or the 
   expect segment_files().map(file => before.has(file)) == [false, true, false, true]
 }
 
-type Slot = Int where 0 <= it <= 5
-
-type Held = Map<Slot, ModelRate>
+type RateNumber = Int where 0 <= it <= 5
+type FewRates = Map<RateNumber, ModelRate>
 type FewSales = List<ModelSale> where it.size <= 7
-type FewSlots = List<Slot> where it.size <= 3
+type FewNumbers = List<RateNumber> where it.size <= 3
 
 type Step =
   | sell(FewSales)
   | sell_again(u8, ModelSale)
-  | set_some(Held)
-  | rivals(FewSlots, model.Tenths)
-  | remove_some(FewSlots)
-
-// What the model expects of a sale, or the store says of it. The royalty is in millionths.
-data Finding { rate_ids: List<Text>, royalty: Int? }
-
-fn model_finding(sold: ModelSale, held: Held) -> Finding {
-  var rate_ids = List<Text>(), tenths = Set<Int>()
-  for slot, rate in held {
-    if not model.wins(rate, held.values(), sold) { continue }
-    rate_ids.push(model.rate_id(slot))
-    tenths.add(rate.tenths)
-  }
-
-  royalty: Int? = if tenths.keys() is [agreed] { sold.amount * agreed * 100_000 } else { none }
-  Finding { rate_ids: rate_ids.sorted(), royalty }
-}
+  | set_some(FewRates)
+  | rivals(FewNumbers, model.Tenths)
+  | remove_some(FewNumbers)
 
 fn stored_finding(entry: Entry) -> Finding {
   rate_ids: List<Text> = match entry.decision {
@@ -71,12 +55,18 @@ fn stored_finding(entry: Entry) -> Finding {
     :unmatched => []
   }
 
-  Finding { rate_ids, royalty: entry.royalty()?.units }
+  Finding {
+    outcome: entry.decision.outcome(),
+    rate_ids,
+    percent: entry.decision.percent(),
+    royalty: entry.royalty()?.units,
+  }
 }
 
-fn expect_store_matches(sold: [ModelSale], held: Held) {
+fn expect_store_matches(sold: [ModelSale], in_force: NumberedRates) {
   store = open_to_read("books")
-  expect stored_rates(store) == held.keys().sorted().map(slot => model.to_rate(slot, held[slot]))
+  expect stored_rates(store)
+    == in_force.keys().sorted().map(number => model.to_rate(number, in_force[number]))
 
   var stored = Map<Text, Finding>()
   for batch in store.manifest.batches {
@@ -88,7 +78,7 @@ fn expect_store_matches(sold: [ModelSale], held: Held) {
     }
   }
 
-  expected = sold.map(one => model_finding(one, held))
+  expected = sold.map(one => model.finding(one, in_force))
   expect stored == Map.of_pairs(List.filled_by(sold.size, at => ("s{at}", expected[at])))
   tally = store.manifest.tally()
   expect tally.sales().count == sold.size
@@ -96,14 +86,14 @@ fn expect_store_matches(sold: [ModelSale], held: Held) {
   expect tally.priced.count == expected.count(one => one.royalty is not none)
   expect tally.unmatched.count == expected.count(one => one.rate_ids.is_empty())
   expect tally.priced.amount
-    == sold.sum(one => if model_finding(one, held).royalty is none { 0 } else { one.amount })
+    == sold.sum(one => if model.finding(one, in_force).royalty is none { 0 } else { one.amount })
       * 1_000_000
   expect tally.royalties == expected.sum(one => one.royalty else 0)
 }
 
 test "after every batch and edit, the store agrees with the model" (steps: List<Step>) {
   create("books")
-  var sold = List<ModelSale>(), held = Held()
+  var sold = List<ModelSale>(), in_force = NumberedRates()
   for step in steps {
     match step {
       :sell(batch) => {
@@ -117,51 +107,52 @@ test "after every batch and edit, the store agrees with the model" (steps: List<
         expect changes.add_batch([model.to_sale(sold.size, one), repeat]) fails AlreadyStored(e)
           and e.sale_id == repeat.id
       }
-      :set_some(given) => set_in_both(edit held, given, sold)
+      :set_some(given) => set_in_both(edit in_force, given, sold)
       // Ties would be rare without a step that copies a rate's scope.
-      :rivals(slots, tenths) => if held.values().last() is some(rate) {
-        set_in_both(edit held, Map.of(slots, slot => (slot, ModelRate { ..rate, tenths })), sold)
+      :rivals(numbers, tenths) => if in_force.values().last() is some(rate) {
+        copies = Map.of(numbers, number => (number, ModelRate { ..rate, tenths }))
+        set_in_both(edit in_force, copies, sold)
       }
-      :remove_some(slots) => remove_from_both(edit held, slots, sold)
+      :remove_some(numbers) => remove_from_both(edit in_force, numbers, sold)
     }
 
-    expect_store_matches(sold, held)
+    expect_store_matches(sold, in_force)
   }
 }
 
-fn set_in_both(edit held: Held, given: Held, sold: [ModelSale]) {
-  before = copy held
-  for slot, rate in given { held[slot] = rate }
-  expect_visits(
-    changes.set_rates(given.map((slot, rate) => model.to_rate(slot, rate))),
-    before,
-    held,
-    sold,
-  )
+fn set_in_both(edit in_force: NumberedRates, given: FewRates, sold: [ModelSale]) {
+  before = copy in_force
+  for number, rate in given { in_force[number] = rate }
+  edited = changes.set_rates(given.map((number, rate) => model.to_rate(number, rate)))
+  expect_visits(edited, before, in_force, sold)
 }
 
-fn remove_from_both(edit held: Held, slots: [Slot], sold: [ModelSale]) {
-  ids = slots.map(slot => model.rate_id(slot))
-  if slots.first_where(slot => not held.has(slot)) is some(unknown) {
+fn remove_from_both(edit in_force: NumberedRates, numbers: [RateNumber], sold: [ModelSale]) {
+  ids = numbers.map(number => model.rate_id(number))
+  if numbers.first_where(number => not in_force.has(number)) is some(unknown) {
     expect changes.remove_rates(ids) fails rates.UnknownRate(e) and e.id == model.rate_id(unknown)
     return
   }
 
-  before = copy held
-  held.retain((slot, _) => not slots.has(slot))
-  expect_visits(changes.remove_rates(ids), before, held, sold)
+  before = copy in_force
+  in_force.retain((number, _) => not numbers.has(number))
+  expect_visits(changes.remove_rates(ids), before, in_force, sold)
 }
 
-fn expect_visits(edited: RatesEdited, before: Held, after: Held, sold: [ModelSale]) {
-  versions = before.filter_map((slot, rate) => if after.get(slot) != rate {
-    some(rate)
-  } else {
-    none
-  }) + after.filter_map((slot, rate) => if before.get(slot) != rate { some(rate) } else { none })
+fn rates_only_in(own: NumberedRates, other: NumberedRates) -> List<ModelRate> {
+  own.filter_map((number, rate) => if other.get(number) != rate { some(rate) } else { none })
+}
 
+fn expect_visits(
+  edited: RatesEdited,
+  before: NumberedRates,
+  after: NumberedRates,
+  sold: [ModelSale],
+) {
+  versions = rates_only_in(before, after) + rates_only_in(after, before)
   expect edited.visits.revisited
     == sold.count(one => versions.any(rate => model.applies(rate, one)))
   expect edited.rate_count == after.size
-  expect edited.before.royalties == sold.sum(one => model_finding(one, before).royalty else 0)
-  expect edited.after.royalties == sold.sum(one => model_finding(one, after).royalty else 0)
+  expect edited.before.royalties == sold.sum(one => model.finding(one, before).royalty else 0)
+  expect edited.after.royalties == sold.sum(one => model.finding(one, after).royalty else 0)
 }

@@ -1,5 +1,6 @@
 // A slow, obvious model of the spec, over a world so small that rates often overlap. The model
 // works on its own types, and calls nothing of the engine's.
+import ./decision { Outcome }
 import ./money { Money, Percentage }
 import ./rates { Rate }
 import ./sales { Sale }
@@ -43,6 +44,38 @@ fn beats(a: ModelRate, b: ModelRate) -> Bool {
 
 pub fn wins(rate: ModelRate, rates: [ModelRate], sale: ModelSale) -> Bool {
   applies(rate, sale) and not rates.any(other => applies(other, sale) and beats(other, rate))
+}
+
+// Each rate under the number in its id.
+pub type NumberedRates = Map<Int, ModelRate>
+
+pub fn numbered(rates: [ModelRate]) -> NumberedRates {
+  Map.of_pairs(List.filled_by(rates.size, at => (Int(at), rates[at])))
+}
+
+// What becomes of a sale. `rate_ids` are those of its best rates, in order. The royalty is in
+// millionths.
+pub data Finding { outcome: Outcome, rate_ids: List<Text>, percent: Percentage?, royalty: Int? }
+
+pub fn finding(sale: ModelSale, rates: NumberedRates) -> Finding {
+  var rate_ids = List<Text>(), offered = Set<Int>()
+  for number, rate in rates {
+    if not wins(rate, rates.values(), sale) { continue }
+    rate_ids.push(rate_id(number))
+    offered.add(rate.tenths)
+  }
+
+  rate_ids.sort()
+  match offered.keys() {
+    [] => Finding { outcome: :unmatched, rate_ids, percent: none, royalty: none }
+    [tenths] => Finding {
+      outcome: :priced,
+      rate_ids,
+      percent: Percentage(10 * tenths),
+      royalty: sale.amount * tenths * 100_000,
+    }
+    else => Finding { outcome: :ambiguous, rate_ids, percent: none, royalty: none }
+  }
 }
 
 // The rest turns the model's values into the engine's inputs.

@@ -1,12 +1,12 @@
 import system { FakeDisk }
 import ./changes
-import ./model { ModelRate, ModelSale }
+import ./model { Finding, ModelRate, ModelSale }
 import ./store { create, open_to_read }
 
 with Fs, Disk, FileInfo, FileControl = FakeDisk.new()
 
 // A sale as the model sees it.
-data Row { batch_number: Int, id: Text, sold: ModelSale, outcome: Outcome, rate_ids: List<Text> }
+data Row { batch_number: Int, id: Text, sold: ModelSale, finding: Finding }
 
 type Batches = List<List<ModelSale>> where it.size <= 3
 
@@ -15,38 +15,24 @@ type Drawn = (ModelRate, model.Tenths?)
 
 // Fills a store whose segments are tiny, and returns its sales in the order they were given.
 fn fill(drawn: [Drawn], batches: Batches) -> List<Row> {
-  var held = List<ModelRate>(), rows = List<Row>()
+  var in_force = List<ModelRate>(), rows = List<Row>()
   for (rate, rival) in drawn {
-    held.push(rate)
-    if rival is some(tenths) { held.push(ModelRate { ..rate, tenths }) }
+    in_force.push(rate)
+    if rival is some(tenths) { in_force.push(ModelRate { ..rate, tenths }) }
   }
 
   create("books")
-  _ = changes.set_rates(model.to_rates(held))
+  _ = changes.set_rates(model.to_rates(in_force))
   for at, batch in batches {
     added = List.filled_by(batch.size, i => model.to_sale(rows.size + i, batch[i]))
     changes.add_batch(added)
-    for i, sold in batch { rows.push(model_row(at + 1, added[i].id, sold, held)) }
+    for i, sold in batch {
+      finding = model.finding(sold, model.numbered(in_force))
+      rows.push(Row { batch_number: at + 1, id: added[i].id, sold, finding })
+    }
   }
 
   rows
-}
-
-fn model_row(batch_number: Int, id: Str, sold: ModelSale, held: [ModelRate]) -> Row {
-  var rate_ids = List<Text>(), tenths = Set<Int>()
-  for at, rate in held {
-    if not model.wins(rate, held, sold) { continue }
-    rate_ids.push(model.rate_id(at))
-    tenths.add(rate.tenths)
-  }
-
-  outcome: Outcome = match tenths.size {
-    0 => :unmatched
-    1 => :priced
-    else => :ambiguous
-  }
-
-  Row { batch_number, id, sold, outcome, rate_ids }
 }
 
 test "every filter lists just its sales, by batch, album and track, and then as they were given" (
@@ -69,7 +55,7 @@ test "every filter lists just its sales, by batch, album and track, and then as 
       expect listed
         == rows
           .filter(
-            row => (outcome else row.outcome) == row.outcome
+            row => (outcome else row.finding.outcome) == row.finding.outcome
               and (batch_number else row.batch_number) == row.batch_number
           )
           .map(row => (row.batch_number, row.id))
@@ -83,7 +69,7 @@ test "every sale is found by its id" (drawn: List<Drawn>, batches: Batches) {
   for at, row in rows {
     (batch_number, entry) = find_sale(store, row.id)
     expect batch_number == row.batch_number and entry.sale == model.to_sale(at, row.sold)
-    expect entry.decision.outcome() == row.outcome
+    expect entry.decision.outcome() == row.finding.outcome
   }
 
   expect find_sale(store, "s{rows.size}") fails UnknownSale { .. }
@@ -93,7 +79,9 @@ test "every conflict is listed once, with all that it holds up" (
   drawn: List<Drawn>,
   batches: Batches,
 ) {
-  ties = fill(drawn, batches).filter(row => row.outcome == :ambiguous).group_by(row => row.rate_ids)
+  ties = fill(drawn, batches)
+    .filter(row => row.finding.outcome == :ambiguous)
+    .group_by(row => row.finding.rate_ids)
   listed = conflicts(open_to_read("books"))
   expect listed.size == ties.size
   expect listed.map(conflict => -conflict.sale_count).is_sorted()

@@ -5,6 +5,7 @@ import server/scenarios {
   start_command, write_file,
 }
 import sim
+import ./folders { copy_into, files_in }
 
 const rate_header = "id,track,album,territory,format,from,to,percent\n"
 
@@ -388,10 +389,10 @@ test "a paid batch isn't removed, but one that a statement only held is" with sc
   with_sales(() => {
     _ = output("books add-sales -", sale_header + "s7,Stray,,US,cd,2026-05-01,1\n")
     expect output("books close 2026-05-01").contains("held: 1 unmatched")
-    before = all_files()
+    before = files_in(".")
     expect run_command("books remove-batch 1")
       == failure(1, `batch 1 can't be removed: sale "s1" was paid on a closed statement`)
-    expect all_files() == before
+    expect files_in(".") == before
 
     closed = output("books statements") + output("books statement 1")
     expect output("books remove-batch 2").starts_with("removed: 1 of 6 sales\n")
@@ -582,10 +583,10 @@ test "a preview prints what the statement will, and saves nothing" with scenario
   with_statement(() => {
     _ = output("books set-rates edit.csv")
     _ = output("books add-sales june.csv")
-    before = all_files()
+    before = files_in(".")
     previewed = output("books preview 2026-06-30 {options}")
     expect output("books preview 9999-12-31 {options}") == previewed
-    expect all_files() == before
+    expect files_in(".") == before
 
     expect output("books close 2026-06-30").contains("2 new + 0 late + 1 adjusted")
     expect output("books statement 2 {options}") == previewed
@@ -694,8 +695,6 @@ test "a segment from before an edit isn't taken for its replacement" with scenar
   })
 }
 
-fn all_files() -> Map<Text, List<u8>> { scenarios.main_host().edit_disk(disk => copy disk.files) }
-
 test "every command refuses an old manifest, until the newest is back" with scenarios {
   // The second of these statements has no lines.
   later_change = each(
@@ -711,12 +710,12 @@ test "every command refuses an old manifest, until the newest is back" with scen
     saved = reads.map(read => output(read))
 
     write_file("books/manifest", outdated)
-    before = all_files()
+    before = files_in(".")
     for command in Reader.all.map(reader => Text(reader.line)) + ["books remove-rates nope"] {
       outcome = run_command(command)
       expect outcome == CommandResult { exit_code: 3, stderr: outcome.stderr }
       expect outcome.stderr.starts_with("bestmatch: the store is damaged: its manifest is older")
-      expect all_files() == before
+      expect files_in(".") == before
     }
 
     write_file("books/manifest", newest)
@@ -734,12 +733,12 @@ test "every command refuses another store's manifest, until its own is back" wit
     _ = output("books close 2026-06-30")
     (own, saved) = (io.read("books/manifest"), reads.map(read => output(read)))
     write_file("books/manifest", io.read("other/manifest"))
-    before = all_files()
+    before = files_in(".")
     for command in Reader.all.map(reader => Text(reader.line)) + ["books remove-rates nope"] {
       outcome = run_command(command)
       expect outcome == CommandResult { exit_code: 3, stderr: outcome.stderr }
       expect outcome.stderr.starts_with("bestmatch: the store is damaged: its manifest")
-      expect all_files() == before
+      expect files_in(".") == before
     }
 
     write_file("books/manifest", own)
@@ -895,14 +894,6 @@ test "a removal takes its turn beside another command, even a close that pays it
   with_sales(() => check_concurrent("books remove-batch 1", other, reads: reads))
 }
 
-fn files_in(folder: Path) -> Map<Text, List<u8>> {
-  Map.of(io.list_names(folder), name => (name, io.read("{folder}/{name}")))
-}
-
-fn copy_files(from: Path, to: Str) {
-  for name, contents in files_in(from) { write_file("{to}/{name}", contents) }
-}
-
 // How the path `current` comes to mean the folder `other`, and where that leaves the two stores.
 table Switch | own: Str | other: Str {
   relink     | "books"  | "other"
@@ -927,8 +918,8 @@ test "whenever its path comes to mean another store, a change is saved in one an
   command = each(Writer.all.map(writer => Text(writer.command)) + ["books remove-batch 1"])
   (switch, operation) = (each(Switch.all), 2 + 7 * each(0..=40))
   with_sales(() => {
-    copy_files("books", "other")
-    copy_files("books", "trial")
+    copy_into("other", files_in("books"))
+    copy_into("trial", files_in("books"))
     summary = output(command.replace("books", "trial"))
     file_details.make_symlink("books", "current")
     before = files_in("books")
@@ -953,7 +944,7 @@ test "whenever its path comes to mean another store, a change is saved in one an
 test "a change that's still reading its input has already chosen its store" with scenarios {
   switch = each(Switch.all)
   with_sales(() => {
-    copy_files("books", "other")
+    copy_into("other", files_in("books"))
     file_details.make_symlink("books", "current")
     before = files_in("other")
     process = start_command("current add-sales -")
@@ -999,12 +990,12 @@ test "every command gives up after waiting 60 seconds, and changes nothing" with
   command = each(Reader.all)
   with_sales(() => {
     holder = start_stuck("books remove-rates summer")
-    before = all_files()
+    before = files_in(".")
     waiter = start_command(command.line)
     expect waiter.wait_for_exit(59s) is none
     expect waiter.wait_for_exit(2s) == 3
     expect waiter.stdout() == "" and waiter.stderr() == "bestmatch: {busy}\n"
-    expect all_files() == before
+    expect files_in(".") == before
 
     release_segment()
     expect holder.wait_for_exit(1m) == 0

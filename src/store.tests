@@ -1,6 +1,7 @@
 import clock { FakeRandom }
 import file_details
 import system { FakeDisk }
+import ./folders { Files, copy_into, files_in }
 import ./layout { Batch, EntryFile, IdFile, RateFile, SummaryFile }
 import ./rates { Rate }
 import ./scope { Scope }
@@ -227,23 +228,17 @@ fn play(step: Step, segment_count: Int = 0, folder: Path = "books") -> Bool {
   is_reported
 }
 
-type Files = Map<Text, List<u8>>
-
-fn files_in(folder: Path) -> Files {
-  Map.of(io.list_names(folder), name => (name, io.read("{folder}/{name}")))
-}
-
-fn copy_into(folder: Path, files: Files) {
-  io.make_folders(folder)
-  for name, contents in files { io.save("{folder}/{name}", contents, durable: false) }
-}
-
-fn expect_refused(folder: Path) {
+// Every way of opening the folder has to fail alike, and alter nothing. Returns the reason.
+fn refusal_of(folder: Path) -> StoreError {
   before = files_in(folder)
-  expect open_to_read(folder) fails StoreError.outdated(_)
-  expect change(Site(folder), (edit _store) => {}) fails StoreError.outdated(_)
-  expect create(folder) fails StoreError.outdated(_)
-  expect files_in(folder) == before
+  _ = open_to_read(folder) catch StoreError(reason) {
+    expect change(Site(folder), (edit _store) => {}) fails StoreError(e) and e == reason
+    expect create(folder) fails StoreError(e) and e == reason
+    expect files_in(folder) == before
+    return reason
+  }
+
+  panic("the store opened")
 }
 
 fn expect_works(folder: Path, manifest: Manifest) {
@@ -272,7 +267,7 @@ fn check_restores(steps: [Step]) {
     copy_into("partial{at}", files)
     io.save("partial{at}/manifest", backup.files["manifest"])
     if backup.manifest != newest {
-      expect_refused("partial{at}")
+      expect refusal_of("partial{at}") is :outdated(_)
       io.save("partial{at}/manifest", files["manifest"])
     }
 
@@ -281,7 +276,7 @@ fn check_restores(steps: [Step]) {
     if backup.is_before_reported_change {
       copy_into("overlaid{at}", files)
       copy_into("overlaid{at}", backup.files)
-      expect_refused("overlaid{at}")
+      expect refusal_of("overlaid{at}") is :outdated(_)
     }
 
     copy_into("empty{at}", backup.files)
@@ -397,7 +392,7 @@ test "an earlier version's store opens, but not with an old manifest" (
   (saved, newest) = (io.read("books/manifest"), copy open_to_read("books").manifest)
   for outdated in old_manifests {
     io.save("books/manifest", outdated)
-    expect_refused("books")
+    expect refusal_of("books") is :outdated(_)
   }
 
   io.save("books/manifest", saved)
@@ -439,7 +434,7 @@ test "an old manifest is refused even if the later receipt is gone, and an old d
   expect play(Step { kind: :add_batch })
   io.remove("books/{receipt_name()}")
   copy_into("books", backup)
-  expect_refused("books")
+  expect refusal_of("books") is :outdated(_)
 }
 
 type FewKinds = List<Kind> where it.size <= 3
@@ -451,14 +446,6 @@ data Branch { earlier: FewKinds = [], steps: FewSteps = [] }
 fn grow(folder: Path, branch: Branch) {
   for kind in branch.earlier { play_earlier(folder, kind) }
   for step in branch.steps { _ = play(step, folder: folder) }
-}
-
-fn expect_damaged(folder: Path) {
-  before = files_in(folder)
-  expect open_to_read(folder) fails StoreError(_)
-  expect change(Site(folder), (edit _store) => {}) fails StoreError(_)
-  expect create(folder) fails StoreError(_)
-  expect files_in(folder) == before
 }
 
 // Copies a store, changes the two separately, and gives one the other's manifest.
@@ -473,7 +460,7 @@ fn check_other_manifest(common: Branch, own: Branch, other: Branch) {
   (saved, manifest) = (io.read("books/manifest"), copy open_to_read("books").manifest)
   if open_to_read("other").manifest == manifest { return }
   io.copy_file("other/manifest", "books/manifest")
-  expect_damaged("books")
+  expect refusal_of("books") is :outdated(_) | :foreign(_)
   io.save("books/manifest", saved)
   expect_works("books", manifest)
 }
@@ -536,7 +523,7 @@ test "a changed copy's manifest is refused even if its files come with it" {
   expect play(Step { kind: :add_batch })
   for _ in 0..each(1, 2, 3) { expect play(Step { kind: :edit_rates }, folder: "other") }
   copy_into("books", files_in("other"))
-  expect_damaged("books")
+  expect refusal_of("books") is :outdated(_) | :foreign(_)
 }
 
 test "a change stays in its folder when a link to it is pointed elsewhere" {

@@ -1,8 +1,8 @@
 // These tests run the real main on a simulated machine.
 import file_details
 import server/scenarios {
-  CommandResult, check_all_or_nothing, check_concurrent, read_file, read_file_bytes, run_command,
-  start_command, write_file,
+  CommandResult, check_all_or_nothing, check_concurrent, read_file, run_command, start_command,
+  write_file,
 }
 import sim
 import ./folders { copy_into, files_in }
@@ -366,7 +366,7 @@ test "no command knows a removed sale" with scenarios {
 test "a batch with no sales can be removed, and an unknown one can't" with scenarios {
   with_sales(() => {
     _ = output("books add-sales -", sale_header)
-    before = reads.map(read => output(read))
+    before = printed_state()
     expect output("books remove-batch 2") == """
       removed: 0 of 5 sales
       sales: 3 priced + 1 unmatched + 1 ambiguous
@@ -381,7 +381,7 @@ test "a batch with no sales can be removed, and an unknown one can't" with scena
       expect run_command("books remove-batch {wrong}").exit_code == 2
     }
 
-    expect reads.map(read => output(read)) == before
+    expect printed_state() == before
   })
 }
 
@@ -505,7 +505,7 @@ const earlier_store = embed "golden/before-statements/"
 test "a store from before there were statements opens with none, and can be closed" with scenarios {
   scenarios.run(main, autostart: false, () => {
     for (name, contents) in earlier_store { write_file("books/{name}", contents) }
-    outdated = read_file_bytes("books/manifest") else panic("the store has that file")
+    outdated = io.read("books/manifest")
     expect output("books statements") == statements_header
     _ = output("books close 2026-06-30")
     expect output("books statements") == statements_header + "1,2026-06-30,3,0,0,1,1,11.90\n"
@@ -637,28 +637,53 @@ test "verify names any file that's damaged" with scenarios {
   })
 }
 
-// Each command, and whether it needs the manifest, the rates, the segment, the ids, the summaries,
-// the statement's lines or its list of what's settled.
-table Reader   | line: Str                             | needs: Str {
-  init         | "books init"                          | "m"
-  set_rates    | "books set-rates edit.csv"            | "m 1 2 4"
-  remove_rates | "books remove-rates spring"           | "m 1 2 4"
-  add_sales    | "books add-sales june.csv"            | "m 1 3"
-  remove_batch | "books remove-batch 1"                | "m 5"
-  status       | "books status"                        | "m"
-  report       | "books report"                        | "m 2"
-  explain      | "books explain s1"                    | "m 1 2 3"
-  conflicts    | "books conflicts"                     | "m 2"
-  rates        | "books rates"                         | "m 1"
-  plan         | "books plan"                          | "m 1"
-  close        | "books close 2026-06-30"              | "m 2 5 6"
-  preview      | "books preview 2026-06-30 --by album" | "m 2 5 6"
-  statement    | "books statement 1"                   | "m 5"
-  statements   | "books statements"                    | "m"
-  verify       | "books verify"                        | "m 1 2 3 4 5 6"
+// One command line for each command. All of them succeed in `with_statement`'s store, except for
+// the removal.
+table Sample   | line: Str {
+  init         | "books init"
+  set_rates    | "books set-rates edit.csv"
+  remove_rates | "books remove-rates spring"
+  add_sales    | "books add-sales june.csv"
+  remove_batch | "books remove-batch 1"
+  status       | "books status"
+  report       | "books report"
+  explain      | "books explain s1"
+  conflicts    | "books conflicts"
+  rates        | "books rates"
+  plan         | "books plan"
+  close        | "books close 2026-06-30"
+  preview      | "books preview 2026-06-30 --by album"
+  statement    | "books statement 1"
+  statements   | "books statements"
+  verify       | "books verify"
 }
 
-table header_of(command: Reader) -> Str {
+// The files of `with_statement`'s store.
+table StoreFile | file_name: Str {
+  manifest      | "manifest"
+  rates         | "00000001.dat"
+  segment       | "00000002.dat"
+  ids           | "00000003.dat"
+  summaries     | "00000004.dat"
+  lines         | "00000005.dat"
+  settled       | "00000006.dat"
+}
+
+fn files_needed(command: Sample) -> List<StoreFile> {
+  match command {
+    :init | :status | :statements => [:manifest]
+    :set_rates | :remove_rates => [:manifest, :rates, :segment, :summaries]
+    :add_sales => [:manifest, :rates, :ids]
+    :remove_batch | :statement => [:manifest, :lines]
+    :report | :conflicts => [:manifest, :segment]
+    :explain => [:manifest, :rates, :segment, :ids]
+    :rates | :plan => [:manifest, :rates]
+    :close | :preview => [:manifest, :segment, :lines, :settled]
+    :verify => StoreFile.all
+  }
+}
+
+table header_of(command: Sample) -> Str {
   :report    => report_header
   :statement => line_header
   else       => ""
@@ -666,33 +691,51 @@ table header_of(command: Reader) -> Str {
 
 test "a command that needs a damaged file says so, prints no figures and changes nothing"
     with scenarios {
-  command = each(Reader.all)
+  command = each(Sample.all)
   with_statement(() => {
-    before = reads.map(read => output(read))
-    for name in command.needs.words()
-        .map(file => if file == "m" { "manifest" } else { "0000000{file}.dat" }) {
-      whole = read_file_bytes("books/{name}") else panic("the store has that file")
+    before = printed_state()
+    for file in files_needed(command) {
+      name = file.file_name
+      whole = io.read("books/{name}")
       var flipped = copy whole
       flipped[whole.size - 1] ^= 1
       write_file("books/{name}", flipped)
-      printed = if name == "manifest" { "" } else { header_of(command) }
+      printed = if file == :manifest { "" } else { header_of(command) }
       refusal = failure(3, "the store is damaged: {name} doesn't match its checksum")
       expect run_command(command.line) == CommandResult { ..refusal, stdout: printed }
 
       write_file("books/{name}", whole)
-      expect reads.map(read => output(read)) == before
+      expect printed_state() == before
     }
   })
 }
 
 test "a segment from before an edit isn't taken for its replacement" with scenarios {
   with_sales(() => {
-    stale = read_file_bytes("books/00000002.dat") else panic("the store has that file")
+    stale = io.read("books/00000002.dat")
     _ = output("books set-rates edit.csv")
     write_file("books/00000006.dat", stale)
     refusal = failure(3, "the store is damaged: 00000006.dat doesn't match its checksum")
     expect run_command("books report") == CommandResult { ..refusal, stdout: report_header }
   })
+}
+
+// Puts a wrong manifest in the store, and then its own again. Meanwhile every command has to refuse
+// it, with a message that begins with `reason`, and alter nothing.
+fn check_wrong_manifest(wrong: [u8], reason: Str) {
+  (own, saved) = (io.read("books/manifest"), printed_state())
+  write_file("books/manifest", wrong)
+  before = files_in(".")
+  for command in Sample.all.map(sample => Text(sample.line)) + ["books remove-rates nope"] {
+    outcome = run_command(command)
+    expect outcome == CommandResult { exit_code: 3, stderr: outcome.stderr }
+    expect outcome.stderr.starts_with("bestmatch: the store is damaged: {reason}")
+    expect files_in(".") == before
+  }
+
+  write_file("books/manifest", own)
+  expect printed_state() == saved
+  _ = output("books set-rates edit.csv")
 }
 
 test "every command refuses an old manifest, until the newest is back" with scenarios {
@@ -704,23 +747,9 @@ test "every command refuses an old manifest, until the newest is back" with scen
     "books close 2026-05-03",
   )
   with_statement(() => {
-    outdated = read_file_bytes("books/manifest") else panic("the store has that file")
+    outdated = io.read("books/manifest")
     _ = output(later_change)
-    newest = read_file_bytes("books/manifest") else panic("the store has that file")
-    saved = reads.map(read => output(read))
-
-    write_file("books/manifest", outdated)
-    before = files_in(".")
-    for command in Reader.all.map(reader => Text(reader.line)) + ["books remove-rates nope"] {
-      outcome = run_command(command)
-      expect outcome == CommandResult { exit_code: 3, stderr: outcome.stderr }
-      expect outcome.stderr.starts_with("bestmatch: the store is damaged: its manifest is older")
-      expect files_in(".") == before
-    }
-
-    write_file("books/manifest", newest)
-    expect reads.map(read => output(read)) == saved
-    _ = output("books set-rates edit.csv")
+    check_wrong_manifest(outdated, "its manifest is older")
   })
 }
 
@@ -731,25 +760,13 @@ test "every command refuses another store's manifest, until its own is back" wit
     }
 
     _ = output("books close 2026-06-30")
-    (own, saved) = (io.read("books/manifest"), reads.map(read => output(read)))
-    write_file("books/manifest", io.read("other/manifest"))
-    before = files_in(".")
-    for command in Reader.all.map(reader => Text(reader.line)) + ["books remove-rates nope"] {
-      outcome = run_command(command)
-      expect outcome == CommandResult { exit_code: 3, stderr: outcome.stderr }
-      expect outcome.stderr.starts_with("bestmatch: the store is damaged: its manifest")
-      expect files_in(".") == before
-    }
-
-    write_file("books/manifest", own)
-    expect reads.map(read => output(read)) == saved
-    _ = output("books set-rates edit.csv")
+    check_wrong_manifest(io.read("other/manifest"), "its manifest")
   })
 }
 
 test "a manifest from before a removal doesn't bring its batch back" with scenarios {
   with_sales(() => {
-    outdated = read_file_bytes("books/manifest") else panic("the store has that file")
+    outdated = io.read("books/manifest")
     _ = output("books remove-batch 1")
     write_file("books/manifest", outdated)
     expect run_command("books status") == older_than_receipt(7)
@@ -843,7 +860,7 @@ test "a change whose summary can't be printed has its own exit code" with scenar
 
 test "an old file that can't be removed is only mentioned once a change is saved" with scenarios {
   with_store(() => {
-    leftover = read_file_bytes("books/00000001.dat") else panic("the store has that file")
+    leftover = io.read("books/00000001.dat")
     _ = output("books set-rates edit.csv")
     write_file("books/00000001.dat", leftover)
     scenarios.main_host().edit_disk(disk => { disk.denied = ["books/00000001.dat"] })
@@ -861,16 +878,20 @@ const reads: List<Text> = [
   "books report", "books status", "books rates", "books statements", "books verify",
 ]
 
-table Writer   | command: Str {
-  add_sales    | "books add-sales june.csv"
-  set_rates    | "books set-rates edit.csv"
-  remove_rates | "books remove-rates spring"
-  close        | "books close 2026-06-30"
-}
+// All that those print.
+fn printed_state() -> List<Text> { reads.map(read => output(read)) }
+
+// The changes that succeed whether or not the first batch has been paid.
+const writes: List<Text> = [
+  Sample.add_sales.line,
+  Sample.set_rates.line,
+  Sample.remove_rates.line,
+  Sample.close.line,
+]
 
 test "two commands at once act as if one ran after the other" with scenarios {
   set_time_limit(120s)
-  commands = Writer.all.map(writer => Text(writer.command)) + [reads[0]]
+  commands = writes + ["books report"]
   (first, second) = (each(commands), each(commands))
   with_sales(() => check_concurrent(first, second, reads: reads))
 }
@@ -880,17 +901,14 @@ test "a close takes its turn beside an earlier close or a preview" with scenario
   other = each("books close 2026-05-30", "books preview 2026-07-31")
   with_statement(() => {
     _ = output("books set-rates edit.csv")
-    check_concurrent(other, Writer.close.command, reads: reads)
+    check_concurrent(other, Sample.close.line, reads: reads)
   })
 }
 
 test "a removal takes its turn beside another command, even a close that pays its batch"
     with scenarios {
   set_time_limit(120s)
-  other = each(
-    Writer.all.map(writer => Text(writer.command))
-      + [reads[0], "books remove-batch 1", "books add-sales may.csv"]
-  )
+  other = each(writes + ["books report", "books remove-batch 1", "books add-sales may.csv"])
   with_sales(() => check_concurrent("books remove-batch 1", other, reads: reads))
 }
 
@@ -915,7 +933,7 @@ fn Switch.make(self) {
 
 test "whenever its path comes to mean another store, a change is saved in one and spares the other"
     with scenarios {
-  command = each(Writer.all.map(writer => Text(writer.command)) + ["books remove-batch 1"])
+  command = each(writes + ["books remove-batch 1"])
   (switch, operation) = (each(Switch.all), 2 + 7 * each(0..=40))
   with_sales(() => {
     copy_into("other", files_in("books"))
@@ -987,7 +1005,7 @@ test "a change gives up on a report that doesn't end" with scenarios {
 }
 
 test "every command gives up after waiting 60 seconds, and changes nothing" with scenarios {
-  command = each(Reader.all)
+  command = each(Sample.all)
   with_sales(() => {
     holder = start_stuck("books remove-rates summer")
     before = files_in(".")
@@ -1020,8 +1038,8 @@ test "a command that gets its turn in time goes ahead, however long its input to
 
 test "whatever fails, a change is saved whole or not at all" with scenarios {
   set_time_limit(120s)
-  writer = each(Writer.all)
-  with_statement(() => check_all_or_nothing(writer.command, reads: reads))
+  command = each(writes)
+  with_statement(() => check_all_or_nothing(command, reads: reads))
 }
 
 test "whatever fails, an edit reprices all its segments or none" with scenarios {
@@ -1036,7 +1054,7 @@ test "whatever fails, a statement has the lines of all its segments or isn't the
   set_time_limit(120s)
   with_sales(() => {
     _ = output("books add-sales june.csv")
-    check_all_or_nothing(Writer.close.command, reads: reads + ["books preview 2026-07-31"])
+    check_all_or_nothing(Sample.close.line, reads: reads + ["books preview 2026-07-31"])
   })
 }
 
@@ -1050,7 +1068,7 @@ test "whatever fails, a batch is removed whole or not at all" with scenarios {
 
 test "whichever disk operation fails, a change is only called saved if it is" with scenarios {
   others: List<Text> = ["books remove-batch 1", "books remove-rates miss"]
-  command = each(Writer.all.map(writer => Text(writer.command)) + others)
+  command = each(writes + others)
   passing_count = each(0..45)
   with_sales(() => {
     before = output("books report") + output("books statements")

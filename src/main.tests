@@ -31,12 +31,22 @@ const may_sales = """
 
   """
 
-// Runs a test's commands on a machine that has a store named books.
-fn with_store(scene: fn()) {
-  scenarios.run(main, autostart: false, () => {
+// Runs a test's commands on a machine that has nothing on its disk.
+fn with_machine(scene: fn()) { scenarios.run(main, autostart: false, () => scene()) }
+
+// The same, with an empty store named books.
+fn with_empty_store(scene: fn()) {
+  with_machine(() => {
+    expect output("books init") == ""
+    scene()
+  })
+}
+
+// The same, with rates in the store.
+fn with_rates(scene: fn()) {
+  with_empty_store(() => {
     write_file("rates.csv", label_rates)
     write_file("edit.csv", rate_header + "hit,Undertow,,,,,,25\n")
-    _ = output("books init")
     _ = output("books set-rates rates.csv")
     scene()
   })
@@ -44,7 +54,7 @@ fn with_store(scene: fn()) {
 
 // The same, with a batch of sales in the store.
 fn with_sales(scene: fn()) {
-  with_store(() => {
+  with_rates(() => {
     write_file("may.csv", may_sales)
     write_file("june.csv", sale_header + "s6,Undertow,,US,download,2026-06-01,1.00\n")
     _ = output("books add-sales may.csv")
@@ -72,7 +82,7 @@ fn failure(exit_code: u8, message: Str) -> CommandResult {
 }
 
 test "rates are printed as they were given, and can be replaced and removed" with scenarios {
-  with_store(() => {
+  with_rates(() => {
     expect output("books rates") == label_rates
     _ = output("books set-rates edit.csv")
     _ = output("books remove-rates album spring summer")
@@ -81,7 +91,7 @@ test "rates are printed as they were given, and can be replaced and removed" wit
 }
 
 test "the plan lists the groups in order of precedence" with scenarios {
-  with_store(() => {
+  with_rates(() => {
     expect output("books plan") == """
       probe  fields               rates
           1  track                    1
@@ -94,7 +104,7 @@ test "the plan lists the groups in order of precedence" with scenarios {
 }
 
 test "a refused edit changes nothing" with scenarios {
-  with_store(() => {
+  with_rates(() => {
     expect run_command("books remove-rates hit miss") == failure(1, `there is no rate "miss"`)
     expect run_command("books set-rates -", input: rate_header + "hit,,,,,,,1\nb,,,,,,,\n")
       == failure(1, "line 3: percent needs a value")
@@ -185,7 +195,7 @@ test "the report can be narrowed to an outcome or a batch" with scenarios {
 }
 
 test "a name can't run as a formula when a report or a statement is opened" with scenarios {
-  with_store(() => {
+  with_rates(() => {
     _ = output("books add-sales -", sale_header + "s,=1+1,,FR,cd,2026-01-01,1\n")
     expect output("books report").contains("'=1+1")
     _ = output("books close 2026-01-01")
@@ -194,8 +204,7 @@ test "a name can't run as a formula when a report or a statement is opened" with
 }
 
 test "a report that's added back is priced as its sales were" with scenarios {
-  scenarios.run(main, autostart: false, () => {
-    expect output("books init") == ""
+  with_empty_store(() => {
     given_rates = rate_header + """
       all,,,,,,,10
       equals,,=,,,,,50
@@ -279,8 +288,7 @@ test "conflicts lists each tie once, until it's settled" with scenarios {
 }
 
 test "a batch in yen is removed, and the corrected file is added" with scenarios {
-  scenarios.run(main, autostart: false, () => {
-    expect output("books init") == ""
+  with_empty_store(() => {
     given_rates = rate_header + """
       album,,Tides,,,,,15
       hit,Undertow,,,,,,20
@@ -429,8 +437,7 @@ const line_header =
   "id,track,album,territory,format,date,amount,batch,kind,rate,percent,royalty,paid,payable\n"
 
 test "a backdated edit is carried into the next statement" with scenarios {
-  scenarios.run(main, autostart: false, () => {
-    expect output("books init") == ""
+  with_empty_store(() => {
     first_rates = rate_header + """
       album,,Tides,,,,,15
       hit,Undertow,,,,,,20
@@ -503,7 +510,7 @@ fn older_than_receipt(number: Int) -> CommandResult {
 const earlier_store = embed "golden/before-statements/"
 
 test "a store from before there were statements opens with none, and can be closed" with scenarios {
-  scenarios.run(main, autostart: false, () => {
+  with_machine(() => {
     for (name, contents) in earlier_store { write_file("books/{name}", contents) }
     outdated = io.read("books/manifest")
     expect output("books statements") == statements_header
@@ -521,7 +528,7 @@ test "a store from before there were statements opens with none, and can be clos
 const store_before_removals = embed "golden/before-removals/"
 
 test "a store from before there were removals opens, and can lose a batch" with scenarios {
-  scenarios.run(main, autostart: false, () => {
+  with_machine(() => {
     for (name, contents) in store_before_removals { write_file("books/{name}", contents) }
     expect output("books remove-batch 1").ends_with("royalties: 1.00 (were 12.90)\n")
     expect run_command("books remove-batch 2").exit_code == 1
@@ -546,7 +553,7 @@ test "an empty statement has its header, and an unknown one is refused" with sce
 }
 
 test "totals are in byte order of the stored values, and in the report's style" with scenarios {
-  with_store(() => {
+  with_rates(() => {
     sold = sale_header + """
       s1,é,Tides,FR,cd,2026-01-01,1
       s2,"a, b",Tides,FR,cd,2026-01-01,2
@@ -607,7 +614,7 @@ test "a preview refuses a closed or unreal date, as a close does" with scenarios
 
 // The simulated clock starts just after 09:00 UTC on 2027-03-01.
 test "a statement's date is after the previous one's, and not after today in UTC" with scenarios {
-  with_store(() => {
+  with_rates(() => {
     for date in not_dates { expect run_command("books close {date}").exit_code == 2 }
     _ = output("books close 2027-03-01")
     for date in ["2027-03-01", "0000-01-01"] {
@@ -774,63 +781,104 @@ test "a manifest from before a removal doesn't bring its batch back" with scenar
 }
 
 test "init refuses a folder that holds something else" with scenarios {
-  with_store(() => {
+  with_rates(() => {
     expect run_command(". init") == failure(3, "a new store needs an empty folder")
   })
 }
 
 test "a sales file that's named for its date can be kept in the store's folder" with scenarios {
-  with_store(() => {
+  with_rates(() => {
     write_file("books/20260531.dat", may_sales)
     _ = output("books add-sales books/20260531.dat")
+    expect run_command("books remove-rates nope") == failure(1, `there is no rate "nope"`)
+    expect run_command("books add-sales books/20260531.dat")
+      == failure(1, `sale "s5" is already in batch 1`)
+    expect output("books verify") == "verified 5 sales\n"
     expect read_file("books/20260531.dat") == may_sales
   })
 }
 
-test "periods, agreeing rates, case, currencies and line ends follow the settled rules"
-    with scenarios {
-  scenarios.run(main, autostart: false, () => {
-    expect output("books init") == ""
-    write_file(
-      "rates.csv",
-      rate_header + """
-        year,,Tides,,,2026-01-01,2026-12-31,15
-        march,,Tides,,,2026-03-01,2026-03-31,20
-        fr-b,,,FR,,,,10
-        fr-a,,,FR,,,,10.0
-        """,
-    )
-    expect output("books set-rates rates.csv") == """
-      rates: 4
+test "rates can be set before there are any sales" with scenarios {
+  with_empty_store(() => {
+    expect output("books set-rates -", label_rates) == """
+      rates: 5
       segments read: 0 of 0
       revisited: 0 of 0 sales, 0 changed
       sales: 0 priced + 0 unmatched + 0 ambiguous
       royalties: 0.00 (were 0.00)
 
       """
+  })
+}
 
-    write_file(
-      "books/20260531.dat",
+test "a rate for March conflicts in March with one for the whole year" with scenarios {
+  with_empty_store(() => {
+    given_rates = rate_header + """
+      year,,Tides,,,2026-01-01,2026-12-31,15
+      march,,Tides,,,2026-03-01,2026-03-31,20
       """
-        id,track,album,territory,format,date,currency,amount
-        s1,,Tides,US,cd,2026-02-28,USD,20.00
-        s2,,Tides,US,cd,2026-03-01,USD,20.00
-        s3,Stray,,FR,stream,2026-03-01,EUR,5.00
-        s4,Stray,,fr,stream,2026-03-01,EUR,12
-        """,
-    )
-    expect output("books add-sales books/20260531.dat") == """
-      batch 1: 4 sales = 2 priced + 1 unmatched + 1 ambiguous
-      decisions: 4 probed, 0 reused
-      royalties: 3.50
+    _ = output("books set-rates -", given_rates)
+    sold = sale_header + """
+      s1,,Tides,US,cd,2026-02-28,20.00
+      s2,,Tides,US,cd,2026-03-01,20.00
+      """
+    expect output("books add-sales -", sold) == """
+      batch 1: 2 sales = 1 priced + 0 unmatched + 1 ambiguous
+      decisions: 2 probed, 0 reused
+      royalties: 3.00
 
       """
+  })
+}
 
-    expect run_command("books remove-rates nope") == failure(1, `there is no rate "nope"`)
-    expect run_command("books add-sales books/20260531.dat")
-      == failure(1, `sale "s3" is already in batch 1`)
-    expect output("books verify") == "verified 4 sales\n"
+test "equally ranked rates that pay the same price a sale once" with scenarios {
+  with_empty_store(() => {
+    _ = output("books set-rates -", rate_header + "fr-b,,,FR,,,,10\nfr-a,,,FR,,,,10.0\n")
+    expect output("books add-sales -", sale_header + "s1,Stray,,FR,stream,2026-03-01,5.00\n") == """
+      batch 1: 1 sale = 1 priced + 0 unmatched + 0 ambiguous
+      decisions: 1 probed, 0 reused
+      royalties: 0.50
 
+      """
+  })
+}
+
+test "names that differ only in case don't match" with scenarios {
+  with_rates(() => {
+    sold = sale_header + """
+      s1,Stray,,FR,stream,2026-03-01,5.00
+      s2,Stray,,fr,stream,2026-03-01,12.00
+      """
+    expect output("books add-sales -", sold) == """
+      batch 1: 2 sales = 1 priced + 1 unmatched + 0 ambiguous
+      decisions: 2 probed, 0 reused
+      royalties: 0.50
+
+      """
+  })
+}
+
+test "a currency column is ignored, and the amounts are added up" with scenarios {
+  with_rates(() => {
+    sold = """
+      id,track,album,territory,format,date,currency,amount
+      s1,,Tides,US,cd,2026-02-28,USD,20.00
+      s2,Stray,,FR,stream,2026-03-01,EUR,5.00
+      """
+    expect output("books add-sales -", sold).ends_with("royalties: 3.50\n")
+  })
+}
+
+test "a file needn't end with a line break" with scenarios {
+  with_empty_store(() => {
+    _ = output("books set-rates -", rate_header + "all,,,,,,,10")
+    expect output("books add-sales -", sale_header + "s1,Stray,,FR,cd,2026-03-01,12")
+      .ends_with("royalties: 1.20\n")
+  })
+}
+
+test "a file that's no manifest is damage, even to init" with scenarios {
+  with_sales(() => {
     write_file("books/manifest", "this is not a manifest\n")
     for command in ["books status", "books init"] {
       expect run_command(command)
@@ -859,7 +907,7 @@ test "a change whose summary can't be printed has its own exit code" with scenar
 }
 
 test "an old file that can't be removed is only mentioned once a change is saved" with scenarios {
-  with_store(() => {
+  with_rates(() => {
     leftover = io.read("books/00000001.dat")
     _ = output("books set-rates edit.csv")
     write_file("books/00000001.dat", leftover)
@@ -1086,5 +1134,5 @@ test "whichever disk operation fails, a change is only called saved if it is" wi
 }
 
 test "whatever fails, init can be run again" with scenarios {
-  with_store(() => check_all_or_nothing("new init", reads: ["new rates"]))
+  with_rates(() => check_all_or_nothing("new init", reads: ["new rates"]))
 }

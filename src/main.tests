@@ -1136,3 +1136,77 @@ test "whichever disk operation fails, a change is only called saved if it is" wi
 test "whatever fails, init can be run again" with scenarios {
   with_rates(() => check_all_or_nothing("new init", reads: ["new rates"]))
 }
+
+// A store in which two sales are ambiguous, one is unmatched and one is a refund.
+fn with_conflict(scene: fn()) {
+  with_empty_store(() => {
+    given_rates = rate_header + """
+      album,,Tides,,,,,15
+      hit,Undertow,,,,,,20
+      fr,,,FR,,,,10
+      year,,Dunes,,,2025-01-01,2025-12-31,12
+      march,,Dunes,,,2025-03-01,2025-03-31,16
+      """
+    expect output("books set-rates -", given_rates).starts_with("rates: 5\n")
+    sold = sale_header + """
+      s1,Undertow,Tides,FR,stream,2025-01-10,10.00
+      s2,,Dunes,FR,cd,2025-03-01,30.00
+      s3,,Dunes,US,cd,2025-03-31,20.00
+      s4,,Dunes,US,cd,2025-04-01,25.00
+      s5,,Tides,US,cd,2025-02-01,-8.00
+      s6,Stray,,US,stream,2025-02-03,0.50
+      """
+    expect output("books add-sales -", sold) == """
+      batch 1: 6 sales = 3 priced + 1 unmatched + 2 ambiguous
+      decisions: 6 probed, 0 reused
+      royalties: 3.80
+
+      """
+    scene()
+  })
+}
+
+test "an ambiguous sale is explained by its tie, and by the lower rate that it doesn't get"
+    with scenarios {
+  with_conflict(() => {
+    expect output("books explain s2") == """
+      sale       s2, in batch 1
+      track      (none)
+      album      Dunes
+      territory  FR
+      format     cd
+      date       2025-03-01
+      amount     30.00
+      ambiguous  march (16%) and year (12%) tie by album+period and conflict
+
+      probe  fields        applicable rates
+          1  track         none
+          2  album+period  march (16%) and year (12%)
+          3  album         none
+          4  territory     fr (10%), outranked
+
+      """
+    expect output("books conflicts") == """
+      sales  amount  example  fields        rates
+          2   50.00  s2       album+period  march (16%) and year (12%)
+
+      """
+  })
+}
+
+test "a statement pays the priced sales of a batch with a conflict, which then has to stay"
+    with scenarios {
+  with_conflict(() => {
+    expect output("books preview 2025-03-31 --by territory")
+      == "territory,lines,payable\nFR,1,2.00\nUS,1,\"-1.20\"\n"
+    expect output("books close 2025-03-31") == """
+      statement 1: through 2025-03-31
+      lines: 2 new + 0 late + 0 adjusted
+      held: 1 unmatched + 2 ambiguous
+      payable: 0.80
+
+      """
+    expect run_command("books remove-batch 1")
+      == failure(1, `batch 1 can't be removed: sale "s5" was paid on a closed statement`)
+  })
+}

@@ -1,15 +1,25 @@
-// These tests run the real main on a simulated machine.
+// What the tests in end_to_end/ share. They run the real main on a simulated machine.
 import file_details
+import io
+import sim
 import server/scenarios {
   CommandResult, check_all_or_nothing, check_concurrent, read_file, run_command, start_command,
   write_file,
 }
-import sim
 import ./folders { copy_into, files_in }
 
-const rate_header = "id,track,album,territory,format,from,to,percent\n"
+pub const rate_header = "id,track,album,territory,format,from,to,percent\n"
+pub const sale_header = "id,track,album,territory,format,date,amount\n"
 
-const label_rates = """
+pub const report_header =
+  "id,track,album,territory,format,date,amount,batch,outcome,rate,percent,royalty,explanation\n"
+
+pub const statements_header = "statement,through,new,late,adjusted,unmatched,ambiguous,payable\n"
+
+pub const line_header =
+  "id,track,album,territory,format,date,amount,batch,kind,rate,percent,royalty,paid,payable\n"
+
+pub const label_rates = """
   id,track,album,territory,format,from,to,percent
   album,,Tides,,,,,15
   fr,,,FR,,,,10
@@ -19,9 +29,7 @@ const label_rates = """
 
   """
 
-const sale_header = "id,track,album,territory,format,date,amount\n"
-
-const may_sales = """
+pub const may_sales = """
   id,track,album,territory,format,date,amount
   s1,Undertow,Tides,FR,stream,2026-05-01,10.00
   s2,,Tides,US,vinyl,2026-05-30,30.00
@@ -32,10 +40,10 @@ const may_sales = """
   """
 
 // Runs a test's commands on a machine that has nothing on its disk.
-fn with_machine(scene: fn()) { scenarios.run(main, autostart: false, () => scene()) }
+pub fn with_machine(scene: fn()) { scenarios.run(main, autostart: false, () => scene()) }
 
 // The same, with an empty store named books.
-fn with_empty_store(scene: fn()) {
+pub fn with_empty_store(scene: fn()) {
   with_machine(() => {
     expect output("books init") == ""
     scene()
@@ -43,7 +51,7 @@ fn with_empty_store(scene: fn()) {
 }
 
 // The same, with rates in the store.
-fn with_rates(scene: fn()) {
+pub fn with_rates(scene: fn()) {
   with_empty_store(() => {
     write_file("rates.csv", label_rates)
     write_file("edit.csv", rate_header + "hit,Undertow,,,,,,25\n")
@@ -53,7 +61,7 @@ fn with_rates(scene: fn()) {
 }
 
 // The same, with a batch of sales in the store.
-fn with_sales(scene: fn()) {
+pub fn with_sales(scene: fn()) {
   with_rates(() => {
     write_file("may.csv", may_sales)
     write_file("june.csv", sale_header + "s6,Undertow,,US,download,2026-06-01,1.00\n")
@@ -63,229 +71,101 @@ fn with_sales(scene: fn()) {
 }
 
 // The same, with a statement for two of those sales.
-fn with_statement(scene: fn()) {
+pub fn with_statement(scene: fn()) {
   with_sales(() => {
     _ = output("books close 2026-05-02")
     scene()
   })
 }
 
+// A store in which two sales are ambiguous, one is unmatched and one is a refund.
+pub fn with_conflict(scene: fn()) {
+  with_empty_store(() => {
+    given_rates = rate_header + """
+      album,,Tides,,,,,15
+      hit,Undertow,,,,,,20
+      fr,,,FR,,,,10
+      year,,Dunes,,,2025-01-01,2025-12-31,12
+      march,,Dunes,,,2025-03-01,2025-03-31,16
+      """
+    expect output("books set-rates -", given_rates).starts_with("rates: 5\n")
+    sold = sale_header + """
+      s1,Undertow,Tides,FR,stream,2025-01-10,10.00
+      s2,,Dunes,FR,cd,2025-03-01,30.00
+      s3,,Dunes,US,cd,2025-03-31,20.00
+      s4,,Dunes,US,cd,2025-04-01,25.00
+      s5,,Tides,US,cd,2025-02-01,-8.00
+      s6,Stray,,US,stream,2025-02-03,0.50
+      """
+    expect output("books add-sales -", sold) == """
+      batch 1: 6 sales = 3 priced + 1 unmatched + 2 ambiguous
+      decisions: 6 probed, 0 reused
+      royalties: 3.80
+
+      """
+    scene()
+  })
+}
+
 // What a command prints, which has to succeed.
-fn output(command: Str, stdin: Str = "") -> Text {
+pub fn output(command: Str, stdin: Str = "") -> Text {
   outcome = run_command(command, input: stdin)
   expect outcome == CommandResult { stdout: outcome.stdout }
   outcome.stdout
 }
 
-fn failure(exit_code: u8, message: Str) -> CommandResult {
+pub fn failure(exit_code: u8, message: Str) -> CommandResult {
   CommandResult { exit_code, stderr: "bestmatch: {message}\n" }
 }
 
-test "rates are printed as they were given, and can be replaced and removed" with scenarios {
-  with_rates(() => {
-    expect output("books rates") == label_rates
-    _ = output("books set-rates edit.csv")
-    _ = output("books remove-rates album spring summer")
-    expect output("books rates") == rate_header + "fr,,,FR,,,,10\nhit,Undertow,,,,,,25\n"
-  })
-}
-
-test "the plan lists the groups in order of precedence" with scenarios {
-  with_rates(() => {
-    expect output("books plan") == """
-      probe  fields               rates
-          1  track                    1
-          2  album+format+period      2
-          3  album                    1
-          4  territory                1
-
-      """
-  })
-}
-
-test "a refused edit changes nothing" with scenarios {
-  with_rates(() => {
-    expect run_command("books remove-rates hit miss") == failure(1, `there is no rate "miss"`)
-    expect run_command("books set-rates -", input: rate_header + "hit,,,,,,,1\nb,,,,,,,\n")
-      == failure(1, "line 3: percent needs a value")
-    expect run_command("books set-rates -", input: [0xff]) == failure(1, "the input isn't UTF-8")
-    expect run_command("books set-rates x") == failure(3, `"x": no such file or folder`)
-    expect run_command("boks set-rates edit.csv")
-      == failure(3, "that folder has no manifest, so it isn't a store (init makes one)")
-    expect run_command("books remove-rates").exit_code == 2
-    expect output("books rates") == label_rates
-  })
-}
-
-test "status adds up the batches" with scenarios {
-  with_sales(() => {
-    expect output("books add-sales june.csv") == """
-      batch 2: 1 sale = 1 priced + 0 unmatched + 0 ambiguous
-      decisions: 1 probed, 0 reused
-      royalties: 0.20
-
-      """
-    expect output("books status") == """
-      outcome    sales   amount  royalties
-      priced         4    11.00       2.20
-      unmatched      1   0.0032
-      ambiguous      1    30.00
-      total          6  41.0032
-
-      batch  source    priced  unmatched  ambiguous  royalties
-          1  may.csv        3          1          1       2.00
-          2  june.csv       1          0          0       0.20
-
-      """
-  })
-}
-
-test "a batch with a sale that's already stored is refused whole" with scenarios {
-  with_sales(() => {
-    before = output("books status")
-    rows = "new,T,,FR,cd,2026-01-01,1\ns5,T,,FR,cd,2026-01-01,1\n"
-    expect run_command("books add-sales -", input: sale_header + rows)
-      == failure(1, `sale "s5" is already in batch 1`)
-    expect output("books status") == before
-  })
-}
-
-test "removing one of two conflicting rates prices their sale" with scenarios {
-  with_sales(() => {
-    expect output("books remove-rates summer") == """
-      rates: 4
-      segments read: 1 of 1
-      revisited: 1 of 5 sales, 1 changed
-      sales: 4 priced + 1 unmatched + 0 ambiguous
-      royalties: 7.40 (were 2.00)
-
-      """
-  })
-}
-
-const report_header =
-  "id,track,album,territory,format,date,amount,batch,outcome,rate,percent,royalty,explanation\n"
-
-test "the report explains every sale" with scenarios {
-  with_sales(() => {
-    _ = output("books set-rates -", rate_header + "single,Undertow,,,,,,20.0\n")
-    expect output("books report") == report_header + """
-      s5,Stray,,US,stream,2026-05-03,0.0032,1,unmatched,,,,no rate applies
-      s2,,Tides,US,vinyl,2026-05-30,30.00,1,priced,spring,18,5.40,spring (18%) wins by album+format+period
-      s3,,Tides,GB,vinyl,2026-05-02,"-30.00","1","priced","spring","18","-5.40","spring (18%) wins by album+format+period"
-      s4,,Tides,US,vinyl,2026-05-31,30.00,1,ambiguous,,,,spring (18%) and summer (17.5%) tie by album+format+period and conflict
-      s1,Undertow,Tides,FR,stream,2026-05-01,10.00,1,priced,hit,20,2.00,hit (20%) and single (20%) agree by track
-
-      """
-  })
-}
-
-fn reported_ids(options: Str) -> List<Text> {
+pub fn reported_ids(options: Str) -> List<Text> {
   output("books report {options}").lines()[1..].map(line => Text(line.cut(',').0))
 }
 
-test "the report can be narrowed to an outcome or a batch" with scenarios {
-  with_sales(() => {
-    _ = output("books add-sales june.csv")
-    expect reported_ids("--only ambiguous") == ["s4"]
-    expect reported_ids("--batch 2") == ["s6"]
-    expect reported_ids("--batch 2 --only unmatched").is_empty()
-    expect run_command("books report --batch 3") == failure(1, "there is no batch 3")
-  })
+pub fn older_than_receipt(number: Int) -> CommandResult {
+  receipt = io.list_names("books").first_where(name => name.ends_with(".bestmatch-receipt")) else ""
+  expect receipt.starts_with(number.zero_pad(8))
+  failure(
+    3,
+    "the store is damaged: its manifest is older than {receipt}, so put the newest manifest back",
+  )
 }
 
-test "a name can't run as a formula when a report or a statement is opened" with scenarios {
-  with_rates(() => {
-    _ = output("books add-sales -", sale_header + "s,=1+1,,FR,cd,2026-01-01,1\n")
-    expect output("books report").contains("'=1+1")
-    _ = output("books close 2026-01-01")
-    expect output("books statement 1").contains("'=1+1")
-  })
+// One command line for each command. All of them succeed in `with_statement`'s store, except for
+// the removal.
+pub table Sample | line: Str {
+  init           | "books init"
+  set_rates      | "books set-rates edit.csv"
+  remove_rates   | "books remove-rates spring"
+  add_sales      | "books add-sales june.csv"
+  remove_batch   | "books remove-batch 1"
+  status         | "books status"
+  report         | "books report"
+  explain        | "books explain s1"
+  conflicts      | "books conflicts"
+  rates          | "books rates"
+  plan           | "books plan"
+  close          | "books close 2026-06-30"
+  preview        | "books preview 2026-06-30 --by album"
+  statement      | "books statement 1"
+  statements     | "books statements"
+  verify         | "books verify"
 }
 
-test "a report that's added back is priced as its sales were" with scenarios {
-  with_empty_store(() => {
-    given_rates = rate_header + """
-      all,,,,,,,10
-      equals,,=,,,,,50
-      plus,,+,,,,,30
-      live,Live;@Home,,,,,,20
-      """
-    expect output("books set-rates -", given_rates).starts_with("rates: 4\n")
-    sold = sale_header + """
-      s1,,=,US,cd,2026-01-10,100.00
-      @s2,,+,US,cd,2026-01-11,40.00
-      s3,Live;@Home,,FR,stream,2026-01-12,-10.00
-      s4,'Til Dawn,'=,US,cd,2026-01-13,20.00
-      """
-    expect output("books add-sales -", sold).ends_with("royalties: 62.00\n")
-    reported = output("books report --batch 1")
-    expect reported == report_header + """
-      s3,"Live;'@Home","","FR","stream","2026-01-12","-10.00","1","priced","live","20","-2.00","live (20%) wins by track"
-      s4,"'Til Dawn","''=","US","cd","2026-01-13","20.00","1","priced","all","10","2.00","all (10%) wins by default"
-      "'@s2","","'+","US","cd","2026-01-11","40.00","1","priced","plus","30","12.00","plus (30%) wins by album"
-      s1,,"'=","US","cd","2026-01-10","100.00","1","priced","equals","50","50.00","equals (50%) wins by album"
+pub const reads: List<Text> = [
+  "books report", "books status", "books rates", "books statements", "books verify",
+]
 
-      """
+// All that those print.
+pub fn printed_state() -> List<Text> { reads.map(read => output(read)) }
 
-    _ = output("books remove-batch 1")
-    expect output("books add-sales -", reported) == """
-      batch 2: 4 sales = 4 priced + 0 unmatched + 0 ambiguous
-      decisions: 4 probed, 0 reused
-      royalties: 62.00
-
-      """
-    expect output("books report --batch 2") == reported.replace(`"1"`, `"2"`)
-    expect run_command("books add-sales -", input: sale_header + "@s2,,+,US,cd,2026-01-11,40.00\n")
-      == failure(1, `sale "@s2" is already in batch 2`)
-  })
-}
-
-test "explain shows the probes, and the rates that lost" with scenarios {
-  with_sales(() => {
-    expect output("books explain s1") == """
-      sale       s1, in batch 1
-      track      Undertow
-      album      Tides
-      territory  FR
-      format     stream
-      date       2026-05-01
-      amount     10.00
-      priced     hit (20%) wins by track
-      royalty    2.00
-
-      probe  fields               applicable rates
-          1  track                hit (20%)
-          2  album+format+period  none
-          3  album                album (15%), outranked
-          4  territory            fr (10%), outranked
-
-      """
-    expect run_command("books explain s6") == failure(1, `there is no sale "s6"`)
-    _ = output("books add-sales june.csv")
-    expect output("books explain s6").starts_with("sale       s6, in batch 2\n")
-  })
-}
-
-test "spaces around an id on the command line are dropped, as they are in a file" with scenarios {
-  with_sales(() => {
-    expect output("books explain ' s1 '") == output("books explain s1")
-    expect output("books remove-rates ' hit' 'fr '").starts_with("rates: 3\n")
-  })
-}
-
-test "conflicts lists each tie once, until it's settled" with scenarios {
-  with_sales(() => {
-    _ = output("books add-sales -", sale_header + "s7,,Tides,FR,vinyl,2026-05-31,25\n")
-    expect output("books conflicts") == """
-      sales  amount  example  fields               rates
-          2   55.00  s4       album+format+period  spring (18%) and summer (17.5%)
-
-      """
-    _ = output("books set-rates -", rate_header + "summer,,Tides,,vinyl,2026-06-01,,17.5\n")
-    expect output("books conflicts") == "no sale is ambiguous\n"
-  })
-}
+// The changes that succeed whether or not the first batch has been paid.
+pub const writes: List<Text> = [
+  Sample.add_sales.line,
+  Sample.set_rates.line,
+  Sample.remove_rates.line,
+  Sample.close.line,
+]
 
 test "a batch in yen is removed, and the corrected file is added" with scenarios {
   with_empty_store(() => {
@@ -408,8 +288,6 @@ test "a paid batch isn't removed, but one that a statement only held is" with sc
   })
 }
 
-const statements_header = "statement,through,new,late,adjusted,unmatched,ambiguous,payable\n"
-
 test "each statement pays what's new, late or repriced, and may have no lines" with scenarios {
   with_sales(() => {
     expect output("books statements") == statements_header
@@ -432,9 +310,6 @@ test "each statement pays what's new, late or repriced, and may have no lines" w
       """
   })
 }
-
-const line_header =
-  "id,track,album,territory,format,date,amount,batch,kind,rate,percent,royalty,paid,payable\n"
 
 test "a backdated edit is carried into the next statement" with scenarios {
   with_empty_store(() => {
@@ -495,15 +370,6 @@ test "a backdated edit is carried into the next statement" with scenarios {
     expect output("books statement 1 --by album")
       == "album,lines,payable\nDunes,1,4.00\nTides,2,5.00\n"
   })
-}
-
-fn older_than_receipt(number: Int) -> CommandResult {
-  receipt = io.list_names("books").first_where(name => name.ends_with(".bestmatch-receipt")) else ""
-  expect receipt.starts_with(number.zero_pad(8))
-  failure(
-    3,
-    "the store is damaged: its manifest is older than {receipt}, so put the newest manifest back",
-  )
 }
 
 // The last version without statements made this store from the files in examples/.
@@ -644,27 +510,6 @@ test "verify names any file that's damaged" with scenarios {
   })
 }
 
-// One command line for each command. All of them succeed in `with_statement`'s store, except for
-// the removal.
-table Sample   | line: Str {
-  init         | "books init"
-  set_rates    | "books set-rates edit.csv"
-  remove_rates | "books remove-rates spring"
-  add_sales    | "books add-sales june.csv"
-  remove_batch | "books remove-batch 1"
-  status       | "books status"
-  report       | "books report"
-  explain      | "books explain s1"
-  conflicts    | "books conflicts"
-  rates        | "books rates"
-  plan         | "books plan"
-  close        | "books close 2026-06-30"
-  preview      | "books preview 2026-06-30 --by album"
-  statement    | "books statement 1"
-  statements   | "books statements"
-  verify       | "books verify"
-}
-
 // The files of `with_statement`'s store.
 table StoreFile | file_name: Str {
   manifest      | "manifest"
@@ -798,85 +643,6 @@ test "a sales file that's named for its date can be kept in the store's folder" 
   })
 }
 
-test "rates can be set before there are any sales" with scenarios {
-  with_empty_store(() => {
-    expect output("books set-rates -", label_rates) == """
-      rates: 5
-      segments read: 0 of 0
-      revisited: 0 of 0 sales, 0 changed
-      sales: 0 priced + 0 unmatched + 0 ambiguous
-      royalties: 0.00 (were 0.00)
-
-      """
-  })
-}
-
-test "a rate for March conflicts in March with one for the whole year" with scenarios {
-  with_empty_store(() => {
-    given_rates = rate_header + """
-      year,,Tides,,,2026-01-01,2026-12-31,15
-      march,,Tides,,,2026-03-01,2026-03-31,20
-      """
-    _ = output("books set-rates -", given_rates)
-    sold = sale_header + """
-      s1,,Tides,US,cd,2026-02-28,20.00
-      s2,,Tides,US,cd,2026-03-01,20.00
-      """
-    expect output("books add-sales -", sold) == """
-      batch 1: 2 sales = 1 priced + 0 unmatched + 1 ambiguous
-      decisions: 2 probed, 0 reused
-      royalties: 3.00
-
-      """
-  })
-}
-
-test "equally ranked rates that pay the same price a sale once" with scenarios {
-  with_empty_store(() => {
-    _ = output("books set-rates -", rate_header + "fr-b,,,FR,,,,10\nfr-a,,,FR,,,,10.0\n")
-    expect output("books add-sales -", sale_header + "s1,Stray,,FR,stream,2026-03-01,5.00\n") == """
-      batch 1: 1 sale = 1 priced + 0 unmatched + 0 ambiguous
-      decisions: 1 probed, 0 reused
-      royalties: 0.50
-
-      """
-  })
-}
-
-test "names that differ only in case don't match" with scenarios {
-  with_rates(() => {
-    sold = sale_header + """
-      s1,Stray,,FR,stream,2026-03-01,5.00
-      s2,Stray,,fr,stream,2026-03-01,12.00
-      """
-    expect output("books add-sales -", sold) == """
-      batch 1: 2 sales = 1 priced + 1 unmatched + 0 ambiguous
-      decisions: 2 probed, 0 reused
-      royalties: 0.50
-
-      """
-  })
-}
-
-test "a currency column is ignored, and the amounts are added up" with scenarios {
-  with_rates(() => {
-    sold = """
-      id,track,album,territory,format,date,currency,amount
-      s1,,Tides,US,cd,2026-02-28,USD,20.00
-      s2,Stray,,FR,stream,2026-03-01,EUR,5.00
-      """
-    expect output("books add-sales -", sold).ends_with("royalties: 3.50\n")
-  })
-}
-
-test "a file needn't end with a line break" with scenarios {
-  with_empty_store(() => {
-    _ = output("books set-rates -", rate_header + "all,,,,,,,10")
-    expect output("books add-sales -", sale_header + "s1,Stray,,FR,cd,2026-03-01,12")
-      .ends_with("royalties: 1.20\n")
-  })
-}
-
 test "a file that's no manifest is damage, even to init" with scenarios {
   with_sales(() => {
     write_file("books/manifest", "this is not a manifest\n")
@@ -921,21 +687,6 @@ test "an old file that can't be removed is only mentioned once a change is saved
       """
   })
 }
-
-const reads: List<Text> = [
-  "books report", "books status", "books rates", "books statements", "books verify",
-]
-
-// All that those print.
-fn printed_state() -> List<Text> { reads.map(read => output(read)) }
-
-// The changes that succeed whether or not the first batch has been paid.
-const writes: List<Text> = [
-  Sample.add_sales.line,
-  Sample.set_rates.line,
-  Sample.remove_rates.line,
-  Sample.close.line,
-]
 
 test "two commands at once act as if one ran after the other" with scenarios {
   set_time_limit(120s)
@@ -1135,63 +886,6 @@ test "whichever disk operation fails, a change is only called saved if it is" wi
 
 test "whatever fails, init can be run again" with scenarios {
   with_rates(() => check_all_or_nothing("new init", reads: ["new rates"]))
-}
-
-// A store in which two sales are ambiguous, one is unmatched and one is a refund.
-fn with_conflict(scene: fn()) {
-  with_empty_store(() => {
-    given_rates = rate_header + """
-      album,,Tides,,,,,15
-      hit,Undertow,,,,,,20
-      fr,,,FR,,,,10
-      year,,Dunes,,,2025-01-01,2025-12-31,12
-      march,,Dunes,,,2025-03-01,2025-03-31,16
-      """
-    expect output("books set-rates -", given_rates).starts_with("rates: 5\n")
-    sold = sale_header + """
-      s1,Undertow,Tides,FR,stream,2025-01-10,10.00
-      s2,,Dunes,FR,cd,2025-03-01,30.00
-      s3,,Dunes,US,cd,2025-03-31,20.00
-      s4,,Dunes,US,cd,2025-04-01,25.00
-      s5,,Tides,US,cd,2025-02-01,-8.00
-      s6,Stray,,US,stream,2025-02-03,0.50
-      """
-    expect output("books add-sales -", sold) == """
-      batch 1: 6 sales = 3 priced + 1 unmatched + 2 ambiguous
-      decisions: 6 probed, 0 reused
-      royalties: 3.80
-
-      """
-    scene()
-  })
-}
-
-test "an ambiguous sale is explained by its tie, and by the lower rate that it doesn't get"
-    with scenarios {
-  with_conflict(() => {
-    expect output("books explain s2") == """
-      sale       s2, in batch 1
-      track      (none)
-      album      Dunes
-      territory  FR
-      format     cd
-      date       2025-03-01
-      amount     30.00
-      ambiguous  march (16%) and year (12%) tie by album+period and conflict
-
-      probe  fields        applicable rates
-          1  track         none
-          2  album+period  march (16%) and year (12%)
-          3  album         none
-          4  territory     fr (10%), outranked
-
-      """
-    expect output("books conflicts") == """
-      sales  amount  example  fields        rates
-          2   50.00  s2       album+period  march (16%) and year (12%)
-
-      """
-  })
 }
 
 test "a statement pays the priced sales of a batch with a conflict, which then has to stay"

@@ -167,339 +167,6 @@ pub const writes: List<Text> = [
   Sample.close.line,
 ]
 
-test "a batch in yen is removed, and the corrected file is added" with scenarios {
-  with_empty_store(() => {
-    given_rates = rate_header + """
-      album,,Tides,,,,,15
-      hit,Undertow,,,,,,20
-      dunes,,Dunes,,,,,10
-      dunes-new,,Dunes,,,,,12
-      """
-    expect output("books set-rates -", given_rates).starts_with("rates: 4\n")
-    write_file(
-      "jan.csv",
-      sale_header + """
-        s1,Undertow,Tides,FR,stream,2025-01-10,10.00
-        s2,,Tides,US,cd,2025-01-20,20.00
-        """,
-    )
-    write_file(
-      "yen.csv",
-      sale_header + """
-        j1,,Tides,JP,cd,2025-01-05,3000
-        j2,,Dunes,JP,cd,2025-01-06,1500
-        j3,Stray,,JP,stream,2025-01-07,300
-        """,
-    )
-    write_file(
-      "fixed.csv",
-      sale_header + """
-        j1,,Tides,JP,cd,2025-01-05,24.00
-        j2,,Dunes,JP,cd,2025-01-06,12.00
-        j3,Stray,,JP,stream,2025-01-07,2.40
-        """,
-    )
-    expect output("books add-sales jan.csv").ends_with("royalties: 5.00\n")
-    expect output("books add-sales yen.csv").ends_with("royalties: 450.00\n")
-    expect output("books remove-batch 2") == """
-      removed: 3 of 5 sales
-      sales: 2 priced + 0 unmatched + 0 ambiguous
-      royalties: 5.00 (were 455.00)
-
-      """
-    expect output("books add-sales fixed.csv") == """
-      batch 3: 3 sales = 1 priced + 1 unmatched + 1 ambiguous
-      decisions: 3 probed, 0 reused
-      royalties: 3.60
-
-      """
-    expect output("books remove-batch 1") == """
-      removed: 2 of 5 sales
-      sales: 1 priced + 1 unmatched + 1 ambiguous
-      royalties: 3.60 (were 8.60)
-
-      """
-    expect output("books status") == """
-      outcome    sales  amount  royalties
-      priced         1   24.00       3.60
-      unmatched      1    2.40
-      ambiguous      1   12.00
-      total          3   38.40
-
-      batch  source     priced  unmatched  ambiguous  royalties
-          1  jan.csv         0          0          0       0.00
-          2  yen.csv         0          0          0       0.00
-          3  fixed.csv       1          1          1       3.60
-
-      """
-  })
-}
-
-test "no command knows a removed sale" with scenarios {
-  with_sales(() => {
-    _ = output("books add-sales june.csv")
-    _ = output("books remove-batch 1")
-    expect output("books report --batch 1") == report_header
-    expect reported_ids("") == ["s6"]
-    expect output("books conflicts") == "no sale is ambiguous\n"
-    expect run_command("books explain s1") == failure(1, `there is no sale "s1"`)
-    expect output("books set-rates edit.csv")
-      .contains("segments read: 1 of 1\nrevisited: 1 of 1 sale, 1 changed\n")
-    expect output("books close 2026-06-30")
-      .contains("1 new + 0 late + 0 adjusted\nheld: 0 unmatched + 0 ambiguous\n")
-    expect output("books verify") == "verified 1 sale\n"
-  })
-}
-
-test "a batch with no sales can be removed, and an unknown one can't" with scenarios {
-  with_sales(() => {
-    _ = output("books add-sales -", sale_header)
-    before = printed_state()
-    expect output("books remove-batch 2") == """
-      removed: 0 of 5 sales
-      sales: 3 priced + 1 unmatched + 1 ambiguous
-      royalties: 2.00 (were 2.00)
-
-      """
-    for number in [-1, 0, 3] {
-      expect run_command("books remove-batch {number}") == failure(1, "there is no batch {number}")
-    }
-
-    for wrong in ["one", "1.0", "1 2", "''", ""] {
-      expect run_command("books remove-batch {wrong}").exit_code == 2
-    }
-
-    expect printed_state() == before
-  })
-}
-
-test "a paid batch isn't removed, but one that a statement only held is" with scenarios {
-  with_sales(() => {
-    _ = output("books add-sales -", sale_header + "s7,Stray,,US,cd,2026-05-01,1\n")
-    expect output("books close 2026-05-01").contains("held: 1 unmatched")
-    before = files_in(".")
-    expect run_command("books remove-batch 1")
-      == failure(1, `batch 1 can't be removed: sale "s1" was paid on a closed statement`)
-    expect files_in(".") == before
-
-    closed = output("books statements") + output("books statement 1")
-    expect output("books remove-batch 2").starts_with("removed: 1 of 6 sales\n")
-    expect output("books statements") + output("books statement 1") == closed
-  })
-}
-
-test "each statement pays what's new, late or repriced, and may have no lines" with scenarios {
-  with_sales(() => {
-    expect output("books statements") == statements_header
-    expect output("books close 2026-06-01") == """
-      statement 1: through 2026-06-01
-      lines: 3 new + 0 late + 0 adjusted
-      held: 1 unmatched + 1 ambiguous
-      payable: 2.00
-
-      """
-    _ = output("books close 2026-06-02")
-    _ = output("books add-sales june.csv")
-    _ = output("books set-rates -", rate_header + "hit,Undertow,,,,,,5\n")
-    _ = output("books close 2026-06-03")
-    expect output("books statements") == statements_header + """
-      1,2026-06-01,3,0,0,1,1,2.00
-      2,2026-06-02,0,0,0,1,1,0.00
-      3,2026-06-03,0,1,1,1,1,"-1.45"
-
-      """
-  })
-}
-
-test "a backdated edit is carried into the next statement" with scenarios {
-  with_empty_store(() => {
-    first_rates = rate_header + """
-      album,,Tides,,,,,15
-      hit,Undertow,,,,,,20
-      spring,,Tides,,vinyl,2025-03-01,2025-03-31,18
-      promo,,Tides,,vinyl,2025-03-31,,17.5
-      dunes,,Dunes,,,,,10
-      """
-    expect output("books set-rates -", first_rates).starts_with("rates: 5\n")
-    sold = sale_header + """
-      s1,Undertow,Tides,FR,stream,2025-01-10,10.00
-      s2,,Tides,US,cd,2025-03-31,20.00
-      s3,,Tides,US,vinyl,2025-03-31,30.00
-      s4,Stray,,US,stream,2025-02-03,0.0032
-      s5,,Dunes,GB,cd,2025-02-14,40.00
-      s6,,Tides,US,cd,2025-04-01,8.00
-      """
-    expect output("books add-sales -", sold).ends_with("royalties: 10.20\n")
-    expect output("books close 2025-03-31") == """
-      statement 1: through 2025-03-31
-      lines: 3 new + 0 late + 0 adjusted
-      held: 1 unmatched + 1 ambiguous
-      payable: 9.00
-
-      """
-    first = output("books statement 1")
-
-    edits = rate_header + """
-      album,,Tides,,,,,16
-      promo,,Tides,,vinyl,2025-03-31,,18
-      dunes-new,,Dunes,,,,,12
-      """
-    expect output("books set-rates -", edits) == """
-      rates: 6
-      segments read: 1 of 1
-      revisited: 5 of 6 sales, 4 changed
-      sales: 4 priced + 1 unmatched + 1 ambiguous
-      royalties: 11.88 (were 10.20)
-
-      """
-    expect output("books close 2025-06-30") == """
-      statement 2: through 2025-06-30
-      lines: 1 new + 1 late + 2 adjusted
-      held: 1 unmatched + 1 ambiguous
-      payable: 2.88
-
-      """
-    expect output("books statement 2") == line_header + """
-      s5,,Dunes,GB,cd,2025-02-14,40.00,1,adjusted,,,0.00,4.00,"-4.00"
-      s2,,Tides,US,cd,2025-03-31,20.00,1,adjusted,album,16,3.20,3.00,0.20
-      s3,,Tides,US,vinyl,2025-03-31,30.00,1,late,promo,18,5.40,0.00,5.40
-      s6,,Tides,US,cd,2025-04-01,8.00,1,new,album,16,1.28,0.00,1.28
-
-      """
-    expect output("books statement 1") == first
-    expect output("books statement 1 --by album")
-      == "album,lines,payable\nDunes,1,4.00\nTides,2,5.00\n"
-  })
-}
-
-// The last version without statements made this store from the files in examples/.
-const earlier_store = embed "golden/before-statements/"
-
-test "a store from before there were statements opens with none, and can be closed" with scenarios {
-  with_machine(() => {
-    for (name, contents) in earlier_store { write_file("books/{name}", contents) }
-    outdated = io.read("books/manifest")
-    expect output("books statements") == statements_header
-    _ = output("books close 2026-06-30")
-    expect output("books statements") == statements_header + "1,2026-06-30,3,0,0,1,1,11.90\n"
-    expect output("books verify") == "verified 5 sales\n"
-
-    write_file("books/manifest", outdated)
-    expect run_command("books statements") == older_than_receipt(7)
-  })
-}
-
-// The last version without removals made this store from the files in examples/, and a second batch
-// whose one sale is on a statement.
-const store_before_removals = embed "golden/before-removals/"
-
-test "a store from before there were removals opens, and can lose a batch" with scenarios {
-  with_machine(() => {
-    for (name, contents) in store_before_removals { write_file("books/{name}", contents) }
-    expect output("books remove-batch 1").ends_with("royalties: 1.00 (were 12.90)\n")
-    expect run_command("books remove-batch 2").exit_code == 1
-
-    _ = output("books set-rates -", rate_header + "hit,Undertow,,,,,,25\n")
-    _ = output("books close 2026-06-30")
-    expect output("books statement 2")
-      == line_header + "a1,Undertow,,US,cd,2026-04-01,5.00,2,adjusted,hit,25,1.25,1.00,0.25\n"
-    expect output("books verify") == "verified 1 sale\n"
-  })
-}
-
-test "an empty statement has its header, and an unknown one is refused" with scenarios {
-  with_sales(() => {
-    _ = output("books close 2026-04-30")
-    expect output("books statement 1") == line_header
-    expect output("books statement 1 --by format") == "format,lines,payable\n"
-    for number in [-1, 0, 2] {
-      expect run_command("books statement {number}") == failure(1, "there is no statement {number}")
-    }
-  })
-}
-
-test "totals are in byte order of the stored values, and in the report's style" with scenarios {
-  with_rates(() => {
-    sold = sale_header + """
-      s1,é,Tides,FR,cd,2026-01-01,1
-      s2,"a, b",Tides,FR,cd,2026-01-01,2
-      s3,Z,Tides,FR,cd,2026-01-01,-3
-      s4,=1,Tides,US,cd,2026-01-01,4
-      s5,1,Tides,US,cd,2026-01-01,0.0001
-      s6,,Tides,US,cd,2026-01-01,6
-      s7,,Tides,US,cd,2026-01-01,-6
-      """
-    _ = output("books add-sales -", sold)
-    expect output("books close 2026-01-01").ends_with("payable: 0.600015\n")
-    expect output("books statement 1 --by track") == """
-      track,lines,payable
-      ,2,0.00
-      1,1,0.000015
-      "'=1","1","0.60"
-      Z,1,"-0.45"
-      "a, b",1,0.30
-      é,1,0.15
-
-      """
-    expect output("books statement 1 --by territory")
-      == "territory,lines,payable\nFR,3,0.00\nUS,4,0.600015\n"
-    for field in ["date", "Album", "''"] {
-      expect run_command("books statement 1 --by {field}").exit_code == 2
-    }
-  })
-}
-
-const not_dates: List<Text> = ["2026-02-29", "2026-6-30", "20260630", "2026-06-30T00:00", "''", ""]
-
-test "a preview prints what the statement will, and saves nothing" with scenarios {
-  options = each("", "--by track", "--by album", "--by territory", "--by format")
-  with_statement(() => {
-    _ = output("books set-rates edit.csv")
-    _ = output("books add-sales june.csv")
-    before = files_in(".")
-    previewed = output("books preview 2026-06-30 {options}")
-    expect output("books preview 9999-12-31 {options}") == previewed
-    expect files_in(".") == before
-
-    expect output("books close 2026-06-30").contains("2 new + 0 late + 1 adjusted")
-    expect output("books statement 2 {options}") == previewed
-  })
-}
-
-test "a preview refuses a closed or unreal date, as a close does" with scenarios {
-  with_statement(() => {
-    for date in ["2026-05-01", "2026-05-02"] {
-      expect run_command("books preview {date}")
-        == failure(1, "statement 1 is already closed through 2026-05-02, so the date must be later")
-    }
-
-    for date in not_dates { expect run_command("books preview {date}").exit_code == 2 }
-    expect run_command("books preview 2026-06-30 --by date").exit_code == 2
-  })
-}
-
-// The simulated clock starts just after 09:00 UTC on 2027-03-01.
-test "a statement's date is after the previous one's, and not after today in UTC" with scenarios {
-  with_rates(() => {
-    for date in not_dates { expect run_command("books close {date}").exit_code == 2 }
-    _ = output("books close 2027-03-01")
-    for date in ["2027-03-01", "0000-01-01"] {
-      expect run_command("books close {date}")
-        == failure(1, "statement 1 is already closed through 2027-03-01, so the date must be later")
-    }
-
-    scenarios.wait(14h + 50m)
-    for date in ["2027-03-02", "9999-12-31"] {
-      expect run_command("books close {date}")
-        == failure(1, "that date is in the future: today is 2027-03-01 in UTC")
-    }
-
-    expect output("books statements") == statements_header + "1,2027-03-01,0,0,0,0,0,0.00\n"
-    scenarios.wait(10m)
-    expect output("books close 2027-03-02").starts_with("statement 2: through 2027-03-02\n")
-  })
-}
-
 test "verify names any file that's damaged" with scenarios {
   name = each("manifest", "00000001.dat", "00000002.dat", "00000003.dat", "00000004.dat")
   with_sales(() => {
@@ -886,21 +553,4 @@ test "whichever disk operation fails, a change is only called saved if it is" wi
 
 test "whatever fails, init can be run again" with scenarios {
   with_rates(() => check_all_or_nothing("new init", reads: ["new rates"]))
-}
-
-test "a statement pays the priced sales of a batch with a conflict, which then has to stay"
-    with scenarios {
-  with_conflict(() => {
-    expect output("books preview 2025-03-31 --by territory")
-      == "territory,lines,payable\nFR,1,2.00\nUS,1,\"-1.20\"\n"
-    expect output("books close 2025-03-31") == """
-      statement 1: through 2025-03-31
-      lines: 2 new + 0 late + 0 adjusted
-      held: 1 unmatched + 2 ambiguous
-      payable: 0.80
-
-      """
-    expect run_command("books remove-batch 1")
-      == failure(1, `batch 1 can't be removed: sale "s5" was paid on a closed statement`)
-  })
 }

@@ -9,30 +9,16 @@ import bytes { Anywhere, Bytes }
 import crc
 import file_trees
 import io
-import ./layout { ChangeId, FileKind, FileOf, Manifest, SummaryFile, header_size, kind_of }
-import ./stamp { Stamp, stamp_size, without_stamp }
+import ./layout { ChangeId, FileKind, FileOf, Manifest, SummaryFile }
+import ./naming { Label, Listing, Mark, data_name, draft_of, manifest_name, origin, receipt_of }
+import ./stamp { Stamp, without_stamp }
 
-const manifest_name = "manifest"
-const data_suffix = ".dat"
 const checksum_size = 8
 const max_wait = 60s
 
 // How many of the newest files every command compares with a manifest that has no receipt of its
 // own.
 const sampled_file_count = 32
-
-// A file that's named for a manifest's next file number and for a change. Only its name is ever
-// read.
-table Mark | suffix: Str {
-  // A change from that manifest has begun to write. It's saved by renaming its draft over the
-  // manifest, so no crash can leave a saved change looking unfinished.
-  draft    | ".bestmatch-draft"
-  // That change saved that manifest in this folder. A backup that's copied over the store may bring
-  // back an old draft, but can't take away a later receipt.
-  receipt  | ".bestmatch-receipt"
-}
-
-data Label { number: Int, change: ChangeId? = none }
 
 pub type StoreError =
   | no_store
@@ -159,13 +145,9 @@ fn Store.stamp(self, number: Int) -> Stamp {
   Stamp { number, start: @first_new_number, change: @change }
 }
 
-fn receipt_of(manifest: Manifest) -> Label {
-  Label { number: manifest.next_file_number, change: manifest.changes.last() }
-}
-
 // An earlier version's receipt has only a number, which any store may have reached.
-fn is_vouched_for(manifest: Manifest, names: [Text]) -> Bool {
-  not manifest.changes.is_empty() and names.has(Mark.receipt.file_name(receipt_of(manifest)))
+fn is_vouched_for(manifest: Manifest, listing: Listing) -> Bool {
+  not manifest.changes.is_empty() and listing.receipts.has(receipt_of(manifest))
 }
 
 // A restore or a sync tool doesn't wait for the lock, and may have swapped the folder's files.
@@ -177,11 +159,10 @@ fn Store.give_up_if_disturbed(self, found_manifest: [u8]) {
     if origin(@folder, number) == :stamped(@stamp(number)) { written.add(number) }
   }
 
-  names = @folder.list_names()
-  present = data_numbers(names)
-  has_lost_draft = @has_written() and not names.has(Mark.draft.file_name(@draft()))
+  listing = Listing.of(@folder)
+  has_lost_draft = @has_written() and not listing.drafts.has(@draft())
   is_whole = @manifest.file_numbers().all(number => {
-    if number < @first_new_number { present.has(number) } else { written.has(number) }
+    if number < @first_new_number { listing.data_numbers.has(number) } else { written.has(number) }
   })
 
   if is_whole and not has_lost_draft and @folder.read(manifest_name) == found_manifest { return }
@@ -206,25 +187,22 @@ fn Store.commit(self) -> io.Error? {
 
 // Tidies up in case the last change was interrupted.
 fn Store.clear_leftovers(self) {
-  names = @folder.list_names()
-  (used, present) = (@manifest.file_numbers(), data_numbers(names))
+  listing = Listing.of(@folder)
 
   // With a file missing, the manifest may be an old copy, and the "leftovers" the only good data.
-  if used.difference(present).keys().first() is some(number) {
-    fail StoreError.missing(data_name(number))
-  }
+  if listing.first_missing(@manifest) is some(name) { fail StoreError.missing(name) }
 
   // A sample isn't enough to delete files on.
-  if not is_vouched_for(@manifest, names) { refuse_unfit_files(@folder, @manifest.checksums()) }
+  if not is_vouched_for(@manifest, listing) { refuse_unfit_files(@folder, @manifest.checksums()) }
 
   // An unfinished change's files can go before the manifest is durable, and may be what filled the
   // disk. They're removed from the end and before their draft, in case we're stopped too.
-  (next, drafts) = (@manifest.next_file_number, Mark.draft.labels_in(names))
-  for number in reverse next..end_of_run(present, next) { @remove_file(number) }
-  for number in present {
+  next = @manifest.next_file_number
+  for number in reverse next..listing.first_gap(next) { @remove_file(number) }
+  for number in listing.data_numbers {
     if number >= next
         and origin(@folder, number) is :stamped(stamp)
-        and drafts.has(draft_of(stamp)) {
+        and listing.drafts.has(draft_of(stamp)) {
       @remove_file(number)
     }
   }
@@ -235,23 +213,16 @@ fn Store.clear_leftovers(self) {
   _ = @commit()
 }
 
-// A change takes an unbroken run of numbers. Past a gap, only a stamp can show that a file is its.
-fn end_of_run(present: Set<Int>, start: Int) -> Int {
-  var end = start
-  while present.has(end) { end += 1 }
-  end
-}
-
 fn Store.remove_unused_files(self) {
-  names = @folder.list_names()
-  for number in data_numbers(names).difference(@manifest.file_numbers()) {
+  listing = Listing.of(@folder)
+  for number in listing.data_numbers.difference(@manifest.file_numbers()) {
     if @manifest.has_issued(number) { @remove_file(number) }
   }
 
   // In an earlier version's store, only the previous receipt accounts for those files.
   if @manifest.changes.is_empty() { @folder.sync() }
-  for label in Mark.draft.labels_in(names) { @remove_mark(:draft, label) }
-  for label in Mark.receipt.labels_in(names) {
+  for label in listing.drafts { @remove_mark(:draft, label) }
+  for label in listing.receipts {
     if label != receipt_of(@manifest) { @remove_mark(:receipt, label) }
   }
 
@@ -290,35 +261,30 @@ fn read_manifest(folder: io.Folder) -> Manifest {
   saved = folder.read(manifest_name)
   expected = saved.le64(0) else fail StoreError.damaged(manifest_name)
   manifest = decode<Manifest>(manifest_name, saved[checksum_size..], expected)
-  names = folder.list_names()
-  refuse_later_files(folder, names, manifest)
-  refuse_foreign_manifest(folder, names, manifest)
+  listing = Listing.of(folder)
+  refuse_later_files(folder, listing, manifest)
+  refuse_foreign_manifest(folder, listing, manifest)
   manifest
 }
 
-fn refuse_foreign_manifest(folder: io.Folder, names: [Text], manifest: Manifest) {
-  receipts = Mark.receipt.labels_in(names)
-  for label in receipts {
+fn refuse_foreign_manifest(folder: io.Folder, listing: Listing, manifest: Manifest) {
+  for label in listing.receipts {
     if label.change is some(id) and not manifest.changes.has(id) {
       fail StoreError.foreign(Mark.receipt.file_name(label))
     }
   }
 
-  if is_vouched_for(manifest, names) { return }
+  if is_vouched_for(manifest, listing) { return }
 
   // It may be an earlier version's, or its change may have stopped just after it was saved.
-  (used, present) = (manifest.file_numbers(), data_numbers(names))
-  if used.difference(present).keys().first() is some(number) {
-    fail StoreError.foreign(data_name(number))
-  }
-
+  if listing.first_missing(manifest) is some(name) { fail StoreError.foreign(name) }
   refuse_unfit_files(folder, manifest.checksums().last_items(sampled_file_count))
 
   // Two stores can have the same unstamped files. But a change removes those that it doesn't need
   // before the previous receipt, so any that are left without that are another manifest's.
-  is_tidied = receipts.all(label => label == receipt_of(manifest))
+  is_tidied = listing.receipts.all(label => label == receipt_of(manifest))
   if not manifest.changes.is_empty() or not is_tidied { return }
-  for number in present.difference(used) {
+  for number in listing.data_numbers.difference(manifest.file_numbers()) {
     if manifest.has_issued(number) and origin(folder, number) != :stranger {
       fail StoreError.foreign(data_name(number))
     }
@@ -332,21 +298,19 @@ fn refuse_unfit_files(folder: io.Folder, checksums: [(Int, u64)]) {
   }
 }
 
-fn refuse_later_files(folder: io.Folder, names: [Text], manifest: Manifest) {
+fn refuse_later_files(folder: io.Folder, listing: Listing, manifest: Manifest) {
   next = manifest.next_file_number
-  receipts = Mark.receipt.labels_in(names)
-  for label in receipts {
+  for label in listing.receipts {
     if label.number > next { fail StoreError.outdated(Mark.receipt.file_name(label)) }
   }
 
   // Receipts miss a change that stopped just after it was saved. One that began before this
   // manifest can't have been saved after it, though a backup may still have its files.
-  (present, drafts) = (data_numbers(names), Mark.draft.labels_in(names))
   var unstamped = Map<Int, FileKind>()
-  for number in present {
+  for number in listing.data_numbers {
     if number < next { continue }
     match origin(folder, number) {
-      :stamped(stamp) => if stamp.start >= next and not drafts.has(draft_of(stamp)) {
+      :stamped(stamp) => if stamp.start >= next and not listing.drafts.has(draft_of(stamp)) {
         fail StoreError.outdated(data_name(number))
       }
       :unstamped(kind) => unstamped[number] = kind
@@ -359,10 +323,10 @@ fn refuse_later_files(folder: io.Folder, names: [Text], manifest: Manifest) {
   if not unstamped.any((number, kind) => may_be_whole_change(folder, number, kind, next)) { return }
 
   // Its files are the run. But the earliest left no receipts, and their edits may have made gaps.
-  end = end_of_run(present, next)
-  is_unfinished = drafts.has(Label { number: next })
+  end = listing.first_gap(next)
+  is_unfinished = listing.drafts.has(Label { number: next })
   for number, _ in unstamped {
-    may_be_saved = if number < end { not is_unfinished } else { receipts.is_empty() }
+    may_be_saved = if number < end { not is_unfinished } else { listing.receipts.is_empty() }
     if may_be_saved { fail StoreError.outdated(data_name(number)) }
   }
 }
@@ -381,49 +345,9 @@ fn may_be_whole_change(folder: io.Folder, number: Int, kind: FileKind, next: Int
   }
 }
 
-fn draft_of(stamp: Stamp) -> Label { Label { number: stamp.start, change: stamp.change } }
-
-type Origin = stamped(Stamp) | unstamped(FileKind) | stranger
-
-// Tells a store's data file from someone else's that has the same kind of name.
-fn origin(folder: io.Folder, number: Int) -> Origin {
-  name = data_name(number)
-  if folder.stat(name)?.kind != :file { return :stranger }
-  file = folder.open(name) catch io.Error { reason: :denied, .. } { return :stranger }
-  header = file.read_exact(0, header_size) else return :stranger
-  if kind_of(header) is some(kind) { return :unstamped(kind) }
-
-  start = file.read_exact(0, stamp_size) else return :stranger
-  if Stamp.read(start) is some(stamp) and stamp.number == number {
-    :stamped(stamp)
-  } else {
-    :stranger
-  }
-}
-
 fn decode<T: Bytes<Anywhere> + Owned>(name: Str, encoded: [u8], expected: u64) -> T {
   if encoded.is_empty() or checksum(encoded) != expected { fail StoreError.damaged(name) }
   bytes.try_decode<T>(without_stamp(encoded)) else fail StoreError.unreadable(name)
 }
 
 fn checksum(encoded: [u8]) -> u64 { crc.crc64(0, encoded) }
-fn data_name(number: Int) -> Text { number.zero_pad(8) + data_suffix }
-
-fn data_numbers(names: [Text]) -> Set<Int> {
-  Set.of(names.filter_map(name => {
-    number = try (try name.strip_suffix(data_suffix)).to_int()
-    if data_name(number) == name { some(number) } else { none }
-  }))
-}
-
-fn Mark.file_name(self, label: Label) -> Text {
-  label.number.zero_pad(8) + (label.change.map(id => "-{id.hex(16)}") else "") + @suffix
-}
-
-fn Mark.labels_in(self, names: [Text]) -> List<Label> {
-  names.filter_map(name => {
-    (number, id) = (try name.strip_suffix(@suffix)).cut('-')
-    label = Label { number: try number.to_int(), change: id?.parse_digits(16) }
-    if @file_name(label) == name { some(label) } else { none }
-  })
-}

@@ -323,7 +323,8 @@ fn check_nightly_backups(days: [Workday]) {
     copy_into("restored{at}", files_in("nightly"))
     manifest = copy open_to_read("books").manifest
     expect_works("restored{at}", manifest)
-    expect data_numbers(io.list_names("restored{at}")) == manifest.file_numbers()
+    expect Listing.of(io.Folder.open_to_read("restored{at}")).data_numbers
+      == manifest.file_numbers()
   }
 }
 
@@ -430,7 +431,7 @@ test "an old manifest is refused even if the later receipt is gone, and an old d
   create("books")
   expect not play(Step { kind: :add_batch, mishap: :refusal })
   var backup = files_in("books")
-  backup.retain((name, _) => not name.ends_with(data_suffix))
+  backup.retain((name, _) => not name.ends_with(".dat"))
   expect play(Step { kind: :add_batch })
   io.remove("books/{receipt_name()}")
   copy_into("books", backup)

@@ -1,6 +1,7 @@
 // What a store keeps on disk. It's a folder with a manifest and numbered data files. A data file
 // never changes once it's committed, and only those that the manifest names are part of the store.
 import bytes { Bytes }
+import crc
 import ./rates { Rate, are_in_order }
 import ./sales { Entry, Tally }
 import ./scope { Day }
@@ -9,6 +10,8 @@ import ./summary { Summary }
 
 // A data file that holds a T. The checksum also tells it from another file put in its place.
 pub data FileOf<T> { number: Int, checksum: u64 }
+
+pub fn checksum(contents: [u8]) -> u64 { crc.crc64(0, contents) }
 
 // A random number, so that no two stores or copies make the same change.
 pub type ChangeId = Int

@@ -18,7 +18,8 @@ import ./rates { Rate }
 import ./removal
 import ./sales { Sale }
 import ./statements { Line }
-import ./store { Site, Store, StoreError }
+import ./store { Site, Store }
+import ./store_error { StoreError }
 import ./views
 
 // Stores sales and royalty rates, and prices each sale by the rate that takes precedence.

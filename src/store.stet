@@ -6,30 +6,17 @@
 // Files that the manifest hasn't reached may also be a saved change's, if an old copy of it has
 // been put back. A change stamps its files, and leaves marks in the folder, to tell the two apart.
 import bytes { Anywhere, Bytes }
-import crc
 import file_trees
 import io
-import ./layout { ChangeId, FileKind, FileOf, Manifest, SummaryFile }
+import ./layout { ChangeId, FileOf, Manifest, checksum }
+import ./legacy { is_legacy }
 import ./naming { Label, Listing, Mark, data_name, draft_of, manifest_name, origin, receipt_of }
 import ./stamp { Stamp, without_stamp }
+import ./store_error { StoreError }
+import ./trust
 
 const checksum_size = 8
 const max_wait = 60s
-
-// How many of the newest files every command compares with a manifest that has no receipt of its
-// own.
-const sampled_file_count = 32
-
-pub type StoreError =
-  | no_store
-  | folder_in_use
-  | busy
-  | disturbed
-  | outdated(later_file: Text)
-  | foreign(unfit_file: Text)
-  | missing(file: Text)
-  | damaged(file: Text)
-  | unreadable(file: Text)
 
 // Where a change will be made. Its folder is opened once, since the path may come to mean another.
 pub type Site { path: Path, folder: io.Folder? }
@@ -145,11 +132,6 @@ fn Store.stamp(self, number: Int) -> Stamp {
   Stamp { number, start: @first_new_number, change: @change }
 }
 
-// An earlier version's receipt has only a number, which any store may have reached.
-fn is_vouched_for(manifest: Manifest, listing: Listing) -> Bool {
-  not manifest.changes.is_empty() and listing.receipts.has(receipt_of(manifest))
-}
-
 // A restore or a sync tool doesn't wait for the lock, and may have swapped the folder's files.
 fn Store.give_up_if_disturbed(self, found_manifest: [u8]) {
   var written = Set<Int>()
@@ -188,12 +170,7 @@ fn Store.commit(self) -> io.Error? {
 // Tidies up in case the last change was interrupted.
 fn Store.clear_leftovers(self) {
   listing = Listing.of(@folder)
-
-  // With a file missing, the manifest may be an old copy, and the "leftovers" the only good data.
-  if listing.first_missing(@manifest) is some(name) { fail StoreError.missing(name) }
-
-  // A sample isn't enough to delete files on.
-  if not is_vouched_for(@manifest, listing) { refuse_unfit_files(@folder, @manifest.checksums()) }
+  trust.check_before_change(@folder, listing, @manifest)
 
   // An unfinished change's files can go before the manifest is durable, and may be what filled the
   // disk. They're removed from the end and before their draft, in case we're stopped too.
@@ -220,7 +197,7 @@ fn Store.remove_unused_files(self) {
   }
 
   // In an earlier version's store, only the previous receipt accounts for those files.
-  if @manifest.changes.is_empty() { @folder.sync() }
+  if is_legacy(@manifest) { @folder.sync() }
   for label in listing.drafts { @remove_mark(:draft, label) }
   for label in listing.receipts {
     if label != receipt_of(@manifest) { @remove_mark(:receipt, label) }
@@ -262,92 +239,16 @@ fn read_manifest(folder: io.Folder) -> Manifest {
   expected = saved.le64(0) else fail StoreError.damaged(manifest_name)
   manifest = decode<Manifest>(manifest_name, saved[checksum_size..], expected)
   listing = Listing.of(folder)
-  refuse_later_files(folder, listing, manifest)
-  refuse_foreign_manifest(folder, listing, manifest)
+  if is_legacy(manifest) {
+    legacy.check_manifest(folder, listing, manifest)
+  } else {
+    trust.check_manifest(folder, listing, manifest)
+  }
+
   manifest
-}
-
-fn refuse_foreign_manifest(folder: io.Folder, listing: Listing, manifest: Manifest) {
-  for label in listing.receipts {
-    if label.change is some(id) and not manifest.changes.has(id) {
-      fail StoreError.foreign(Mark.receipt.file_name(label))
-    }
-  }
-
-  if is_vouched_for(manifest, listing) { return }
-
-  // It may be an earlier version's, or its change may have stopped just after it was saved.
-  if listing.first_missing(manifest) is some(name) { fail StoreError.foreign(name) }
-  refuse_unfit_files(folder, manifest.checksums().last_items(sampled_file_count))
-
-  // Two stores can have the same unstamped files. But a change removes those that it doesn't need
-  // before the previous receipt, so any that are left without that are another manifest's.
-  is_tidied = listing.receipts.all(label => label == receipt_of(manifest))
-  if not manifest.changes.is_empty() or not is_tidied { return }
-  for number in listing.data_numbers.difference(manifest.file_numbers()) {
-    if manifest.has_issued(number) and origin(folder, number) != :stranger {
-      fail StoreError.foreign(data_name(number))
-    }
-  }
-}
-
-fn refuse_unfit_files(folder: io.Folder, checksums: [(Int, u64)]) {
-  for (number, expected) in checksums {
-    name = data_name(number)
-    if checksum(folder.read(name)) != expected { fail StoreError.foreign(name) }
-  }
-}
-
-fn refuse_later_files(folder: io.Folder, listing: Listing, manifest: Manifest) {
-  next = manifest.next_file_number
-  for label in listing.receipts {
-    if label.number > next { fail StoreError.outdated(Mark.receipt.file_name(label)) }
-  }
-
-  // Receipts miss a change that stopped just after it was saved. One that began before this
-  // manifest can't have been saved after it, though a backup may still have its files.
-  var unstamped = Map<Int, FileKind>()
-  for number in listing.data_numbers {
-    if number < next { continue }
-    match origin(folder, number) {
-      :stamped(stamp) => if stamp.start >= next and not listing.drafts.has(draft_of(stamp)) {
-        fail StoreError.outdated(data_name(number))
-      }
-      :unstamped(kind) => unstamped[number] = kind
-      :stranger => {}
-    }
-  }
-
-  // An earlier version can only have gone on from its own manifest.
-  if not manifest.changes.is_empty() { return }
-  if not unstamped.any((number, kind) => may_be_whole_change(folder, number, kind, next)) { return }
-
-  // Its files are the run. But the earliest left no receipts, and their edits may have made gaps.
-  end = listing.first_gap(next)
-  is_unfinished = listing.drafts.has(Label { number: next })
-  for number, _ in unstamped {
-    may_be_saved = if number < end { not is_unfinished } else { listing.receipts.is_empty() }
-    if may_be_saved { fail StoreError.outdated(data_name(number)) }
-  }
-}
-
-// Whether an unstamped file may show a finished change that began at `next` or later. Each has a
-// file of rates, of what's settled, or of summaries, which comes after its batch's segments and
-// ids.
-fn may_be_whole_change(folder: io.Folder, number: Int, kind: FileKind, next: Int) -> Bool {
-  match kind {
-    :rates | :settled => true
-    :entries | :lines => false
-    :index => {
-      summaries = bytes.try_decode<SummaryFile>(folder.read(data_name(number))) else return false
-      number - 1 - summaries.by_segment.size >= next
-    }
-  }
 }
 
 fn decode<T: Bytes<Anywhere> + Owned>(name: Str, encoded: [u8], expected: u64) -> T {
   if encoded.is_empty() or checksum(encoded) != expected { fail StoreError.damaged(name) }
   bytes.try_decode<T>(without_stamp(encoded)) else fail StoreError.unreadable(name)
 }
-
-fn checksum(encoded: [u8]) -> u64 { crc.crc64(0, encoded) }

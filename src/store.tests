@@ -497,7 +497,7 @@ test "an earlier version's manifest is refused if it fits the files, but would d
 test "before an earlier version's store is changed, even its oldest file has to fit" {
   create("books")
   play_earlier("books", :edit_rates)
-  for _ in 0..sampled_file_count { play_earlier("books", :add_batch) }
+  for _ in 0..trust.sampled_file_count { play_earlier("books", :add_batch) }
   io.save("books/00000001.dat", bytes.encode(one_rate("other")))
   before = files_in("books")
   expect save_rate("b") fails StoreError.foreign("00000001.dat")

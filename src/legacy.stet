@@ -70,3 +70,9 @@ fn refuse_unexplained_files(folder: io.Folder, listing: Listing, manifest: Manif
     }
   }
 }
+
+// If a power cut kept the unused files but lost that receipt, the check above would refuse the
+// store. So their removal is made durable first.
+pub fn sync_before_receipts_go(folder: io.Folder, manifest: Manifest) {
+  if is_legacy(manifest) { folder.sync() }
+}

@@ -1,10 +1,8 @@
-// Reads and commits a store's files.
+// Opens a store under its lock, reads and writes its files, and commits changes.
 //
-// A change writes new data files, and then replaces the manifest in one step. A crash before that
-// leaves the old state, so there's nothing to recover. The next change deletes what it wrote.
-//
-// Files that the manifest hasn't reached may also be a saved change's, if an old copy of it has
-// been put back. A change stamps its files, and leaves marks in the folder, to tell the two apart.
+// A change makes a draft, writes new data files, and then replaces the manifest in one step. A
+// crash before that leaves the old state, and the next change deletes what was written. The draft,
+// the files' stamps and the receipt that follows let trust.stet tell such files from saved ones.
 import bytes { Anywhere, Bytes }
 import file_trees
 import io
@@ -57,9 +55,7 @@ pub fn Site.new(path: Path) -> Site {
 
 // Every change goes through here. Nothing is committed if `work` fails.
 pub fn change<R: Owned, E>(take site: Site, work: fn(edit Store) -> R fails E) -> R {
-  Site { path, folder } = take site
-  var store = open(folder else open_folder(path, shared: false), shared: false)
-  store.clear_leftovers()
+  var store = open_to_change(site)
   found = store.folder.read(manifest_name)
   outcome = work(edit store)
   store.give_up_if_disturbed(found)
@@ -96,6 +92,24 @@ pub fn Store.write<T: Bytes<Anywhere>>(edit self, value: T) -> FileOf<T> {
   @folder.save(data_name(number), encoded)
   @manifest.next_file_number += 1
   FileOf { number, checksum: checksum(encoded) }
+}
+
+// Opens the store, refuses it unless it's safe to delete from, and completes the cleanup of an
+// earlier change that was interrupted.
+fn open_to_change(take site: Site) -> Store {
+  Site { path, folder } = take site
+  store = open(folder else open_folder(path, shared: false), shared: false)
+  listing = Listing.of(store.folder)
+  trust.check_before_change(store.folder, listing, store.manifest)
+
+  // These can go before the manifest is durable, and may be what filled the disk.
+  store.remove_unsaved_files(listing)
+
+  // The manifest may have been replaced without being made durable. It has to be durable before
+  // older files go, and before a retry is refused because its sales are already stored. Any that
+  // can't go are tried again, and reported, when the change itself is committed.
+  _ = store.commit()
+  store
 }
 
 fn open_folder(path: Path, shared: Bool) -> io.Folder {
@@ -167,13 +181,9 @@ fn Store.commit(self) -> io.Error? {
   none
 }
 
-// Tidies up in case the last change was interrupted.
-fn Store.clear_leftovers(self) {
-  listing = Listing.of(@folder)
-  trust.check_before_change(@folder, listing, @manifest)
-
-  // An unfinished change's files can go before the manifest is durable, and may be what filled the
-  // disk. They're removed from the end and before their draft, in case we're stopped too.
+// Removes the data files of changes that were never saved. They go from the end and before their
+// drafts, so that what's left is still recognized if this is interrupted too.
+fn Store.remove_unsaved_files(self, listing: Listing) {
   next = @manifest.next_file_number
   for number in reverse next..listing.first_gap(next) { @remove_file(number) }
   for number in listing.data_numbers {
@@ -183,21 +193,16 @@ fn Store.clear_leftovers(self) {
       @remove_file(number)
     }
   }
-
-  // The manifest may have been replaced without being made durable. It has to be durable before
-  // older files go, and before a retry is refused because its sales are already stored. Any that
-  // can't go are tried again, and reported, when the change itself is committed.
-  _ = @commit()
 }
 
+// Removes the older data files that the saved manifest doesn't need, and then the older marks.
 fn Store.remove_unused_files(self) {
   listing = Listing.of(@folder)
   for number in listing.data_numbers.difference(@manifest.file_numbers()) {
     if @manifest.has_issued(number) { @remove_file(number) }
   }
 
-  // In an earlier version's store, only the previous receipt accounts for those files.
-  if is_legacy(@manifest) { @folder.sync() }
+  legacy.sync_before_receipts_go(@folder, @manifest)
   for label in listing.drafts { @remove_mark(:draft, label) }
   for label in listing.receipts {
     if label != receipt_of(@manifest) { @remove_mark(:receipt, label) }

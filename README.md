@@ -176,7 +176,7 @@ Proved, for all rates and sales in memory:
   the even digit. It's never larger than that amount.
 - The rates or sales that are read from one file never share an id.
 
-A store is *sound* (src/ledger.stet) if no sale id is in it twice, every decision is right for its
+A store is *sound* (src/proofs/sound.stet) if no sale id is in it twice, every decision is right for its
 rates, and each segment's totals, ids and summary fit that segment's sales. Proved, for a store of
 any size:
 - A new store is sound, and no command commits an unsound one in place of a sound one, or loses or
@@ -201,7 +201,7 @@ any size:
 - A command asks for the store's lock at most once, with a limit of 60 seconds.
 - Each kind of file decodes to what was encoded.
 
-A store is *reconciled* (src/accounts.stet) if its statements fit its sales. Each line has to be for a
+A store is *reconciled* (src/proofs/reconciled.stet) if its statements fit its sales. Each line has to be for a
 stored sale in a closed period, or for a removed sale whose lines come to 0. Nothing may be owed for the
 segments that a close would skip, and the next file numbers have to be unused. Proved, about statements:
 - No command drops or alters a closed statement, or overwrites or removes its files. A new store is

@@ -1,12 +1,12 @@
 // Works out a store's next statement, one segment at a time.
 part proofs/closing
 
-import ./accounts {
+import ./layout { LineFile, Manifest, Part, Segment, SettledFile, Statement }
+import ./proofs/reconciled {
   kept_lines, all_parts, all_slots, are_considered, is_filed, is_next, is_paid_through,
   is_reconciled, next_period, next_statement_reconciles, own_parts_suffice,
 }
-import ./layout { LineFile, Manifest, Part, Segment, SettledFile, Statement }
-import ./ledger { Contents, files_hold }
+import ./proofs/sound { Contents, files_hold }
 import ./scope { Day }
 import ./statements {
   Figures, Held, History, Line, Payments, Period, Settlement, are_due,
@@ -89,8 +89,8 @@ pub fn close(edit store: Store, through: Day, today: Day) -> Statement {
         and is_paid_through(disk, store.manifest, through)
     }
   } by {
-    accounts.slots_flatten(disk, had.batches)
-    accounts.slots_hold_the_segments(had.batches)
+    reconciled.slots_flatten(disk, had.batches)
+    reconciled.slots_hold_the_segments(had.batches)
     next_statement_reconciles(disk, had, store.manifest, statement)
   }
 
@@ -250,7 +250,7 @@ fn Closing.settle(self, store: Store, position: Int) -> Settlement {
         nothing_due.is_of(disk.entries(segment), kept_lines(disk, store.manifest), @period)
       }
     } by {
-      accounts.settled_segment_is_owed_nothing(disk, store.manifest, position, segment, @period)
+      reconciled.settled_segment_is_owed_nothing(disk, store.manifest, position, segment, @period)
     }
 
     return nothing_due

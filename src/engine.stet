@@ -1,8 +1,10 @@
 // The operations on a store.
-import ./accounts { added_batch_stays_reconciled, is_reconciled, kept_sales_stay_reconciled }
 import ./layout { Batch, EntryFile, IdFile, RateFile, Segment, SummaryFile }
-import ./ledger { Contents, files_hold, listed_ids_are_stored }
 import ./matcher { Matcher }
+import ./proofs/reconciled {
+  added_batch_stays_reconciled, is_reconciled, kept_sales_stay_reconciled,
+}
+import ./proofs/sound { Contents, files_hold, listed_ids_are_stored }
 import ./rates { Rate, are_in_order, are_removed, are_set, with_rates, without_rates }
 import ./revision { Revision, Visits, count_affected, covered_are_due, skipped_entries_stay_right }
 import ./sales { Entry, Sale, Tally, price }

@@ -4,15 +4,15 @@ import io
 import system
 import time
 import unicode
-import ./accounts { is_reconciled }
 import ./audit
 import ./breakdown { Breakdown, Field }
 import ./closing
 import ./decision { Outcome }
 import ./engine
 import ./input
-import ./ledger { Contents, files_hold, is_removed }
 import ./plan { Plan }
+import ./proofs/reconciled { is_reconciled }
+import ./proofs/sound { Contents, files_hold, is_removed }
 import ./queries { Filter }
 import ./rates { Rate }
 import ./removal

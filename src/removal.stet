@@ -1,10 +1,10 @@
 // Takes a batch's sales out of a store.
-import ./accounts {
-  all_parts, emptied_batch_stays_reconciled, first_slot, is_reconciled, is_unpaid, lines_at,
-}
 import ./closing { read_payments }
 import ./layout { Batch, IdFile, SummaryFile }
-import ./ledger { Contents, emptied_batch_stays_sound, files_hold, is_removed }
+import ./proofs/reconciled {
+  all_parts, emptied_batch_stays_reconciled, first_slot, is_reconciled, is_unpaid, lines_at,
+}
+import ./proofs/sound { Contents, emptied_batch_stays_sound, files_hold, is_removed }
 import ./queries { UnknownBatch, find_batch }
 import ./sales { Tally }
 import ./statements { come_to_nothing, given }

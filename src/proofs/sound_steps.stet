@@ -1,5 +1,5 @@
-// The steps behind the lemmas of ledger.stet.
-part of ledger
+// The steps behind the lemmas of sound.stet.
+part of sound
 
 proof fn segments_add_up(disk: Contents, segments: [Segment], total: Tally) {
   require every segment in segments { segment.tally.is_of(disk.entries(segment)) }

@@ -1,5 +1,5 @@
-// The steps behind the claims that are written in the terms of accounts.stet.
-part of accounts
+// The steps behind the claims that are written in the terms of reconciled.stet.
+part of reconciled
 
 pub proof fn next_statement_reconciles(
   disk: Contents,

@@ -1,13 +1,13 @@
-// What it means for a store's statements to fit its sales. Only proofs use this.
-part proofs/accounts
+// Defines when a store is reconciled: its statements fit its sales. Only proofs use this.
+part reconciled_steps
 
-import ./layout { Batch, Manifest, Part, Segment, Statement }
-import ./ledger { Contents, batches_flatten, entries_hold_the_sales }
-import ./sales { Entry }
-import ./scope { Day }
-import ./statements {
+import ../layout { Batch, Manifest, Part, Segment, Statement }
+import ../sales { Entry }
+import ../scope { Day }
+import ../statements {
   Held, Line, Period, are_due, come_to_nothing, due_lines_pay_exactly, given, is_listed, is_paid_up,
 }
+import ./sound { Contents, batches_flatten, entries_hold_the_sales }
 
 pub spec fn all_parts(manifest: Manifest) -> [Part] {
   manifest.statements.flat_map(statement => statement.parts)

@@ -1,20 +1,21 @@
-// What it means for a whole store to be right. Only proofs use this.
+// Defines when a store is sound: its sales are all there once, and rightly priced. Only proofs use
+// this.
 //
 // A proof can't see the disk. So a claim about a store is made for every `Contents` that agrees
 // with the data files that the call reads and writes.
-part proofs/ledger
+part sound_steps
 
-import ./decision { Outcome }
-import ./layout {
+import ../decision { Outcome }
+import ../layout {
   Batch, EntryFile, IdFile, LineFile, Manifest, Part, RateFile, Segment, SettledFile, Statement,
   SummaryFile,
 }
-import ./rates { Rate }
-import ./revision { count_affected }
-import ./sales { Entry, Sale, Tally, are_right, outcomes_add_up }
-import ./statements { Line }
-import ./store { Store }
-import ./summary { Summary }
+import ../rates { Rate }
+import ../revision { count_affected }
+import ../sales { Entry, Sale, Tally, are_right, outcomes_add_up }
+import ../statements { Line }
+import ../store { Store }
+import ../summary { Summary }
 
 // What each data file holds, by its number.
 pub spec data Contents {

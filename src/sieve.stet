@@ -15,19 +15,16 @@ type Need =
   | day_from(Int)
   | day_through(Int)
 
-const need_count = 6
+type NeedKind = track | album | territory | format | day_from | day_through
 
-// Which of a scope's needs is meant.
-type Turn = Int where 0 <= it < need_count
-
-fn need_of(scope: Scope, turn: Turn) -> Need? {
-  match turn {
-    0 => :track(try scope.names.track)
-    1 => :album(try scope.names.album)
-    2 => :territory(try scope.names.territory)
-    3 => :format(try scope.names.format)
-    4 => :day_from(try scope.first_day)
-    5 => :day_through(try scope.last_day)
+fn need_of(scope: Scope, kind: NeedKind) -> Need? {
+  match kind {
+    :track => :track(try scope.names.track)
+    :album => :album(try scope.names.album)
+    :territory => :territory(try scope.names.territory)
+    :format => :format(try scope.names.format)
+    :day_from => :day_from(try scope.first_day)
+    :day_through => :day_through(try scope.last_day)
   }
 }
 
@@ -42,17 +39,17 @@ fn Need.is_met(self, summary: Summary) -> Bool {
   }
 }
 
-// The needs take turns, so a rate soon comes to rest under one that no segment meets, if it has
-// one.
-fn unmet_need(scope: Scope, summary: Summary, start: Turn) -> (Turn, Need)? {
+// The search starts from the kind that the rate last lacked, and goes round. So a rate soon comes
+// to rest under a need that no segment meets, if it has one.
+fn unmet_need(scope: Scope, summary: Summary, start: NeedKind) -> (NeedKind, Need)? {
   claim (result is none) == summary.may_overlap(scope)
-  claim if result is some((turn, need)) {
-    need_of(scope, turn) == need and not need.is_met(summary)
+  claim if result is some((kind, need)) {
+    need_of(scope, kind) == need and not need.is_met(summary)
   }
 
-  for step in 0..need_count {
-    turn = (start + step) % need_count
-    if need_of(scope, turn) is some(need) and not need.is_met(summary) { return (turn, need) }
+  for step in 0..NeedKind.all.size {
+    kind = NeedKind.all[(Int(start) + step) % NeedKind.all.size]
+    if need_of(scope, kind) is some(need) and not need.is_met(summary) { return (kind, need) }
   }
 
   none
@@ -67,7 +64,7 @@ const tries_per_segment = 4096
 pub type Sieve {
   to_try: List<Int>,
   aside: Map<Need, List<Int>> = Map(),
-  turns: List<Turn>,
+  last_lacked: List<NeedKind>,  // It has one for each rate.
   tries_left: Size,
   // The previous segment's days. No rate is aside for a day that they meet.
   first_day: Day = 0,
@@ -76,9 +73,9 @@ pub type Sieve {
 
 // Whether each rate is to be tried, or is aside under something that it needs.
 pub spec fn Sieve.tracks(self, rates: [Rate]) -> Bool {
-  @turns.size == rates.size and every at, rate in rates {
+  @last_lacked.size == rates.size and every at, rate in rates {
     @to_try.has(at)
-      or (need_of(rate.scope, @turns[at]) is some(need)
+      or (need_of(rate.scope, @last_lacked[at]) is some(need)
         and @is_aside(at, need)
         and @may_wait_for(need))
   }
@@ -101,8 +98,8 @@ pub fn Sieve.new(rates: [Rate]) -> Sieve {
 
   Sieve {
     to_try: List.filled_by(rates.size, at => Int(at)),
-    turns: List.filled(rates.size, 0),
-    tries_left: need_count * rates.size,
+    last_lacked: List.filled(rates.size, NeedKind.track),
+    tries_left: NeedKind.all.size * rates.size,
   }
 }
 
@@ -125,8 +122,8 @@ pub fn Sieve.may_overlap(edit self, rates: [Rate], summary: Summary) -> Bool {
 
     if @tries_left == 0 { return true }
     @tries_left -= 1
-    (turn, need) = unmet_need(rates[at].scope, summary, @turns[at]) else return true
-    @turns[at] = turn
+    (kind, need) = unmet_need(rates[at].scope, summary, @last_lacked[at]) else return true
+    @last_lacked[at] = kind
     @aside.get_or_insert(need, []).push(at)
     _ = @to_try.pop()
   }

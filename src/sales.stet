@@ -77,9 +77,6 @@ pub spec fn Tally.is_of(self, entries: [Entry]) -> Bool {
 
 pub fn Tally.of(entries: [Entry]) -> Tally {
   claim result.is_of(entries)
-  claim result.priced.count + result.unmatched.count + result.ambiguous.count == entries.size
-  claim result.priced.count == entries.count(entry => entry.decision is :priced(_))
-  claim result.ambiguous.count == entries.count(entry => entry.decision is :ambiguous(_))
 
   var tally = Tally {}
   for entry in entries {

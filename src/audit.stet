@@ -3,6 +3,7 @@ import ./decision { decide }
 import ./engine { stored_rates }
 import ./layout { Batch, IdFile, Segment, Statement, SummaryFile }
 import ./plan { Plan }
+import ./positions { ClosedPart, parts_by_position, slots_of }
 import ./rates { are_in_order }
 import ./sales { Tally }
 import ./statements { Figures, Line, Payments }
@@ -55,13 +56,12 @@ data Recount { figures: Figures = Figures {}, unpriced_count: Int = 0 }
 
 // Takes one segment at a time through all the statements, so that only its payments are in memory.
 fn verify_statements(store: Store) {
-  (closed, slots) = (store.manifest.statements, store.manifest.slots())
+  (closed, slots) = (store.manifest.statements, slots_of(store.manifest))
   var recounts = Map.of(closed, statement => (statement.number, Recount {}))
-  parts = closed.flat_map(statement => statement.parts.map(part => (statement.number, part)))
-  for position, history in parts.group_by(((_, part)) => part.position) {
-    stored = slots[position].map(segment => stored_ids(store, segment))
+  for position, history in parts_by_position(store.manifest) {
+    stored = slots[position].segment.map(segment => stored_ids(store, segment))
     var earlier = Payments {}
-    for (number, part) in history {
+    for ClosedPart { statement_number: number, part } in history {
       lines = store.read(part.file).lines
       for line in lines {
         verify_line(number, line, stored, earlier)
@@ -74,7 +74,7 @@ fn verify_statements(store: Store) {
     }
 
     if stored is none and earlier.any_paid() is some(id) {
-      number = history[history.size - 1].0
+      number = history[history.size - 1].statement_number
       fail WrongStatement { number, problem: "sale \"{id}\" was removed, but is still paid" }
     }
   }

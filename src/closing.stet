@@ -2,15 +2,17 @@
 part proofs/closing
 
 import ./layout { LineFile, Manifest, Part, Segment, SettledFile, Statement }
+import ./positions { ClosedPart, Slot, parts_by_position, slots_of }
 import ./proofs/reconciled {
   kept_lines, all_parts, all_slots, are_considered, is_filed, is_next, is_paid_through,
   is_reconciled, next_period, next_statement_reconciles, own_parts_suffice,
 }
 import ./proofs/sound { Contents, files_hold }
+import ./queries { read_payments }
 import ./scope { Day }
 import ./statements {
-  Figures, Held, History, Line, Payments, Period, Settlement, are_due,
-  due_lines_are_of_considered_sales, settle,
+  Figures, Held, History, Line, Period, Settlement, are_due, due_lines_are_of_considered_sales,
+  settle,
 }
 import ./store { Store }
 
@@ -62,7 +64,7 @@ pub fn close(edit store: Store, through: Day, today: Day) -> Statement {
     prove every disk: Contents {
       if is_trusted(disk, had) {
         settlement.is_of(
-          disk.entries_at(closing.slots[position]),
+          disk.entries_at(closing.slots[position].segment),
           kept_lines(disk, had),
           closing.period,
         )
@@ -118,16 +120,16 @@ spec fn Progress.is_of(
   count: Int,
 ) -> Bool {
   if not 0 <= count <= closing.slots.size { return false }
-  (lines, done) = (disk.lines_in(@parts), disk.entries_in_slots(closing.slots[..count]))
+  (lines, done) = (disk.lines_in(@parts), disk.entries_in_slots(closing.segments()[..count]))
   through = closing.period.through
   are_due(lines, done, earlier, closing.period)
     and @figures.is_of(lines)
     and @held.is_of(done, through)
-    and (every part in @parts { is_filed(disk, part, closing.slots, through) })
+    and (every part in @parts { is_filed(disk, part, closing.segments(), through) })
     and every segment: Segment {
       if @settled.entry_files.has(segment.file.number) {
         are_considered(disk.entries(segment), done, through)
-          and any slot in closing.slots { slot?.file.number == segment.file.number }
+          and any slot in closing.segments() { slot?.file.number == segment.file.number }
       }
     }
 }
@@ -150,7 +152,7 @@ fn Progress.add(
         and files_hold(disk)
         and (old self).is_of(disk, closing, earlier, position)
         and (old settlement).is_of(
-          disk.entries_at(closing.slots[position]),
+          disk.entries_at(closing.slots[position].segment),
           earlier,
           closing.period,
         ) {
@@ -170,31 +172,33 @@ fn Progress.add(
 
   @figures.add(settlement.lines)
   @held.add(settlement.held)
-  if closing.slots[position] is some(segment) and not settlement.has_later_sales {
+  slot = closing.slots[position]
+  if slot.segment is some(segment) and not settlement.has_later_sales {
     @settled.entry_files.add(segment.file.number)
   }
 
   if not settlement.lines.is_empty() {
     file = store.write(LineFile { lines: settlement.lines })
-    @parts.push(Part { position, batch_number: closing.batch_numbers[position], file })
+    @parts.push(Part { position, batch_number: slot.batch_number, file })
   }
 }
 
 // What's needed to work out the next statement.
 pub type Closing {
   period: Period,
-  slots: List<Segment?>,
-  batch_numbers: List<Int>,
-  earlier_parts: Map<Int, List<Part>>,
+  slots: List<Slot>,
+  earlier_parts: Map<Int, List<ClosedPart>>,
   settled: SettledFile,
 }
+
+spec fn Closing.segments(self) -> [Segment?] { @slots.map(slot => slot.segment) }
 
 spec fn Closing.is_for(self, disk: Contents, manifest: Manifest) -> Bool {
   @period == next_period(manifest, @period.through)
     and not manifest.is_closed(@period.through)
-    and @slots == all_slots(manifest)
+    and @segments() == all_slots(manifest)
     and (every position: Int {
-      (@earlier_parts.get(position) else [])
+      (@earlier_parts.get(position) else []).map(closed => closed.part)
         == all_parts(manifest).filter(part => part.position == position)
     })
     and every segment: Segment {
@@ -218,28 +222,31 @@ pub fn Closing.new(store: Store, through: Day) -> Closing {
 
   Closing {
     period: Period { previous: previous?.through, through },
-    slots: store.manifest.slots(),
-    batch_numbers: store.manifest.batches.flat_map(batch => batch.slots().map(_ => batch.number)),
-    earlier_parts: store.manifest.parts_by_position(),
+    slots: slots_of(store.manifest),
+    earlier_parts: parts_by_position(store.manifest),
     settled: if previous is some(last) { store.read(last.settled) } else { SettledFile {} },
   }
 }
 
 // Visits each line that `close` would save, with its batch number.
 pub fn Closing.each_line<E>(self, store: Store, visit: fn(Int, Line) fails E) {
-  for position, batch_number in @batch_numbers {
-    for line in @settle(store, position).lines { visit(batch_number, line) }
+  for position, slot in @slots {
+    for line in @settle(store, position).lines { visit(slot.batch_number, line) }
   }
 }
 
 fn Closing.settle(self, store: Store, position: Int) -> Settlement {
   claim every disk: Contents {
     if succeeds and is_trusted(disk, store.manifest) and @is_for(disk, store.manifest) {
-      result.is_of(disk.entries_at(@slots[position]), kept_lines(disk, store.manifest), @period)
+      result.is_of(
+        disk.entries_at(@slots[position].segment),
+        kept_lines(disk, store.manifest),
+        @period,
+      )
     }
   }
 
-  segment = @slots[position]
+  segment = @slots[position].segment
     else return Settlement { lines: [], held: Held {}, has_later_sales: false }
   if @settled.entry_files.has(segment.file.number) {
     tally = segment.tally
@@ -277,28 +284,4 @@ fn Closing.settle(self, store: Store, position: Int) -> Settlement {
   }
 
   settlement
-}
-
-pub fn read_payments(store: Store, parts: [Part]) -> Payments {
-  claim every disk: Contents {
-    if succeeds and files_hold(disk) { result.is_of(disk.lines_in(parts)) }
-  }
-
-  var payments = Payments {}
-  for at, part in parts {
-    invariant every disk: Contents {
-      if files_hold(disk) { payments.is_of(disk.lines_in(parts[..at])) }
-    }
-
-    lines = store.read(part.file).lines
-    for done, line in lines {
-      invariant every disk: Contents {
-        if files_hold(disk) { payments.is_of(disk.lines_in(parts[..at]) + lines[..done]) }
-      }
-
-      payments.add(line)
-    }
-  }
-
-  payments
 }

@@ -32,6 +32,8 @@ pub data Batch {
   segments: List<Segment>,
   ids: FileOf<IdFile>,
   summaries: FileOf<SummaryFile>,
+  // How many segments it had before it was removed. They keep their positions, so that those of
+  // later batches don't move.
   removed_segment_count: Size = 0,
 }
 
@@ -46,8 +48,7 @@ pub data Statement {
   settled: FileOf<SettledFile>,
 }
 
-// A statement's lines for the sales of one segment. `position` is that segment's index in
-// `Manifest.slots`, which never changes.
+// A statement's lines for the sales of the segment at `position` (see positions.stet).
 pub data Part { position: Int, batch_number: Int, file: FileOf<LineFile> }
 
 // Its claim is also tested whenever the file is read.
@@ -203,26 +204,9 @@ pub fn Manifest.checksums(self) -> List<(Int, u64)> {
 
 fn FileOf.untyped(self) -> (Int, u64) { (@number, @checksum) }
 
-// Every segment, in order. A removed one leaves an empty slot, so that the others don't move.
-pub fn Manifest.slots(self) -> List<Segment?> {
-  claim result == @batches.flat_map(batch => batch.all_slots())
-
-  @batches.flat_map(batch => batch.slots())
-}
-
+// What's at each of the batch's positions. A removed segment leaves none.
 pub spec fn Batch.all_slots(self) -> [Segment?] {
   range_list(0, @removed_segment_count).map(_ => none) + @segments.map(segment => some(segment))
-}
-
-pub fn Batch.slots(self) -> List<Segment?> {
-  claim result == @all_slots()
-
-  List.filled(@removed_segment_count, none) + @segments.map(segment => some(segment))
-}
-
-// The parts that have each segment's lines, oldest first.
-pub fn Manifest.parts_by_position(self) -> Map<Int, List<Part>> {
-  @statements.flat_map(statement => statement.parts).group_by(part => part.position)
 }
 
 pub fn Manifest.tally(self) -> Tally {

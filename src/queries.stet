@@ -2,8 +2,10 @@
 import ./decision { Match, Outcome }
 import ./layout { Statement }
 import ./money { Total }
+import ./positions { ClosedPart }
+import ./proofs/sound { Contents, files_hold }
 import ./sales { Entry }
-import ./statements { Line }
+import ./statements { Line, Payments }
 import ./store { Store }
 
 pub data Filter { outcome: Outcome? = none, batch_number: Int? = none }
@@ -75,4 +77,30 @@ pub fn each_line<E>(store: Store, statement: Statement, visit: fn(Int, Line) fai
   for part in statement.parts {
     for line in store.read(part.file).lines { visit(part.batch_number, line) }
   }
+}
+
+// What the lines in these parts have given each of their sales.
+pub fn read_payments(store: Store, history: [ClosedPart]) -> Payments {
+  spec parts = history.map(closed => closed.part)
+  claim every disk: Contents {
+    if succeeds and files_hold(disk) { result.is_of(disk.lines_in(parts)) }
+  }
+
+  var payments = Payments {}
+  for at, closed in history {
+    invariant every disk: Contents {
+      if files_hold(disk) { payments.is_of(disk.lines_in(parts[..at])) }
+    }
+
+    lines = store.read(closed.part.file).lines
+    for done, line in lines {
+      invariant every disk: Contents {
+        if files_hold(disk) { payments.is_of(disk.lines_in(parts[..at]) + lines[..done]) }
+      }
+
+      payments.add(line)
+    }
+  }
+
+  payments
 }

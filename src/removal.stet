@@ -1,11 +1,11 @@
 // Takes a batch's sales out of a store.
-import ./closing { read_payments }
 import ./layout { Batch, IdFile, SummaryFile }
+import ./positions { parts_by_position, slots_of }
 import ./proofs/reconciled {
-  all_parts, emptied_batch_stays_reconciled, first_slot, is_reconciled, is_unpaid, lines_at,
+  all_parts, emptied_batch_stays_reconciled, is_reconciled, is_unpaid, lines_at,
 }
 import ./proofs/sound { Contents, emptied_batch_stays_sound, files_hold, is_removed }
-import ./queries { UnknownBatch, find_batch }
+import ./queries { UnknownBatch, find_batch, read_payments }
 import ./sales { Tally }
 import ./statements { come_to_nothing, given }
 import ./store { Store }
@@ -42,7 +42,8 @@ pub fn remove_batch(edit store: Store, number: Int) -> BatchRemoved {
   before = store.manifest.tally()
   (ids, summaries) = (store.write(IdFile {}), store.write(SummaryFile {}))
   edit batch = store.manifest.batches[at]
-  batch = Batch { ..batch, segments: [], ids, summaries, removed_segment_count: batch.slots().size }
+  removed_segment_count = batch.removed_segment_count + batch.segments.size
+  batch = Batch { ..batch, segments: [], ids, summaries, removed_segment_count }
   prove every disk: Contents {
     if files_hold(disk) and disk.is_sound(had) { disk.is_sound(store.manifest) }
   } by {
@@ -68,21 +69,20 @@ fn refuse_paid_sales(store: Store, at: Int) {
     if fails AlreadyPaid(_) and files_hold(disk) { not is_unpaid(disk, store.manifest, at) }
   }
 
-  batch = store.manifest.batches[at]
-  first = store.manifest.batches[..at].sum(earlier => earlier.slots().size)
-  prove first == first_slot(store.manifest.batches, at)
-  parts = store.manifest.parts_by_position()
-  for position in first..first + batch.slots().size {
+  parts = parts_by_position(store.manifest)
+  slots = slots_of(store.manifest)
+  for position, slot in slots {
     invariant every disk: Contents {
       if files_hold(disk) {
-        every done in first..position {
-          come_to_nothing(lines_at(disk, all_parts(store.manifest), done))
+        every done in 0..position {
+          slots[done].batch_index != at
+            or come_to_nothing(lines_at(disk, all_parts(store.manifest), done))
         }
       }
     }
 
+    if slot.batch_index != at { continue }
     own = parts.get(position) else []
-    prove own == all_parts(store.manifest).filter(part => part.position == position)
     if read_payments(store, own).any_paid() is some(sale_id) {
       prove every disk: Contents {
         if files_hold(disk) {
@@ -90,7 +90,7 @@ fn refuse_paid_sales(store: Store, at: Int) {
         }
       }
 
-      fail AlreadyPaid { sale_id, batch_number: batch.number }
+      fail AlreadyPaid { sale_id, batch_number: slot.batch_number }
     }
   }
 }

@@ -22,20 +22,12 @@ pub fn Decision.outcome(self) -> Outcome {
   }
 }
 
-// The percentage that the sale is paid, if it's priced.
-pub fn Decision.percent(self) -> Percent? {
-  if self is :priced(found) { found.offers[0].percent } else { none }
-}
-
-// The rate that the sale is paid by, if it's priced.
-pub fn Decision.rate_id(self) -> Str? {
-  if self is :priced(found) { found.offers[0].rate_id } else { none }
-}
-
-// That rate and its percentage together.
-pub fn Decision.offer(self) -> Offer? {
+// The rate that the sale is paid by, if it's priced. Of rates that tie and agree, that's the first.
+pub fn Decision.offer(self) -> read Offer? {
   if self is :priced(found) { found.offers[0] } else { none }
 }
+
+pub fn Decision.percent(self) -> Percent? { @offer()?.percent }
 
 pub fn offer_of(rate: Rate) -> Offer { Offer { rate_id: rate.id, percent: rate.percent } }
 
@@ -97,7 +89,7 @@ pub proof fn only_one_decision_is_right(a: Decision, b: Decision, rates: [Rate],
 pub proof fn first_id_is_named(decision: Decision, rates: [Rate], facts: Facts, best: Rate) {
   require decision.is_right(rates, facts), is_best(best, rates, facts)
 
-  claim if decision.rate_id() is some(named) {
+  claim if decision.offer()?.rate_id is some(named) {
     named <= best.id and any rate in rates { rate.id == named and is_best(rate, rates, facts) }
   }
 }

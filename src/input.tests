@@ -1,5 +1,5 @@
 import ./sales { Entry }
-import ./views { Report }
+import ./views { Sheet }
 
 const rate_header = "id,track,album,territory,format,from,to,percent\n"
 const sale_header = "id,track,album,territory,format,date,amount\n"
@@ -63,8 +63,8 @@ fn expect_read_back(text: Str, amount: Money = 1) {
   if name.is_empty() or name == wildcard { return }
   names = Names { track: name, album: name, territory: name, format: name }
   sale = Sale { id: name, facts: Facts { names, day: 0 }, amount }
-  var report = Report()
-  report.add(1, Entry { sale, decision: :unmatched })
+  var report = Sheet.for_entries()
+  report.add_entry(1, Entry { sale, decision: :unmatched })
   expect read_sales(report.take_text()) == [sale]
 }
 

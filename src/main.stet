@@ -20,7 +20,7 @@ import ./sales { Sale }
 import ./statements { Line }
 import ./store { Site, Store }
 import ./store_error { StoreError }
-import ./views
+import ./views { Sheet }
 
 // Stores sales and royalty rates, and prices each sale by the rate that takes precedence.
 data Arguments {
@@ -251,11 +251,11 @@ fn print_report(opened: Store, options: ReportOptions) {
   filter = Filter { outcome: options.only, batch_number: options.batch }
   filter.check(opened)
   io.with_stdout(add => {
-    var report = views.Report()
-    add(report.take_text())
+    var sheet = Sheet.for_entries()
+    add(sheet.take_text())
     queries.each_entry(opened, filter, (batch_number, entry) => {
-      report.add(batch_number, entry)
-      add(report.take_text())
+      sheet.add_entry(batch_number, entry)
+      add(sheet.take_text())
     })
   })
 }
@@ -279,10 +279,10 @@ fn print_lines<E>(grouping: Grouping, each_line: fn(fn(Int, Line) fails io.Error
   }
 
   io.with_stdout(add => {
-    var sheet = views.LineSheet()
+    var sheet = Sheet.for_lines()
     add(sheet.take_text())
     each_line((batch_number, line) => {
-      sheet.add(batch_number, line)
+      sheet.add_line(batch_number, line)
       add(sheet.take_text())
     })
   })

@@ -186,47 +186,45 @@ pub fn explanation(batch_number: Int, entry: Entry, plan: Plan) -> Text {
   unicode.format_table(details, []) + "\n" + unicode.format_table(probes, [:right])
 }
 
-// A CSV of sales with their prices, which is taken a piece at a time.
-pub type Report { out: csv.Writer }
+// A CSV with a row for each of many sales, which is taken a piece at a time.
+pub type Sheet { out: csv.Writer }
 
-pub fn Report.new() -> Report { Report { out: spreadsheet(input.report_columns) } }
+pub fn Sheet.for_entries() -> Sheet { Sheet { out: spreadsheet(input.report_columns) } }
 
-pub fn Report.add(edit self, batch_number: Int, entry: Entry) {
-  write_sale(edit @out, entry.sale)
-  @out.write_cell("{batch_number}")
-  @out.write_cell(entry.decision.outcome().name)
-  @out.write_cell(entry.decision.rate_id() else "")
-  @out.write_cell(entry.decision.percent().map(percent_text) else "")
+pub fn Sheet.for_lines() -> Sheet {
+  columns: List<Text> = ["batch", "kind", "rate", "percent", "royalty", "paid", "payable"]
+  Sheet { out: spreadsheet(input.sale_columns + columns) }
+}
+
+pub fn Sheet.add_entry(edit self, batch_number: Int, entry: Entry) {
+  decision = entry.decision
+  @start_row(entry.sale, batch_number, decision.outcome().name, decision.offer())
   @out.write_cell(entry.royalty().map(amount_text) else "")
-  @out.write_cell(reason(entry.decision))
+  @out.write_cell(reason(decision))
   @out.end_row()
 }
 
-pub fn Report.take_text(edit self) -> Text { @out.take_text() }
-
-// A CSV of a statement's lines, which is taken a piece at a time.
-pub type LineSheet { out: csv.Writer }
-
-pub fn LineSheet.new() -> LineSheet {
-  out = spreadsheet(
-    input.sale_columns + ["batch", "kind", "rate", "percent", "royalty", "paid", "payable"]
-  )
-  LineSheet { out }
-}
-
-pub fn LineSheet.add(edit self, batch_number: Int, line: Line) {
-  write_sale(edit @out, line.sale)
-  @out.write_cell("{batch_number}")
-  @out.write_cell(line.kind.name)
-  @out.write_cell(line.offer?.rate_id else "")
-  @out.write_cell(line.offer.map(offer => percent_text(offer.percent)) else "")
+pub fn Sheet.add_line(edit self, batch_number: Int, line: Line) {
+  @start_row(line.sale, batch_number, line.kind.name, line.offer)
   @out.write_cell(amount_text(line.royalty))
   @out.write_cell(total_text(line.paid))
   @out.write_cell(total_text(line.payable()))
   @out.end_row()
 }
 
-pub fn LineSheet.take_text(edit self) -> Text { @out.take_text() }
+// Writes the cells that both kinds of row begin with. `label` is an outcome, or a line's kind.
+fn Sheet.start_row(edit self, sale: Sale, batch_number: Int, label: Str, offer: read Offer?) {
+  @out.write_cell(sale.id)
+  write_names(edit @out, sale.facts.names)
+  @out.write_cell(day_text(sale.facts.day))
+  @out.write_cell(amount_text(sale.amount))
+  @out.write_cell("{batch_number}")
+  @out.write_cell(label)
+  @out.write_cell(offer?.rate_id else "")
+  @out.write_cell(offer.map(paying => percent_text(paying.percent)) else "")
+}
+
+pub fn Sheet.take_text(edit self) -> Text { @out.take_text() }
 
 pub fn breakdown_csv(totals: Breakdown) -> Text {
   var out = spreadsheet([totals.field.name, "lines", "payable"])
@@ -261,13 +259,6 @@ fn spreadsheet(header: [Text]) -> csv.Writer {
   var out = csv.Writer.for_people(',', line_ending: :lf)
   out.write_row(header)
   out
-}
-
-fn write_sale(edit out: csv.Writer, sale: Sale) {
-  out.write_cell(sale.id)
-  write_names(edit out, sale.facts.names)
-  out.write_cell(day_text(sale.facts.day))
-  out.write_cell(amount_text(sale.amount))
 }
 
 fn write_names(edit out: csv.Writer, names: Names) {

@@ -311,29 +311,6 @@ fn confirm(summary: Str) {
   io.write_stdout(summary) catch cause { fail Unconfirmed { cause } }
 }
 
-fn store_problem(problem: StoreError) -> Text {
-  match problem {
-    :no_store => "that folder has no manifest, so it isn't a store (init makes one)"
-    :folder_in_use => "a new store needs an empty folder"
-    :busy => "the store is busy with another command, such as a report that's still being read"
-    :disturbed => "the store's files were changed during this command, so it saved nothing"
-    :outdated(file) =>
-      "the store is damaged: its manifest is older than {file}, so put the newest manifest back"
-    :foreign(file) =>
-      "the store is damaged: its manifest doesn't fit {file}, and may be from another store or copy"
-    :missing(file) => "the store is damaged: {file} is missing"
-    :damaged(file) => "the store is damaged: {file} doesn't match its checksum"
-    :unreadable(file) => "{file} is in a form that this version can't read"
-  }
-}
-
-fn date_problem(problem: closing.BadDate) -> Text {
-  match problem {
-    :already_closed(number, through) => "statement {number} is already closed through {views.day_text(through)}, so the date must be later"
-    :after_today(today) => "that date is in the future: today is {views.day_text(today)} in UTC"
-  }
-}
-
 fn stop(exit_code: u8, message: Str) -> u8 {
   io.report(exit_code, "bestmatch: {system.unquoted_line(message)}")
 }
@@ -342,23 +319,19 @@ fn main() -> u8 {
   arguments = cli.read<Arguments>("bestmatch") catch e { return cli.report(e) }
   run(arguments.store.path(), arguments.command) catch failure {
     return match failure {
-      NotUtf8(_) => stop(refused, "the input isn't UTF-8")
-      input.BadInput(e) => stop(refused, "line {e.line}: {e.problem}")
-      rates.UnknownRate(e) => stop(refused, "there is no rate \"{e.id}\"")
-      engine.AlreadyStored(e) =>
-        stop(refused, "sale \"{e.sale_id}\" is already in batch {e.batch_number}")
-      removal.AlreadyPaid(e) => stop(
-        refused,
-        "batch {e.batch_number} can't be removed: sale \"{e.sale_id}\" was paid on a closed statement",
-      )
-      closing.BadDate(e) => stop(refused, date_problem(e))
-      queries.UnknownBatch(e) => stop(refused, "there is no batch {e.number}")
-      queries.UnknownSale(e) => stop(refused, "there is no sale \"{e.id}\"")
-      queries.UnknownStatement(e) => stop(refused, "there is no statement {e.number}")
-      audit.Inconsistent(e) => stop(file_failed, "batch {e.batch_number} is wrong: {e.problem}")
-      audit.WrongStatement(e) => stop(file_failed, "statement {e.number} is wrong: {e.problem}")
-      StoreError(e) => stop(file_failed, store_problem(e))
-      Unconfirmed(e) => stop(saved_unconfirmed, "the change is saved, but not shown: {e.cause}")
+      NotUtf8(_) => stop(refused, views.not_utf8)
+      input.BadInput(e) => stop(refused, views.bad_input(e))
+      rates.UnknownRate(e) => stop(refused, views.unknown_rate(e))
+      engine.AlreadyStored(e) => stop(refused, views.already_stored(e))
+      removal.AlreadyPaid(e) => stop(refused, views.already_paid(e))
+      closing.BadDate(e) => stop(refused, views.bad_date(e))
+      queries.UnknownBatch(e) => stop(refused, views.unknown_batch(e))
+      queries.UnknownSale(e) => stop(refused, views.unknown_sale(e))
+      queries.UnknownStatement(e) => stop(refused, views.unknown_statement(e))
+      audit.Inconsistent(e) => stop(file_failed, views.wrong_batch(e))
+      audit.WrongStatement(e) => stop(file_failed, views.wrong_statement(e))
+      StoreError(e) => stop(file_failed, views.store_problem(e))
+      Unconfirmed(e) => stop(saved_unconfirmed, views.unconfirmed(e.cause))
       io.Error(e) => stop(file_failed, "{e}")
     }
   }

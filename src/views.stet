@@ -1,20 +1,24 @@
-// The text that the commands print.
+// The text that the commands print: first their results, and then their errors.
 import csv
+import io
 import time
 import unicode
+import ./audit { Inconsistent, WrongStatement }
 import ./breakdown { Breakdown }
+import ./closing { BadDate }
 import ./decision { Decision, Offer, offer_of }
-import ./engine { BatchAdded, RatesEdited }
-import ./input
+import ./engine { AlreadyStored, BatchAdded, RatesEdited }
+import ./input { BadInput }
 import ./layout { Manifest, Statement }
 import ./money { amount_text, percent_text, total_text }
 import ./plan { Plan }
-import ./queries { Conflict }
-import ./rates { Rate }
-import ./removal { BatchRemoved }
+import ./queries { Conflict, UnknownBatch, UnknownSale, UnknownStatement }
+import ./rates { Rate, UnknownRate }
+import ./removal { AlreadyPaid, BatchRemoved }
 import ./sales { Entry, Sale, Subtotal, Tally }
 import ./scope { Day, Names, Pattern }
 import ./statements { Line }
+import ./store_error { StoreError }
 
 // The rates in the form that `set-rates` reads.
 pub fn rates_csv(rates: [Rate]) -> Text {
@@ -268,7 +272,7 @@ fn write_names(edit out: csv.Writer, names: Names) {
   out.write_cell(names.format else "")
 }
 
-pub fn day_text(day: Day) -> Text { time.Date.from_day_number(day).text() }
+fn day_text(day: Day) -> Text { time.Date.from_day_number(day).text() }
 
 fn pattern_text(pattern: Pattern) -> Text {
   var fields = List<Str>()
@@ -278,4 +282,47 @@ fn pattern_text(pattern: Pattern) -> Text {
   if pattern.format { fields.push("format") }
   if pattern.period { fields.push("period") }
   if fields.is_empty() { "default" } else { fields.join("+") }
+}
+
+pub const not_utf8 = "the input isn't UTF-8"
+
+pub fn bad_input(e: BadInput) -> Text { "line {e.line}: {e.problem}" }
+pub fn unknown_rate(e: UnknownRate) -> Text { "there is no rate \"{e.id}\"" }
+pub fn unknown_batch(e: UnknownBatch) -> Text { "there is no batch {e.number}" }
+pub fn unknown_sale(e: UnknownSale) -> Text { "there is no sale \"{e.id}\"" }
+pub fn unknown_statement(e: UnknownStatement) -> Text { "there is no statement {e.number}" }
+pub fn wrong_batch(e: Inconsistent) -> Text { "batch {e.batch_number} is wrong: {e.problem}" }
+pub fn wrong_statement(e: WrongStatement) -> Text { "statement {e.number} is wrong: {e.problem}" }
+pub fn unconfirmed(cause: io.Error) -> Text { "the change is saved, but not shown: {cause}" }
+
+pub fn already_stored(e: AlreadyStored) -> Text {
+  "sale \"{e.sale_id}\" is already in batch {e.batch_number}"
+}
+
+pub fn already_paid(e: AlreadyPaid) -> Text {
+  "batch {e.batch_number} can't be removed: sale \"{e.sale_id}\" was paid on a closed statement"
+}
+
+pub fn store_problem(problem: StoreError) -> Text {
+  match problem {
+    :no_store => "that folder has no manifest, so it isn't a store (init makes one)"
+    :folder_in_use => "a new store needs an empty folder"
+    :busy => "the store is busy with another command, such as a report that's still being read"
+    :disturbed => "the store's files were changed during this command, so it saved nothing"
+    :outdated(file) =>
+      "the store is damaged: its manifest is older than {file}, so put the newest manifest back"
+    :foreign(file) =>
+      "the store is damaged: its manifest doesn't fit {file}, and may be from another store or copy"
+    :missing(file) => "the store is damaged: {file} is missing"
+    :damaged(file) => "the store is damaged: {file} doesn't match its checksum"
+    :unreadable(file) => "{file} is in a form that this version can't read"
+  }
+}
+
+pub fn bad_date(problem: BadDate) -> Text {
+  match problem {
+    :already_closed(number, through) =>
+      "statement {number} is already closed through {day_text(through)}, so the date must be later"
+    :after_today(today) => "that date is in the future: today is {day_text(today)} in UTC"
+  }
 }

@@ -2,7 +2,7 @@
 //
 // A segment's position counts all the segments that were added before it, even those that have been
 // removed since. So it never changes, and a statement's parts can use it to name their segments.
-import ./layout { Manifest, Part, Segment }
+import ./layout { Batch, Manifest, Part, Segment }
 import ./proofs/reconciled { all_parts, all_slots, first_slot }
 
 // What's at one position. `segment` is none if the batch has been removed.
@@ -11,21 +11,32 @@ pub data Slot { batch_index: Int, batch_number: Int, segment: Segment? }
 // The slot at each position.
 pub fn slots_of(manifest: Manifest) -> List<Slot> {
   claim result.map(slot => slot.segment) == all_slots(manifest)
-  claim every index, batch in manifest.batches {
-    first = first_slot(manifest.batches, index)
-    first + batch.all_slots().size <= result.size and every position, slot in result {
-      (slot.batch_index == index) == (first <= position < first + batch.all_slots().size)
-    }
-  }
+  claim name_their_batches(result, manifest.batches, manifest.batches.size)
 
   var slots = List<Slot>()
   for batch_index, batch in manifest.batches {
+    invariant slots.map(slot => slot.segment)
+      == manifest.batches[..batch_index].flat_map(done => done.all_slots())
+    invariant name_their_batches(slots, manifest.batches, batch_index)
+
     empty = Slot { batch_index, batch_number: batch.number, segment: none }
     slots.grow_by(batch.removed_segment_count, empty)
     slots += batch.segments.map(segment => Slot { ..empty, segment })
   }
 
   slots
+}
+
+// Whether these are the slots of the first `count` batches, and each has its own batch's index.
+pub spec fn name_their_batches(slots: [Slot], batches: [Batch], count: Int) -> Bool {
+  slots.size == first_slot(batches, count)
+    and (every slot in slots { slot.batch_index < count })
+    and every index in 0..count {
+      (first, size) = (first_slot(batches, index), batches[index].all_slots().size)
+      0 <= first and first + size <= slots.size and every position, slot in slots {
+        (slot.batch_index == index) == (first <= position < first + size)
+      }
+    }
 }
 
 pub data ClosedPart { statement_number: Int, part: Part }
@@ -41,5 +52,6 @@ pub fn parts_by_position(manifest: Manifest) -> Map<Int, List<ClosedPart>> {
     statement.parts.map(part => ClosedPart { statement_number: statement.number, part })
   })
 
+  prove parts.map(closed => closed.part) == all_parts(manifest)
   parts.group_by(closed => closed.part.position)
 }

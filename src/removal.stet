@@ -61,6 +61,7 @@ pub fn remove_batch(edit store: Store, number: Int) -> BatchRemoved {
 
 // No statement could take back a removed sale's payment, and its corrected row would be paid again.
 fn refuse_paid_sales(store: Store, at: Int) {
+  proved require 0 <= at < store.manifest.batches.size
   claim every disk: Contents {
     if succeeds and files_hold(disk) { is_unpaid(disk, store.manifest, at) }
   }
@@ -83,7 +84,19 @@ fn refuse_paid_sales(store: Store, at: Int) {
 
     if slot.batch_index != at { continue }
     own = parts.get(position) else []
-    if read_payments(store, own).any_paid() is some(sale_id) {
+    payments = read_payments(store, own)
+    prove every disk: Contents {
+      if files_hold(disk) {
+        payments.is_of(lines_at(disk, all_parts(store.manifest), position))
+      }
+    } by {
+      prove identical(
+        own.map(closed => closed.part),
+        all_parts(store.manifest).filter(part => part.position == position),
+      )
+    }
+
+    if payments.any_paid() is some(sale_id) {
       prove every disk: Contents {
         if files_hold(disk) {
           given(lines_at(disk, all_parts(store.manifest), position), sale_id) != 0

@@ -85,6 +85,12 @@ pub fn Payments.add(edit self, line: Line) {
 
 // The id of a sale whose lines don't come to 0.
 pub fn Payments.any_paid(self) -> Text? {
+  claim if result is some(id) {
+    (@by_sale.get(id) else 0) != 0
+  } else {
+    every id: Text { (@by_sale.get(id) else 0) == 0 }
+  }
+
   claim every added: [Line] {
     if @is_of(added) {
       if result is some(id) { given(added, id) != 0 } else { come_to_nothing(added) }

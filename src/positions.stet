@@ -11,14 +11,10 @@ pub data Slot { batch_index: Int, batch_number: Int, segment: Segment? }
 // The slot at each position.
 pub fn slots_of(manifest: Manifest) -> List<Slot> {
   claim result.map(slot => slot.segment) == all_slots(manifest)
-  claim name_their_batches(result, manifest.batches, manifest.batches.size)
+  claim name_their_batches(result, manifest.batches)
 
   var slots = List<Slot>()
   for batch_index, batch in manifest.batches {
-    invariant slots.map(slot => slot.segment)
-      == manifest.batches[..batch_index].flat_map(done => done.all_slots())
-    invariant name_their_batches(slots, manifest.batches, batch_index)
-
     empty = Slot { batch_index, batch_number: batch.number, segment: none }
     slots.grow_by(batch.removed_segment_count, empty)
     slots += batch.segments.map(segment => Slot { ..empty, segment })
@@ -27,12 +23,12 @@ pub fn slots_of(manifest: Manifest) -> List<Slot> {
   slots
 }
 
-// Whether these are the slots of the first `count` batches, and each has its own batch's index.
-pub spec fn name_their_batches(slots: [Slot], batches: [Batch], count: Int) -> Bool {
-  slots.size == first_slot(batches, count)
-    and (every slot in slots { slot.batch_index < count })
-    and every index in 0..count {
-      (first, size) = (first_slot(batches, index), batches[index].all_slots().size)
+// Whether each batch's index is in just the slots at its own positions.
+pub spec fn name_their_batches(slots: [Slot], batches: [Batch]) -> Bool {
+  slots.size == first_slot(batches, batches.size)
+    and (every slot in slots { slot.batch_index < batches.size })
+    and every index, batch in batches {
+      (first, size) = (first_slot(batches, index), batch.all_slots().size)
       0 <= first and first + size <= slots.size and every position, slot in slots {
         (slot.batch_index == index) == (first <= position < first + size)
       }
